@@ -1,0 +1,1 @@
+// Runs statecharts for washer firmware that's written in C.
