@@ -1,0 +1,142 @@
+// Checks the firmware's table of states, and works out which states are inside which.
+
+import ./faults { Fault, Problem }
+
+// While a state is active, so is one of its children if it's nested, and all of them if it's
+// parallel. A simple state has none. The children of a parallel state are called its regions.
+pub type Kind = simple | nested | parallel
+
+// A row of the table of states. A state's number is its row, and row 0 is the root. The rows are in
+// the order of an outline, so each state is followed directly by all that's inside it.
+pub data State {
+  // For messages. It needn't be unique, or be UTF-8.
+  name: [u8],
+  kind: Kind = :simple,
+  // The state that this one is directly inside. The root leaves it 0.
+  parent: Int = 0,
+  // The child that a nested state begins in. Other kinds leave it 0.
+  initial: Int = 0,
+}
+
+pub const root = 0
+
+// The states inside this one are the rows after it, up to but not including `end`.
+pub data Node { kind: Kind, parent: Size, initial: Size, end: Size }
+
+pub type Tree { pub readonly nodes: List<Node> }
+
+pub fn Tree.new(states: [State]) -> Tree fails Fault {
+  if states.is_empty() {
+    message = "the table of states is empty. It needs a root in row 0"
+    fail Fault { problem: :no_states, row: root, message }
+  }
+
+  for row in 0..states.size { check_name_and_parent(states, row) }
+  ends = find_ends(states)
+  for row in 1..states.size { check_order(states, ends, row) }
+  for row in 0..states.size {
+    check_kind(states, row, has_children: ends[row] > row + 1)
+    check_initial(states, row)
+  }
+
+  Tree {
+    nodes: List.filled_by(states.size, row => Node {
+      kind: states[row].kind,
+      parent: states[row].parent,
+      initial: states[row].initial,
+      end: ends[row],
+    }),
+  }
+}
+
+// Returns whether `inner` is `outer` itself, or is inside it at any depth.
+pub fn Tree.covers(self, outer: Size, inner: Size) -> Bool { outer <= inner < @nodes[outer].end }
+
+// For each state, finds the first row after it that isn't inside it.
+fn find_ends(states: [State]) -> List<Size> {
+  var ends: List<Size> = List.filled(states.size, states.size)
+  for row in reverse 0..states.size {
+    var end = row + 1
+    while end < states.size and states[end].parent >= row { end = ends[end] }
+    ends[row] = end
+  }
+
+  ends
+}
+
+fn check_name_and_parent(states: [State], row: Size) fails Fault {
+  parent = states[row].parent
+  if states[row].name.is_empty() {
+    fail fault(states, row, :unnamed_state, "has no name. Was its row left out of the table?")
+  }
+
+  if row == root and parent != root {
+    fail fault(states, row, :bad_parent, "is the root, so its parent has to be 0, not {parent}")
+  }
+
+  if not 0 <= parent < states.size {
+    fail fault(states, row, :bad_parent, "has parent {parent}, {missing_row(states)}")
+  }
+
+  if row != root and parent == row { fail fault(states, row, :bad_parent, "is its own parent") }
+  if parent > row {
+    why = "is listed before its parent, {label(states, parent)}. Move it below"
+    fail fault(states, row, :out_of_order, why)
+  }
+}
+
+fn check_order(states: [State], ends: [Size], row: Size) fails Fault {
+  parent = states[row].parent
+  if row >= ends[parent] {
+    stranger = label(states, ends[parent])
+    why = "is cut off from its parent, {label(states, parent)}, by {stranger}. Move it above that"
+    fail fault(states, row, :out_of_order, why)
+  }
+}
+
+fn check_kind(states: [State], row: Size, has_children: Bool) fails Fault {
+  kind = states[row].kind
+  if kind is :simple and has_children {
+    why = "is simple, but {label(states, row + 1)} is inside it. Make it nested or parallel"
+    fail fault(states, row, :wrong_kind, why)
+  }
+
+  if kind is not :simple and not has_children {
+    fail fault(states, row, :wrong_kind, "is {kind.name}, but no state has it as its parent")
+  }
+}
+
+fn check_initial(states: [State], row: Size) fails Fault {
+  (kind, initial) = (states[row].kind, states[row].initial)
+  if kind is not :nested {
+    if initial == 0 { return }
+    why = "is {kind.name}, so it can't have an initial state. Only a nested state does"
+    fail fault(states, row, :bad_initial, why)
+  }
+
+  if initial == 0 {
+    fail fault(states, row, :bad_initial, "is nested, but has no initial state")
+  }
+
+  if not 0 < initial < states.size {
+    fail fault(states, row, :bad_initial, "has initial state {initial}, {missing_row(states)}")
+  }
+
+  if states[initial].parent != row {
+    why = "begins in {label(states, initial)}, which isn't one of its children"
+    fail fault(states, row, :bad_initial, why)
+  }
+}
+
+fn fault(states: [State], row: Size, problem: Problem, why: Str) -> Fault {
+  Fault { problem, row, message: "{label(states, row)} {why}" }
+}
+
+// How a message refers to a state.
+pub fn label(states: [State], row: Size) -> Text {
+  name = states[row].name
+  if name.is_empty() { "state {row}" } else { "state {row} \"{name.utf8_lossy()}\"" }
+}
+
+// How a message ends when a number isn't that of any state.
+pub fn missing_row(states: [State]) -> Text { "but the states are 0 to {states.size - 1}" }
