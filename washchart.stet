@@ -1,1 +1,96 @@
-// Runs statecharts for washer firmware that's written in C.
+// Runs statecharts for washer firmware that's written in C. The firmware hands over its tables
+// once, and the library calls back to check guards and run actions.
+
+import ./chart/faults { Fault }
+import ./chart/tree { State, Tree }
+import ./run/engine { Engine }
+
+// Whatever the firmware wants to find again in its callbacks. The library only keeps it.
+pub foreign type Context
+
+// The firmware defines these. Each is lent the machine, and may call the library with it.
+pub port Firmware {
+  // Runs a state's entry action, after those of the states around it.
+  on_entry(edit machine: Machine, state: Int)
+
+  // Runs a state's exit action, after those of the states inside it.
+  on_exit(edit machine: Machine, state: Int)
+}
+
+// How a call ended.
+pub type Status =
+  // It did what was asked.
+  | ok
+  // The machine hasn't been started, or is stopping or has stopped. Nothing was done.
+  | not_running
+  // The machine was running already. Nothing was done.
+  | already_running
+  // A callback can't make this call. Nothing was done.
+  | in_callback
+
+// A chart, and how far it has got.
+pub type Machine {
+  // A call that runs callbacks takes the engine out until it ends. So a callback that calls the
+  // library finds none, and can't disturb the step that it's part of.
+  engine: Engine?,
+  // What the callbacks have been told is active, so that they can ask while the engine is out.
+  announced: List<Bool>,
+  is_running: Bool = false,
+  context: Context,
+}
+
+// Checks the table and makes a machine, which isn't running yet. The table isn't needed afterward.
+export fn Machine.new(states: [State], context: Context) -> Machine fails Fault {
+  engine = Engine.new(Tree.new(states))
+  Machine { engine, announced: List.filled(states.size, false), context }
+}
+
+// Returns the context that the machine was made with.
+export fn Machine.context(self) -> Context { @context }
+
+// Returns whether a state is active, which it is from the start of its entry action to the end of
+// its exit action. A number that isn't a state's is never active.
+export fn Machine.is_active(self, state: Int) -> Bool { @announced.get(state) == true }
+
+// Enters the root and the initial states inside it.
+export fn Machine.start(edit self) -> Status {
+  if @engine is none { return :in_callback }
+  if @is_running { return :already_running }
+
+  var engine = @take_engine()
+  @is_running = true
+  engine.start(edit self)
+  @engine = engine
+  :ok
+}
+
+// Leaves every active state. Call this before dropping a machine, which runs no exit actions.
+export fn Machine.stop(edit self) -> Status {
+  if @engine is none { return :in_callback }
+  if not @is_running { return :not_running }
+
+  var engine = @take_engine()
+  @is_running = false
+  engine.stop(edit self)
+  @engine = engine
+  :ok
+}
+
+fn Machine.take_engine(edit self) -> Engine {
+  @engine.take() else panic("only a callback finds the engine gone")
+}
+
+pub fn Machine.announce_entry(edit self, state: Size) {
+  @set_announced(state, true)
+  Firmware.on_entry(edit self, state)
+}
+
+pub fn Machine.announce_exit(edit self, state: Size) {
+  Firmware.on_exit(edit self, state)
+  @set_announced(state, false)
+}
+
+fn Machine.set_announced(edit self, state: Size, is_active: Bool) {
+  if state >= @announced.size { panic("a callback overwrote the machine that it was lent") }
+  @announced[state] = is_active
+}

@@ -1,0 +1,85 @@
+// Tests what only a caller in C can show: that tables, callbacks and faults cross the boundary.
+#include <string.h>
+#include "check.h"
+#include "washchart_rows.h"
+
+enum { ROOT, WASH, DRUM, HEATER, DRAIN };
+
+static const washchart_State states[] = {
+  [ROOT] = WC_NESTED("root", ROOT, WASH),
+  [WASH] = WC_PARALLEL("wash", ROOT),
+  [DRUM] = WC_SIMPLE("drum", WASH),
+  [HEATER] = WC_SIMPLE("heater", WASH),
+  [DRAIN] = WC_SIMPLE("drain", ROOT),
+};
+
+// Each machine's context, in which the callbacks write "+2" for an entry and "-2" for an exit.
+typedef struct {
+  char story[200];
+} Recorder;
+
+static void note(washchart_Machine *machine, char sign, int64_t number) {
+  Recorder *recorder = washchart_Machine_context(machine);
+  size_t size = strlen(recorder->story);
+  snprintf(recorder->story + size, sizeof recorder->story - size, "%c%d", sign, (int)number);
+}
+
+// Returns whether these are the callbacks that were made since it was last asked.
+static bool saw(Recorder *recorder, const char *story) {
+  bool is_same = strcmp(recorder->story, story) == 0;
+  if (!is_same) fprintf(stderr, "the callbacks were %s\n", recorder->story);
+  recorder->story[0] = '\0';
+  return is_same;
+}
+
+void washchart_Firmware_on_entry(washchart_Machine *machine, int64_t state) {
+  CHECK(washchart_Machine_is_active(machine, state));
+  CHECK(washchart_Machine_stop(machine) == washchart_Status_in_callback);
+  note(machine, '+', state);
+}
+
+void washchart_Firmware_on_exit(washchart_Machine *machine, int64_t state) {
+  note(machine, '-', state);
+}
+
+static washchart_Machine new_machine(Recorder *recorder) {
+  washchart_MachineOrFault made = washchart_Machine_new(WC_STATES(states), recorder);
+  CHECK(made.kind == washchart_MachineOrFault_ok);
+  return made.ok;
+}
+
+static void test_two_machines_keep_apart(void) {
+  Recorder first_recorder = {0}, second_recorder = {0};
+  washchart_Machine first = new_machine(&first_recorder), second = new_machine(&second_recorder);
+
+  CHECK(washchart_Machine_start(&first) == washchart_Status_ok);
+  CHECK(saw(&first_recorder, "+0+1+2+3") && saw(&second_recorder, ""));
+  CHECK(washchart_Machine_is_active(&first, HEATER));
+  CHECK(!washchart_Machine_is_active(&second, HEATER));
+  CHECK(washchart_Machine_stop(&second) == washchart_Status_not_running);
+  CHECK(washchart_Machine_stop(&first) == washchart_Status_ok);
+  CHECK(saw(&first_recorder, "-3-2-1-0") && saw(&second_recorder, ""));
+
+  washchart_drop_Machine(&first);
+  washchart_drop_Machine(&second);
+}
+
+static void test_a_row_that_was_left_out_is_explained(void) {
+  static const washchart_State gapped[] = {
+    [ROOT] = WC_NESTED("root", ROOT, DRUM),
+    [DRUM] = WC_SIMPLE("drum", ROOT),
+  };
+  washchart_MachineOrFault made = washchart_Machine_new(WC_STATES(gapped), NULL);
+  CHECK(made.kind == washchart_MachineOrFault_failed);
+  CHECK(made.failed.problem == washchart_Problem_unnamed_state && made.failed.row == WASH);
+
+  const char *expected = "state 1 has no name. Was its row left out of the table?";
+  CHECK(made.failed.message.size == strlen(expected));
+  CHECK(memcmp(made.failed.message.data, expected, strlen(expected)) == 0);
+  washchart_drop_Fault(&made.failed);
+}
+
+int main(void) {
+  test_two_machines_keep_apart();
+  test_a_row_that_was_left_out_is_explained();
+}

@@ -1,0 +1,19 @@
+// Shorthand for writing a chart's tables. Include this in place of washchart.h.
+#ifndef WASHCHART_ROWS_H
+#define WASHCHART_ROWS_H
+
+#include "washchart.h"
+
+// Rows of the table of states. A name has to be a string literal.
+#define WC_SIMPLE(name, parent) WC_STATE_(name, washchart_Kind_simple, parent, 0)
+#define WC_NESTED(name, parent, initial) WC_STATE_(name, washchart_Kind_nested, parent, initial)
+#define WC_PARALLEL(name, parent) WC_STATE_(name, washchart_Kind_parallel, parent, 0)
+
+#define WC_STATE_(name_, kind_, parent_, initial_)                        \
+  {.name = {(const uint8_t *)"" name_, sizeof(name_) - 1}, .kind = kind_, \
+   .parent = (parent_), .initial = (initial_)}
+
+// A whole table, as washchart_Machine_new takes it. Pass the array itself, and not a pointer.
+#define WC_STATES(array) ((washchart_StateSlice){array, sizeof(array) / sizeof *(array)})
+
+#endif

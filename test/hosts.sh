@@ -1,0 +1,17 @@
+#!/bin/sh
+# Builds the library for C, and runs the programs that call it. It runs in the package's folder.
+set -eu
+
+stet build --lib c washchart.stet -o dist/c
+cc -O2 -c dist/c/washchart_rt.c -o dist/washchart_rt.o
+
+# Usage: compile PROGRAM SOURCE...
+compile() {
+  program=$1
+  shift
+  cc -O2 -Wall -Wextra -Werror -Iinclude -isystem dist/c "$@" \
+    dist/washchart_rt.o dist/c/libwashchart.a -pthread -o "dist/$program"
+}
+
+compile interface_test hosts/c/interface_test.c
+dist/interface_test
