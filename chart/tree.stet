@@ -20,8 +20,9 @@ pub data State {
 
 pub const root = 0
 
-// The states inside this one are the rows after it, up to but not including `end`.
-pub data Node { kind: Kind, parent: Size, initial: Size, end: Size }
+// The states inside this one are the rows after it, up to but not including `end`. Its depth is
+// the number of states around it.
+pub data Node { kind: Kind, parent: Size, initial: Size, end: Size, depth: Size }
 
 pub type Tree { pub readonly nodes: List<Node> }
 
@@ -39,14 +40,19 @@ pub fn Tree.new(states: [State]) -> Tree fails Fault {
     check_initial(states, row)
   }
 
-  Tree {
-    nodes: List.filled_by(states.size, row => Node {
-      kind: states[row].kind,
-      parent: states[row].parent,
-      initial: states[row].initial,
+  var nodes = List<Node>()
+  for row, state in states {
+    depth = if row == root { 0 } else { nodes[state.parent].depth + 1 }
+    nodes.push(Node {
+      kind: state.kind,
+      parent: state.parent,
+      initial: state.initial,
       end: ends[row],
-    }),
+      depth,
+    })
   }
+
+  Tree { nodes }
 }
 
 // Returns whether `inner` is `outer` itself, or is inside it at any depth.

@@ -21,6 +21,7 @@ fn complaint(row: Size, state: State) -> Text {
 test "each state covers itself and the rows inside it" {
   tree = Tree.new(sound_states())
   expect tree.nodes.map(node => node.end) == [7, 2, 6, 5, 5, 6, 7]
+  expect tree.nodes.map(node => node.depth) == [0, 1, 1, 2, 3, 2, 1]
   expect tree.covers(2, 2) and tree.covers(2, 4)
   expect not tree.covers(2, 6) and not tree.covers(4, 2)
 }

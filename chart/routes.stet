@@ -1,0 +1,154 @@
+// Checks the firmware's table of transitions, and works out what each one leaves and enters.
+
+import ./faults { Fault, Problem }
+import ./tree { State, Tree, label, missing_row, root }
+
+// What a transition does to the active states.
+pub type Move =
+  // It enters its target, and the initial states inside that.
+  | fresh
+  // It has no target, and only runs its action.
+  | stay
+
+// A row of the table of transitions.
+pub data Transition {
+  // The transition can happen while this state is active.
+  source: Int,
+  event: Int,
+  // A number to pass to the firmware's check_guard, or 0 for no guard.
+  guard: Int = 0,
+  // A number to pass to the firmware's run_action, or 0 for no action.
+  action: Int = 0,
+  // The state to enter. A transition that stays leaves it 0.
+  target: Int = 0,
+  move: Move = :fresh,
+}
+
+// The rows from `first` up to but not including `end`. They're either all that's inside `scope`, or
+// one of its regions.
+pub data Span { scope: Size, first: Size, end: Size }
+
+// A transition that has been checked.
+pub data Route {
+  row: Size,
+  source: Size,
+  // The source's depth.
+  depth: Size,
+  event: Int,
+  guard: Int,
+  action: Int,
+  target: Size,
+  move: Move,
+  // The rows whose active states it replaces, or none if it stays.
+  span: Span?,
+  // The innermost state that covers both the source and the span.
+  reach: Size,
+}
+
+// When two transitions compete, this decides which is tried first.
+pub fn outranks(a: Route, b: Route) -> Bool {
+  a.depth > b.depth or (a.depth == b.depth and a.row < b.row)
+}
+
+// Two transitions from active states can both happen only if each keeps to its own region.
+pub fn compete(tree: Tree, a: Route, b: Route) -> Bool {
+  tree.covers(a.reach, b.reach) or tree.covers(b.reach, a.reach)
+}
+
+// Returns a route for each transition, highest rank first.
+pub fn plan(tree: Tree, states: [State], transitions: [Transition]) -> List<Route> fails Fault {
+  var routes = List<Route>()
+  for row, transition in transitions {
+    check_source(states, row, transition)
+    check_target(states, row, transition)
+    routes.push(route_of(tree, states, row, transition))
+  }
+
+  check_none_hidden(states, transitions)
+  routes.sort_with(outranks)
+  routes
+}
+
+fn route_of(tree: Tree, states: [State], row: Size, transition: Transition) -> Route fails Fault {
+  Transition { source, event, guard, action, target, move } = transition
+  depth = tree.nodes[source].depth
+  stays = Route {
+    row,
+    source,
+    depth,
+    event,
+    guard,
+    action,
+    target,
+    move,
+    span: none,
+    reach: source,
+  }
+
+  if move is :stay { return stays }
+
+  top = outermost_entered(tree, source, target)
+  scope = tree.nodes[top].parent
+  if tree.nodes[scope].kind is not :parallel {
+    span = Span { scope, first: scope + 1, end: tree.nodes[scope].end }
+    return Route { ..stays, span, reach: scope }
+  }
+
+  // Its own region would be left with no active state.
+  if source != scope and not tree.covers(top, source) {
+    why = "goes to {label(states, target)}, which is in another region of {label(states, scope)}"
+    fail fault(states, row, transition, :crosses_regions, "{why}. Raise an event instead")
+  }
+
+  span = Span { scope, first: top, end: tree.nodes[top].end }
+  Route { ..stays, span, reach: if source == scope { scope } else { top } }
+}
+
+// Returns the outermost state that's entered on the way from the source to the target.
+fn outermost_entered(tree: Tree, source: Size, target: Size) -> Size {
+  var top = target
+  while not tree.covers(tree.nodes[top].parent, source) { top = tree.nodes[top].parent }
+  top
+}
+
+fn check_source(states: [State], row: Size, transition: Transition) fails Fault {
+  if not 0 <= transition.source < states.size {
+    message = "transition {row} has source {transition.source}, {missing_row(states)}"
+    fail Fault { problem: :bad_source, row, message }
+  }
+}
+
+fn check_target(states: [State], row: Size, transition: Transition) fails Fault {
+  target = transition.target
+  if not 0 <= target < states.size {
+    fail fault(states, row, transition, :bad_target, "has target {target}, {missing_row(states)}")
+  }
+
+  if transition.move is :stay and target != root {
+    why = "stays where it is, so it can't also go to {label(states, target)}"
+    fail fault(states, row, transition, :bad_target, why)
+  }
+
+  if transition.move is not :stay and target == root {
+    why = "has no target. Give it one other than the root, or make it stay"
+    fail fault(states, row, transition, :bad_target, why)
+  }
+}
+
+// A row that always loses is likely to be a guarded exception that was put after its fallback.
+fn check_none_hidden(states: [State], transitions: [Transition]) fails Fault {
+  var unguarded_rows = Map<(Int, Int), Size>()
+  for row, transition in transitions {
+    key = (transition.source, transition.event)
+    if unguarded_rows.get(key) is some(earlier) {
+      why = "is hidden by transition {earlier}, which has the same source and event and no guard"
+      fail fault(states, row, transition, :hidden_transition, why)
+    }
+
+    if transition.guard == 0 { unguarded_rows[key] = row }
+  }
+}
+
+fn fault(states: [State], row: Size, transition: Transition, problem: Problem, why: Str) -> Fault {
+  Fault { problem, row, message: "transition {row} from {label(states, transition.source)} {why}" }
+}
