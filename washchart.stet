@@ -2,6 +2,7 @@
 // once, and the library calls back to check guards and run actions.
 
 import ./chart/faults { Fault }
+import ./chart/routes { Transition, plan }
 import ./chart/tree { State, Tree }
 import ./run/engine { Engine }
 
@@ -15,12 +16,20 @@ pub port Firmware {
 
   // Runs a state's exit action, after those of the states inside it.
   on_exit(edit machine: Machine, state: Int)
+
+  // Returns whether a transition that has this guard may happen now.
+  check_guard(edit machine: Machine, guard: Int) -> Bool
+
+  // Runs a transition's action, after its exits and before its entries.
+  run_action(edit machine: Machine, action: Int)
 }
 
 // How a call ended.
 pub type Status =
   // It did what was asked.
   | ok
+  // No transition took the event.
+  | ignored
   // The machine hasn't been started, or is stopping or has stopped. Nothing was done.
   | not_running
   // The machine was running already. Nothing was done.
@@ -39,9 +48,12 @@ pub type Machine {
   context: Context,
 }
 
-// Checks the table and makes a machine, which isn't running yet. The table isn't needed afterward.
-export fn Machine.new(states: [State], context: Context) -> Machine fails Fault {
-  engine = Engine.new(Tree.new(states))
+// Checks the tables and makes a machine, which isn't running yet. They aren't needed afterward.
+export fn Machine.new(states: [State], transitions: [Transition], context: Context) -> Machine
+    fails Fault {
+  tree = Tree.new(states)
+  routes = plan(tree, states, transitions)
+  engine = Engine.new(tree, routes)
   Machine { engine, announced: List.filled(states.size, false), context }
 }
 
@@ -62,6 +74,17 @@ export fn Machine.start(edit self) -> Status {
   engine.start(edit self)
   @engine = engine
   :ok
+}
+
+// Handles an event.
+export fn Machine.send(edit self, event: Int) -> Status {
+  if @engine is none { return :in_callback }
+  if not @is_running { return :not_running }
+
+  var engine = @take_engine()
+  is_taken = engine.step(event, edit self)
+  @engine = engine
+  if is_taken { :ok } else { :ignored }
 }
 
 // Leaves every active state. Call this before dropping a machine, which runs no exit actions.

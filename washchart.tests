@@ -12,6 +12,10 @@ const heating = 9
 const holding = 10
 const paused = 11
 
+// Events.
+const go = 1
+const pause = 2
+
 fn washer_states(initial: Int = idle) -> List<State> {
   [
     State { name: "washer", kind: :nested, initial },
@@ -36,11 +40,21 @@ fn washing_states() -> List<State> {
   states
 }
 
+fn on(event: Int, source: Int, target: Int, guard: Int = 0, action: Int = 0) -> Transition {
+  Transition { source, event, guard, action, target }
+}
+
+fn stay_on(event: Int, source: Int, action: Int) -> Transition {
+  Transition { source, event, action, move: :stay }
+}
+
 type Call = start | stop
 
-// Firmware that writes down its callbacks, as "+fill" for an entry and "-fill" for an exit.
+// Firmware that writes down its callbacks, as "+fill" for an entry, "-fill" for an exit, "1?" for a
+// guard and "1!" for an action.
 type Recorder {
   notes: List<Text> = [],
+  failing_guards: List<Int> = [],
   // Calls to make from inside the callback that has this note. Their statuses are noted too.
   calls: List<(Text, Call)> = [],
 }
@@ -55,6 +69,13 @@ Recorder is Firmware {
     expect machine.is_active(state)
     @note("-{name_of(state)}", edit machine)
   }
+
+  fn check_guard(edit self, edit machine: Machine, guard: Int) -> Bool {
+    @note("{guard}?", edit machine)
+    not @failing_guards.has(guard)
+  }
+
+  fn run_action(edit self, edit machine: Machine, action: Int) { @note("{action}!", edit machine) }
 }
 
 fn Recorder.note(edit self, note: Str, edit machine: Machine) {
@@ -83,10 +104,17 @@ fn Machine.active_names(self) -> Text {
     .join(" ")
 }
 
+// Returns a machine that's tumbling left and heating. The test's Recorder doesn't see it start.
+fn washing(transitions: [Transition], context: Context) -> Machine {
+  var machine = Machine.new(washing_states(), transitions, context)
+  with Firmware = Recorder {} { _ = machine.start() }
+  machine
+}
+
 with Firmware = Recorder {}
 
 test "starting enters the initial states, outermost first" (context: Context) {
-  var machine = Machine.new(washing_states(), context)
+  var machine = Machine.new(washing_states(), [], context)
   expect machine.active_names() == "" and Firmware.story() == ""
   expect machine.start() == :ok
   expect Firmware.story() == "+washer +cycle +wash +drum +left +heater +heating"
@@ -96,7 +124,7 @@ test "starting enters the initial states, outermost first" (context: Context) {
 }
 
 test "stopping leaves every state once, innermost first" (context: Context) {
-  var machine = Machine.new(washing_states(), context)
+  var machine = Machine.new(washing_states(), [], context)
   _ = machine.start()
   _ = Firmware.story()
   expect machine.stop() == :ok
@@ -106,7 +134,7 @@ test "stopping leaves every state once, innermost first" (context: Context) {
 }
 
 test "a running machine isn't started twice, but a stopped one can start again" (context: Context) {
-  var machine = Machine.new(washer_states(), context)
+  var machine = Machine.new(washer_states(), [], context)
   expect machine.stop() == :not_running
   expect machine.start() == :ok and machine.start() == :already_running
   expect machine.stop() == :ok and machine.start() == :ok
@@ -116,7 +144,81 @@ test "a running machine isn't started twice, but a stopped one can start again" 
 test "a callback can't start or stop its machine" (context: Context) {
   call = each(Call.start, Call.stop)
   Firmware.calls = [("+washer", call), ("-idle", call)]
-  var machine = Machine.new(washer_states(), context)
+  var machine = Machine.new(washer_states(), [], context)
   expect machine.start() == :ok and machine.stop() == :ok
   expect Firmware.story() == "+washer (in_callback) +idle -idle (in_callback) -washer"
+}
+
+test "a transition leaves, then acts, then enters" (context: Context) {
+  var machine = washing([on(pause, cycle, paused, guard: 1, action: 2)], context)
+  expect machine.send(pause) == :ok
+  expect Firmware.story() == "1? -heating -heater -left -drum -wash -cycle 2! +paused"
+  expect machine.active_names() == "washer paused"
+}
+
+test "an event that no active state takes changes nothing" (context: Context) {
+  var machine = washing([on(go, idle, cycle, guard: 1), on(go, left, right, guard: 2)], context)
+  Firmware.failing_guards = [2]
+  expect machine.send(go) == :ignored and machine.send(-7) == :ignored
+  expect Firmware.story() == "2?"
+  expect machine.stop() == :ok and machine.send(go) == :not_running
+}
+
+test "a target deep in one region starts the others in their initial states" (context: Context) {
+  var machine = Machine.new(washer_states(), [on(go, idle, holding)], context)
+  _ = machine.start()
+  _ = machine.send(go)
+  expect Firmware.story() == "+washer +idle -idle +cycle +wash +drum +left +heater +holding"
+}
+
+test "a transition leaves no more than it has to" (context: Context) {
+  (transition, story) = each(
+    (on(go, left, left), "-left +left"),
+    (on(go, drum, right), "-left +right"),
+    (on(go, left, drum), "-left -drum +drum +left"),
+    (on(go, wash, holding), "-heating -heater +heater +holding"),
+    (on(go, left, fill), "-heating -heater -left -drum -wash +fill"),
+    (stay_on(go, cycle, 1), "1!"),
+  )
+  var machine = washing([transition], context)
+  expect machine.send(go) == :ok and Firmware.story() == story
+}
+
+test "the innermost transition whose guard passes wins" (context: Context) {
+  transitions = [
+    on(go, cycle, paused, guard: 1),
+    on(go, left, right, guard: 3),
+    on(go, drum, drum, guard: 2),
+  ]
+  (failing, story) = each(
+    (0, "3? -left +right"),
+    (1, "3? 2? -left -drum +drum +left"),
+    (2, "3? 2? 1? -heating -heater -left -drum -wash -cycle +paused"),
+  )
+  Firmware.failing_guards = copy [3, 2][..failing]
+  var machine = washing(transitions, context)
+  expect machine.send(go) == :ok and Firmware.story() == story
+}
+
+test "a tie goes to the earlier row, in one state or across regions" (context: Context) {
+  (first, second) = each((left, left), (left, heating), (heating, left))
+  var machine = washing([on(go, first, paused, guard: 1), on(go, second, idle, guard: 2)], context)
+  _ = machine.send(go)
+  expect Firmware.story() == "1? -heating -heater -left -drum -wash -cycle +paused"
+}
+
+test "a deeper state in another region beats a transition that would leave it" (context: Context) {
+  var machine = washing([on(go, drum, paused), on(go, heating, holding)], context)
+  expect machine.send(go) == :ok and Firmware.story() == "-heating +holding"
+}
+
+test "each region takes its own transition, after all guards are asked" (context: Context) {
+  transitions = [on(go, heating, holding, guard: 1), on(go, left, right, guard: 2)]
+  var machine = washing(transitions, context)
+  expect machine.send(go) == :ok and Firmware.story() == "1? 2? -heating +holding -left +right"
+}
+
+test "an inner state can keep an event from an outer one" (context: Context) {
+  var machine = washing([on(pause, cycle, paused), stay_on(pause, heating, 0)], context)
+  expect machine.send(pause) == :ok and Firmware.story() == ""
 }

@@ -13,7 +13,15 @@
   {.name = {(const uint8_t *)"" name_, sizeof(name_) - 1}, .kind = kind_, \
    .parent = (parent_), .initial = (initial_)}
 
+// Fields for a row of the table of transitions, as in {WC_ON(IDLE, START), WC_TO(FILL)}. A row has
+// one from each group, and may add `.guard` and `.action`.
+#define WC_ON(source_, event_) .source = (source_), .event = (event_)
+
+#define WC_TO(state) .target = (state), .move = washchart_Move_fresh
+#define WC_STAY .move = washchart_Move_stay
+
 // A whole table, as washchart_Machine_new takes it. Pass the array itself, and not a pointer.
 #define WC_STATES(array) ((washchart_StateSlice){array, sizeof(array) / sizeof *(array)})
+#define WC_TRANSITIONS(array) ((washchart_TransitionSlice){array, sizeof(array) / sizeof *(array)})
 
 #endif

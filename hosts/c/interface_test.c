@@ -4,6 +4,8 @@
 #include "washchart_rows.h"
 
 enum { ROOT, WASH, DRUM, HEATER, DRAIN };
+enum { NEXT = 1 };
+enum { IS_CLEAN = 7, BEEP };
 
 static const washchart_State states[] = {
   [ROOT] = WC_NESTED("root", ROOT, WASH),
@@ -13,9 +15,15 @@ static const washchart_State states[] = {
   [DRAIN] = WC_SIMPLE("drain", ROOT),
 };
 
-// Each machine's context, in which the callbacks write "+2" for an entry and "-2" for an exit.
+static const washchart_Transition transitions[] = {
+  {WC_ON(WASH, NEXT), WC_TO(DRAIN), .guard = IS_CLEAN, .action = BEEP},
+};
+
+// Each machine's context, in which the callbacks write "+2" for an entry, "-2" for an exit, "?7"
+// for a guard and "!8" for an action.
 typedef struct {
   char story[200];
+  bool is_clean;
 } Recorder;
 
 static void note(washchart_Machine *machine, char sign, int64_t number) {
@@ -42,8 +50,19 @@ void washchart_Firmware_on_exit(washchart_Machine *machine, int64_t state) {
   note(machine, '-', state);
 }
 
+bool washchart_Firmware_check_guard(washchart_Machine *machine, int64_t guard) {
+  Recorder *recorder = washchart_Machine_context(machine);
+  note(machine, '?', guard);
+  return recorder->is_clean;
+}
+
+void washchart_Firmware_run_action(washchart_Machine *machine, int64_t action) {
+  note(machine, '!', action);
+}
+
 static washchart_Machine new_machine(Recorder *recorder) {
-  washchart_MachineOrFault made = washchart_Machine_new(WC_STATES(states), recorder);
+  washchart_MachineOrFault made =
+      washchart_Machine_new(WC_STATES(states), WC_TRANSITIONS(transitions), recorder);
   CHECK(made.kind == washchart_MachineOrFault_ok);
   return made.ok;
 }
@@ -64,12 +83,26 @@ static void test_two_machines_keep_apart(void) {
   washchart_drop_Machine(&second);
 }
 
+static void test_a_guard_decides(void) {
+  Recorder recorder = {0};
+  washchart_Machine machine = new_machine(&recorder);
+  washchart_Machine_start(&machine);
+
+  CHECK(washchart_Machine_send(&machine, NEXT) == washchart_Status_ignored);
+  CHECK(saw(&recorder, "+0+1+2+3?7"));
+  recorder.is_clean = true;
+  CHECK(washchart_Machine_send(&machine, NEXT) == washchart_Status_ok);
+  CHECK(saw(&recorder, "?7-3-2-1!8+4"));
+  washchart_drop_Machine(&machine);
+}
+
 static void test_a_row_that_was_left_out_is_explained(void) {
   static const washchart_State gapped[] = {
     [ROOT] = WC_NESTED("root", ROOT, DRUM),
     [DRUM] = WC_SIMPLE("drum", ROOT),
   };
-  washchart_MachineOrFault made = washchart_Machine_new(WC_STATES(gapped), NULL);
+  washchart_MachineOrFault made =
+      washchart_Machine_new(WC_STATES(gapped), WC_TRANSITIONS(transitions), NULL);
   CHECK(made.kind == washchart_MachineOrFault_failed);
   CHECK(made.failed.problem == washchart_Problem_unnamed_state && made.failed.row == WASH);
 
@@ -81,5 +114,6 @@ static void test_a_row_that_was_left_out_is_explained(void) {
 
 int main(void) {
   test_two_machines_keep_apart();
+  test_a_guard_decides();
   test_a_row_that_was_left_out_is_explained();
 }
