@@ -30,12 +30,16 @@ pub type Status =
   | ok
   // No transition took the event.
   | ignored
+  // The event was sent from a callback, and will be handled once the current step has finished.
+  | queued
   // The machine hasn't been started, or is stopping or has stopped. Nothing was done.
   | not_running
   // The machine was running already. Nothing was done.
   | already_running
   // A callback can't make this call. Nothing was done.
   | in_callback
+  // The machine took more than its max_steps, so it has left every state and stopped.
+  | runaway
 
 // A chart, and how far it has got.
 pub type Machine {
@@ -44,17 +48,35 @@ pub type Machine {
   engine: Engine?,
   // What the callbacks have been told is active, so that they can ask while the engine is out.
   announced: List<Bool>,
+  // Events that callbacks have sent, oldest first. It's empty between the firmware's calls.
+  queue: Deque<Int>,
   is_running: Bool = false,
+  max_steps: u32,
   context: Context,
 }
 
+// The queue only has to allocate if more events than this are waiting at once.
+const reserved_events = 64
+
 // Checks the tables and makes a machine, which isn't running yet. They aren't needed afterward.
-export fn Machine.new(states: [State], transitions: [Transition], context: Context) -> Machine
-    fails Fault {
+// `max_steps` is how many steps it may take by itself in a row, before it counts as a runaway.
+export fn Machine.new(
+  states: [State],
+  transitions: [Transition],
+  max_steps: u32,
+  context: Context,
+) -> Machine fails Fault {
   tree = Tree.new(states)
   routes = plan(tree, states, transitions)
-  engine = Engine.new(tree, routes)
-  Machine { engine, announced: List.filled(states.size, false), context }
+  var queue = Deque<Int>()
+  queue.reserve(reserved_events)
+  Machine {
+    engine: Engine.new(tree, routes),
+    announced: List.filled(states.size, false),
+    queue,
+    max_steps,
+    context,
+  }
 }
 
 // Returns the context that the machine was made with.
@@ -72,19 +94,24 @@ export fn Machine.start(edit self) -> Status {
   var engine = @take_engine()
   @is_running = true
   engine.start(edit self)
+  status = @settle(edit engine)
   @engine = engine
-  :ok
+  status
 }
 
-// Handles an event.
+// Handles an event, and then those that its callbacks send. From a callback, it only queues it.
 export fn Machine.send(edit self, event: Int) -> Status {
-  if @engine is none { return :in_callback }
   if not @is_running { return :not_running }
+  if @engine is none {
+    @queue.push_back(event)
+    return :queued
+  }
 
   var engine = @take_engine()
   is_taken = engine.step(event, edit self)
+  status = @settle(edit engine)
   @engine = engine
-  if is_taken { :ok } else { :ignored }
+  if status is :ok and not is_taken { :ignored } else { status }
 }
 
 // Leaves every active state. Call this before dropping a machine, which runs no exit actions.
@@ -93,10 +120,26 @@ export fn Machine.stop(edit self) -> Status {
   if not @is_running { return :not_running }
 
   var engine = @take_engine()
-  @is_running = false
-  engine.stop(edit self)
+  @halt(edit engine)
   @engine = engine
   :ok
+}
+
+// Takes the steps that the last one has led to, until there are no more.
+fn Machine.settle(edit self, edit engine: Engine) -> Status {
+  for _ in 0..=Int(@max_steps) {
+    event = @queue.pop_front() else return :ok
+    _ = engine.step(event, edit self)
+  }
+
+  @halt(edit engine)
+  :runaway
+}
+
+fn Machine.halt(edit self, edit engine: Engine) {
+  @is_running = false
+  @queue.clear()
+  engine.stop(edit self)
 }
 
 fn Machine.take_engine(edit self) -> Engine {

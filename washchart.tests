@@ -15,6 +15,9 @@ const paused = 11
 // Events.
 const go = 1
 const pause = 2
+const resume = 3
+
+const max_steps = 4
 
 fn washer_states(initial: Int = idle) -> List<State> {
   [
@@ -48,7 +51,7 @@ fn stay_on(event: Int, source: Int, action: Int) -> Transition {
   Transition { source, event, action, move: :stay }
 }
 
-type Call = start | stop
+type Call = start | stop | send(Int)
 
 // Firmware that writes down its callbacks, as "+fill" for an entry, "-fill" for an exit, "1?" for a
 // guard and "1!" for an action.
@@ -85,6 +88,7 @@ fn Recorder.note(edit self, note: Str, edit machine: Machine) {
     status = match call {
       :start => machine.start()
       :stop => machine.stop()
+      :send(event) => machine.send(event)
     }
 
     @notes.push("({status.name})")
@@ -106,7 +110,7 @@ fn Machine.active_names(self) -> Text {
 
 // Returns a machine that's tumbling left and heating. The test's Recorder doesn't see it start.
 fn washing(transitions: [Transition], context: Context) -> Machine {
-  var machine = Machine.new(washing_states(), transitions, context)
+  var machine = Machine.new(washing_states(), transitions, max_steps, context)
   with Firmware = Recorder {} { _ = machine.start() }
   machine
 }
@@ -114,7 +118,7 @@ fn washing(transitions: [Transition], context: Context) -> Machine {
 with Firmware = Recorder {}
 
 test "starting enters the initial states, outermost first" (context: Context) {
-  var machine = Machine.new(washing_states(), [], context)
+  var machine = Machine.new(washing_states(), [], max_steps, context)
   expect machine.active_names() == "" and Firmware.story() == ""
   expect machine.start() == :ok
   expect Firmware.story() == "+washer +cycle +wash +drum +left +heater +heating"
@@ -124,7 +128,7 @@ test "starting enters the initial states, outermost first" (context: Context) {
 }
 
 test "stopping leaves every state once, innermost first" (context: Context) {
-  var machine = Machine.new(washing_states(), [], context)
+  var machine = Machine.new(washing_states(), [], max_steps, context)
   _ = machine.start()
   _ = Firmware.story()
   expect machine.stop() == :ok
@@ -134,7 +138,7 @@ test "stopping leaves every state once, innermost first" (context: Context) {
 }
 
 test "a running machine isn't started twice, but a stopped one can start again" (context: Context) {
-  var machine = Machine.new(washer_states(), [], context)
+  var machine = Machine.new(washer_states(), [], max_steps, context)
   expect machine.stop() == :not_running
   expect machine.start() == :ok and machine.start() == :already_running
   expect machine.stop() == :ok and machine.start() == :ok
@@ -144,7 +148,7 @@ test "a running machine isn't started twice, but a stopped one can start again" 
 test "a callback can't start or stop its machine" (context: Context) {
   call = each(Call.start, Call.stop)
   Firmware.calls = [("+washer", call), ("-idle", call)]
-  var machine = Machine.new(washer_states(), [], context)
+  var machine = Machine.new(washer_states(), [], max_steps, context)
   expect machine.start() == :ok and machine.stop() == :ok
   expect Firmware.story() == "+washer (in_callback) +idle -idle (in_callback) -washer"
 }
@@ -165,7 +169,7 @@ test "an event that no active state takes changes nothing" (context: Context) {
 }
 
 test "a target deep in one region starts the others in their initial states" (context: Context) {
-  var machine = Machine.new(washer_states(), [on(go, idle, holding)], context)
+  var machine = Machine.new(washer_states(), [on(go, idle, holding)], max_steps, context)
   _ = machine.start()
   _ = machine.send(go)
   expect Firmware.story() == "+washer +idle -idle +cycle +wash +drum +left +heater +holding"
@@ -221,4 +225,56 @@ test "each region takes its own transition, after all guards are asked" (context
 test "an inner state can keep an event from an outer one" (context: Context) {
   var machine = washing([on(pause, cycle, paused), stay_on(pause, heating, 0)], context)
   expect machine.send(pause) == :ok and Firmware.story() == ""
+}
+
+test "an event that's sent from any callback waits for the step to finish" (context: Context) {
+  step = "1? -left 2! +right -heating +holding"
+  cue = each("1?", "-left", "2!", "+right")
+  Firmware.calls = [(cue, :send(pause))]
+  transitions = [
+    on(go, left, right, guard: 1, action: 2),
+    on(go, heating, holding),
+    stay_on(pause, cycle, 9),
+  ]
+  var machine = washing(transitions, context)
+  expect machine.send(go) == :ok
+  expect Firmware.story() == step.replace(cue, "{cue} (queued)") + " 9!"
+}
+
+test "waiting events are handled oldest first" (context: Context) {
+  Firmware.calls = [("+washer", :send(1)), ("+idle", :send(2)), ("1!", :send(3))]
+  transitions = [stay_on(3, idle, 3), stay_on(2, idle, 2), stay_on(1, idle, 1)]
+  var machine = Machine.new(washer_states(), transitions, max_steps, context)
+  expect machine.start() == :ok
+  expect Firmware.story() == "+washer (queued) +idle (queued) 1! (queued) 2! 3!"
+}
+
+test "a guard's event is handled even if the guard fails" (context: Context) {
+  Firmware.calls = [("1?", :send(pause))]
+  Firmware.failing_guards = [1]
+  var machine = washing([on(go, left, right, guard: 1), stay_on(pause, cycle, 9)], context)
+  expect machine.send(go) == :ignored and Firmware.story() == "1? (queued) 9!"
+}
+
+test "a machine that's stopping takes no events" (context: Context) {
+  Firmware.calls = [("-idle", :send(go))]
+  var machine = Machine.new(washer_states(), [on(go, washer, cycle)], max_steps, context)
+  expect machine.start() == :ok and machine.stop() == :ok and machine.start() == :ok
+  expect Firmware.story() == "+washer +idle -idle (not_running) -washer +washer +idle"
+}
+
+test "a machine may take max_steps by itself, and no more" (context: Context) {
+  count = each(max_steps, max_steps + 1)
+  for _ in 0..count { Firmware.calls.push(("1!", :send(pause))) }
+  var machine = washing([stay_on(go, cycle, 1)], context)
+  expect machine.send(go) == if count == max_steps { :ok } else { :runaway }
+}
+
+test "a runaway leaves every state, and its events are forgotten" (context: Context) {
+  Firmware.calls = [("1!", :send(go)), ("1!", :send(go))]
+  var machine = washing([stay_on(go, cycle, 1)], context)
+  expect machine.send(go) == :runaway
+  expect Firmware.story().ends_with("(queued) -heating -heater -left -drum -wash -cycle -washer")
+  expect machine.send(go) == :not_running
+  expect machine.start() == :ok and not Firmware.story().contains("1!")
 }

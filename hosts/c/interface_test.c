@@ -4,8 +4,9 @@
 #include "washchart_rows.h"
 
 enum { ROOT, WASH, DRUM, HEATER, DRAIN };
-enum { NEXT = 1 };
+enum { NEXT = 1, AGAIN };
 enum { IS_CLEAN = 7, BEEP };
+enum { MAX_STEPS = 10 };
 
 static const washchart_State states[] = {
   [ROOT] = WC_NESTED("root", ROOT, WASH),
@@ -17,6 +18,7 @@ static const washchart_State states[] = {
 
 static const washchart_Transition transitions[] = {
   {WC_ON(WASH, NEXT), WC_TO(DRAIN), .guard = IS_CLEAN, .action = BEEP},
+  {WC_ON(DRAIN, AGAIN), WC_TO(WASH)},
 };
 
 // Each machine's context, in which the callbacks write "+2" for an entry, "-2" for an exit, "?7"
@@ -24,6 +26,7 @@ static const washchart_Transition transitions[] = {
 typedef struct {
   char story[200];
   bool is_clean;
+  bool action_sends_again;
 } Recorder;
 
 static void note(washchart_Machine *machine, char sign, int64_t number) {
@@ -57,12 +60,16 @@ bool washchart_Firmware_check_guard(washchart_Machine *machine, int64_t guard) {
 }
 
 void washchart_Firmware_run_action(washchart_Machine *machine, int64_t action) {
+  Recorder *recorder = washchart_Machine_context(machine);
   note(machine, '!', action);
+  if (recorder->action_sends_again) {
+    CHECK(washchart_Machine_send(machine, AGAIN) == washchart_Status_queued);
+  }
 }
 
 static washchart_Machine new_machine(Recorder *recorder) {
   washchart_MachineOrFault made =
-      washchart_Machine_new(WC_STATES(states), WC_TRANSITIONS(transitions), recorder);
+      washchart_Machine_new(WC_STATES(states), WC_TRANSITIONS(transitions), MAX_STEPS, recorder);
   CHECK(made.kind == washchart_MachineOrFault_ok);
   return made.ok;
 }
@@ -96,13 +103,24 @@ static void test_a_guard_decides(void) {
   washchart_drop_Machine(&machine);
 }
 
+static void test_an_event_from_a_callback_waits(void) {
+  Recorder recorder = {.is_clean = true, .action_sends_again = true};
+  washchart_Machine machine = new_machine(&recorder);
+  washchart_Machine_start(&machine);
+  CHECK(saw(&recorder, "+0+1+2+3"));
+
+  CHECK(washchart_Machine_send(&machine, NEXT) == washchart_Status_ok);
+  CHECK(saw(&recorder, "?7-3-2-1!8+4" "-4+1+2+3"));
+  washchart_drop_Machine(&machine);
+}
+
 static void test_a_row_that_was_left_out_is_explained(void) {
   static const washchart_State gapped[] = {
     [ROOT] = WC_NESTED("root", ROOT, DRUM),
     [DRUM] = WC_SIMPLE("drum", ROOT),
   };
   washchart_MachineOrFault made =
-      washchart_Machine_new(WC_STATES(gapped), WC_TRANSITIONS(transitions), NULL);
+      washchart_Machine_new(WC_STATES(gapped), WC_TRANSITIONS(transitions), MAX_STEPS, NULL);
   CHECK(made.kind == washchart_MachineOrFault_failed);
   CHECK(made.failed.problem == washchart_Problem_unnamed_state && made.failed.row == WASH);
 
@@ -115,5 +133,6 @@ static void test_a_row_that_was_left_out_is_explained(void) {
 int main(void) {
   test_two_machines_keep_apart();
   test_a_guard_decides();
+  test_an_event_from_a_callback_waits();
   test_a_row_that_was_left_out_is_explained();
 }
