@@ -38,6 +38,8 @@ pub type Status =
   | already_running
   // A callback can't make this call. Nothing was done.
   | in_callback
+  // The elapsed time was negative. Nothing was done.
+  | negative_time
   // The machine took more than its max_steps, so it has left every state and stopped.
   | runaway
 
@@ -59,7 +61,7 @@ pub type Machine {
 const reserved_events = 64
 
 // Checks the tables and makes a machine, which isn't running yet. They aren't needed afterward.
-// `max_steps` is how many steps it may take by itself in a row, before it counts as a runaway.
+// `max_steps` is how many steps it may take by itself with no time passing. One more is a runaway.
 export fn Machine.new(
   states: [State],
   transitions: [Transition],
@@ -108,10 +110,29 @@ export fn Machine.send(edit self, event: Int) -> Status {
   }
 
   var engine = @take_engine()
-  is_taken = engine.step(event, edit self)
+  is_taken = engine.step(:event(event), edit self)
   status = @settle(edit engine)
   @engine = engine
   if status is :ok and not is_taken { :ignored } else { status }
+}
+
+// Tells the machine how many milliseconds have passed since the last such call. Timers go off in
+// order, each at its own moment, however long that was.
+export fn Machine.advance(edit self, elapsed_ms: Int) -> Status {
+  if @engine is none { return :in_callback }
+  if not @is_running { return :not_running }
+  if elapsed_ms < 0 { return :negative_time }
+
+  var engine = @take_engine()
+  var remaining = elapsed_ms, status = Status.ok
+  loop {
+    remaining -= engine.wait(remaining)
+    status = @settle(edit engine)
+    if remaining == 0 or status is :runaway { break }
+  }
+
+  @engine = engine
+  status
 }
 
 // Leaves every active state. Call this before dropping a machine, which runs no exit actions.
@@ -125,11 +146,14 @@ export fn Machine.stop(edit self) -> Status {
   :ok
 }
 
-// Takes the steps that the last one has led to, until there are no more.
+// Handles the waiting events, and then the timers that have run out, until there are no more.
 fn Machine.settle(edit self, edit engine: Engine) -> Status {
   for _ in 0..=Int(@max_steps) {
-    event = @queue.pop_front() else return :ok
-    _ = engine.step(event, edit self)
+    if @queue.pop_front() is some(event) {
+      _ = engine.step(:event(event), edit self)
+    } else if not engine.step(:timers, edit self) and @queue.is_empty() {
+      return :ok
+    }
   }
 
   @halt(edit engine)

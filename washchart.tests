@@ -1,3 +1,5 @@
+import ./chart/routes { Move }
+
 // The numbers of the states in the chart that most tests use.
 const washer = 0
 const idle = 1
@@ -16,6 +18,7 @@ const paused = 11
 const go = 1
 const pause = 2
 const resume = 3
+const skip_to_wash = 4
 
 const max_steps = 4
 
@@ -44,14 +47,22 @@ fn washing_states() -> List<State> {
 }
 
 fn on(event: Int, source: Int, target: Int, guard: Int = 0, action: Int = 0) -> Transition {
-  Transition { source, event, guard, action, target }
+  Transition { source, trigger: :event(event), guard, action, target }
 }
 
 fn stay_on(event: Int, source: Int, action: Int) -> Transition {
-  Transition { source, event, action, move: :stay }
+  Transition { source, trigger: :event(event), action, move: :stay }
 }
 
-type Call = start | stop | send(Int)
+fn after(ms: Int, source: Int, target: Int, guard: Int = 0) -> Transition {
+  Transition { source, trigger: :after_ms(ms), guard, target }
+}
+
+fn stay_after(ms: Int, source: Int, action: Int) -> Transition {
+  Transition { source, trigger: :after_ms(ms), action, move: :stay }
+}
+
+type Call = start | stop | advance | send(Int)
 
 // Firmware that writes down its callbacks, as "+fill" for an entry, "-fill" for an exit, "1?" for a
 // guard and "1!" for an action.
@@ -88,6 +99,7 @@ fn Recorder.note(edit self, note: Str, edit machine: Machine) {
     status = match call {
       :start => machine.start()
       :stop => machine.stop()
+      :advance => machine.advance(1)
       :send(event) => machine.send(event)
     }
 
@@ -108,10 +120,14 @@ fn Machine.active_names(self) -> Text {
     .join(" ")
 }
 
-// Returns a machine that's tumbling left and heating. The test's Recorder doesn't see it start.
+// Returns a machine that's tumbling left and heating. The test's Recorder doesn't see it get there.
 fn washing(transitions: [Transition], context: Context) -> Machine {
-  var machine = Machine.new(washing_states(), transitions, max_steps, context)
-  with Firmware = Recorder {} { _ = machine.start() }
+  all = transitions + [on(skip_to_wash, idle, wash)]
+  var machine = Machine.new(washer_states(), all, max_steps, context)
+  with Firmware = Recorder {} {
+    expect machine.start() == :ok and machine.send(skip_to_wash) == :ok
+  }
+
   machine
 }
 
@@ -145,8 +161,8 @@ test "a running machine isn't started twice, but a stopped one can start again" 
   expect Firmware.story() == "+washer +idle -idle -washer +washer +idle"
 }
 
-test "a callback can't start or stop its machine" (context: Context) {
-  call = each(Call.start, Call.stop)
+test "a callback can't start, stop or advance its machine" (context: Context) {
+  call = each(Call.start, Call.stop, Call.advance)
   Firmware.calls = [("+washer", call), ("-idle", call)]
   var machine = Machine.new(washer_states(), [], max_steps, context)
   expect machine.start() == :ok and machine.stop() == :ok
@@ -277,4 +293,120 @@ test "a runaway leaves every state, and its events are forgotten" (context: Cont
   expect Firmware.story().ends_with("(queued) -heating -heater -left -drum -wash -cycle -washer")
   expect machine.send(go) == :not_running
   expect machine.start() == :ok and not Firmware.story().contains("1!")
+}
+
+// A chart that `go` moves on to tumbling right and holding, and that resumes as it's told.
+fn pausable(target: Int, move: Move) -> List<Transition> {
+  [
+    on(go, left, right),
+    on(go, heating, holding),
+    on(pause, cycle, paused),
+    Transition { ..on(resume, paused, target), move },
+  ]
+}
+
+test "history goes back as deep as the transition says" (context: Context) {
+  (target, move, story) = each(
+    (cycle, Move.deep_history, "+cycle +wash +drum +right +heater +holding"),
+    (cycle, Move.shallow_history, "+cycle +wash +drum +left +heater +heating"),
+    (cycle, Move.fresh, "+cycle +fill"),
+    (heater, Move.deep_history, "+cycle +wash +drum +left +heater +holding"),
+    (wash, Move.shallow_history, "+cycle +wash +drum +left +heater +heating"),
+  )
+  var machine = washing(pausable(target, move), context)
+  expect machine.send(go) == :ok and machine.send(pause) == :ok
+  _ = Firmware.story()
+  expect machine.send(resume) == :ok and Firmware.story() == "-paused {story}"
+}
+
+test "a state that has no history yet starts afresh" (context: Context) {
+  move = each(Move.shallow_history, Move.deep_history)
+  transitions = [Transition { ..on(go, idle, wash), move }]
+  var machine = Machine.new(washer_states(), transitions, max_steps, context)
+  expect machine.start() == :ok and machine.send(go) == :ok
+  expect machine.active_names() == "washer cycle wash drum left heater heating"
+}
+
+test "starting again forgets all history" (context: Context) {
+  transitions = pausable(wash, :deep_history) + [on(go, idle, wash), on(pause, idle, paused)]
+  var machine = Machine.new(washer_states(), transitions, max_steps, context)
+  expect machine.start() == :ok and machine.send(go) == :ok and machine.send(go) == :ok
+  expect machine.stop() == :ok and machine.start() == :ok
+  expect machine.send(pause) == :ok and machine.send(resume) == :ok
+  expect machine.active_names() == "washer cycle wash drum left heater heating"
+}
+
+test "a timer goes off at its time, and not before" (context: Context) {
+  var machine = washing([after(100, left, right)], context)
+  expect machine.advance(99) == :ok and Firmware.story() == ""
+  expect machine.advance(-1) == :negative_time
+  expect machine.advance(1) == :ok and Firmware.story() == "-left +right"
+  expect machine.stop() == :ok and machine.advance(1) == :not_running
+}
+
+test "one long wait runs every timer in order" (context: Context) {
+  transitions = [after(30, left, right), after(20, right, left), after(70, heating, holding)]
+  var machine = washing(transitions, context)
+  expect machine.advance(129) == :ok
+  expect Firmware.story() == "-left +right -right +left -heating +holding -left +right -right +left"
+  expect machine.advance(1) == :ok and Firmware.story() == "-left +right"
+}
+
+test "the longest delay and the longest wait don't overflow" (context: Context) {
+  var machine = washing([after(Int.max_value(), left, right)], context)
+  expect machine.advance(1) == :ok and Firmware.story() == ""
+  for _ in 0..2 { expect machine.advance(Int.max_value()) == :ok }
+  expect Firmware.story() == "-left +right"
+}
+
+test "a pause stops the timers, and history gives back what they had left" (context: Context) {
+  (move, story) =
+    each((Move.deep_history, "1! 2! 3!"), (Move.shallow_history, "1! 2!"), (Move.fresh, ""))
+  timed = [stay_after(100, cycle, 1), stay_after(101, wash, 2), stay_after(102, heating, 3)]
+  var machine = washing(pausable(cycle, move) + timed, context)
+  expect machine.advance(60) == :ok and machine.send(pause) == :ok
+  expect machine.advance(5000) == :ok and machine.send(resume) == :ok
+  _ = Firmware.story()
+  expect machine.advance(39) == :ok and Firmware.story() == ""
+  expect machine.advance(3) == :ok and Firmware.story() == story
+}
+
+test "a state that timed out gets its full time again when it's resumed" (context: Context) {
+  var machine = washing(pausable(cycle, :deep_history) + [after(100, heating, paused)], context)
+  expect machine.advance(100) == :ok and machine.is_active(paused)
+  expect machine.send(resume) == :ok and machine.advance(99) == :ok and machine.is_active(heating)
+  expect machine.advance(1) == :ok and machine.is_active(paused)
+}
+
+test "a timer that stays repeats, and doesn't hold back a longer one" (context: Context) {
+  var machine = washing([stay_after(30, heating, 1), after(100, heating, holding)], context)
+  expect machine.advance(1000) == :ok and Firmware.story() == "1! 1! 1! -heating +holding"
+}
+
+test "an outer timer that loses to an inner one goes off straight after it" (context: Context) {
+  var machine = washing([after(50, wash, fill), after(50, left, right)], context)
+  expect machine.advance(50) == :ok
+  expect Firmware.story() == "-left +right -heating -heater -right -drum -wash +fill"
+}
+
+test "a timer whose guard fails waits for it, and then the next time counts" (context: Context) {
+  var machine = washing([after(10, left, right, guard: 1), after(5, right, fill)], context)
+  Firmware.failing_guards = [1]
+  expect machine.advance(10) == :ok and machine.advance(10) == :ok
+  expect Firmware.story() == "1? 1?"
+  Firmware.failing_guards = []
+  expect machine.advance(1000) == :ok and Firmware.story() == "1? -left +right"
+}
+
+test "a waiting event comes before a timer that has run out" (context: Context) {
+  Firmware.calls = [("+right", :send(pause))]
+  transitions = [on(go, left, right), after(0, right, left), stay_on(pause, cycle, 9)]
+  var machine = washing(transitions, context)
+  expect machine.send(go) == :ok
+  expect Firmware.story() == "-left +right (queued) 9! -right +left"
+}
+
+test "a loop of transitions that take no time is a runaway" (context: Context) {
+  var machine = washing([after(10, wash, fill), after(0, fill, fill)], context)
+  expect machine.advance(1000) == :runaway and machine.active_names() == ""
 }

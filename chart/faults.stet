@@ -11,6 +11,7 @@ pub type Problem =
   | bad_initial
   // These are in the table of transitions.
   | bad_source
+  | bad_delay
   | bad_target
   | crosses_regions
   | hidden_transition

@@ -3,10 +3,23 @@
 import ./faults { Fault, Problem }
 import ./tree { State, Tree, label, missing_row, root }
 
+// What sets a transition off.
+pub type Trigger =
+  // The firmware sends this event.
+  | event(Int)
+  // The source has been active for this many milliseconds. If the guard fails then, it's asked
+  // again after each step and whenever time passes.
+  | after_ms(Int)
+
 // What a transition does to the active states.
 pub type Move =
   // It enters its target, and the initial states inside that.
   | fresh
+  // It enters its target, and the child that was active when the target was last left. What's
+  // inside that child starts afresh.
+  | shallow_history
+  // It enters its target, and all that was active inside the target when that was last left.
+  | deep_history
   // It has no target, and only runs its action.
   | stay
 
@@ -14,7 +27,7 @@ pub type Move =
 pub data Transition {
   // The transition can happen while this state is active.
   source: Int,
-  event: Int,
+  trigger: Trigger,
   // A number to pass to the firmware's check_guard, or 0 for no guard.
   guard: Int = 0,
   // A number to pass to the firmware's run_action, or 0 for no action.
@@ -34,7 +47,7 @@ pub data Route {
   source: Size,
   // The source's depth.
   depth: Size,
-  event: Int,
+  trigger: Trigger,
   guard: Int,
   action: Int,
   target: Size,
@@ -55,11 +68,34 @@ pub fn compete(tree: Tree, a: Route, b: Route) -> Bool {
   tree.covers(a.reach, b.reach) or tree.covers(b.reach, a.reach)
 }
 
+// Returns whether a state that the route enters goes back to the child that it had before.
+pub fn Route.keeps_choice(self, tree: Tree, state: Size) -> Bool {
+  match @move {
+    :deep_history => tree.covers(@target, state)
+    :shallow_history => state == @target
+    :fresh | :stay => false
+  }
+}
+
+// Returns whether a state that's active once the route has been followed was entered by it, other
+// than through history.
+pub fn Route.restarts(self, tree: Tree, state: Size) -> Bool {
+  span = @span else return false
+  is_resumed = match @move {
+    :deep_history => tree.covers(@target, state)
+    :shallow_history => state == @target or tree.nodes[state].parent == @target
+    :fresh | :stay => false
+  }
+
+  span.first <= state < span.end and not is_resumed
+}
+
 // Returns a route for each transition, highest rank first.
 pub fn plan(tree: Tree, states: [State], transitions: [Transition]) -> List<Route> fails Fault {
   var routes = List<Route>()
   for row, transition in transitions {
     check_source(states, row, transition)
+    check_delay(states, row, transition)
     check_target(states, row, transition)
     routes.push(route_of(tree, states, row, transition))
   }
@@ -70,13 +106,13 @@ pub fn plan(tree: Tree, states: [State], transitions: [Transition]) -> List<Rout
 }
 
 fn route_of(tree: Tree, states: [State], row: Size, transition: Transition) -> Route fails Fault {
-  Transition { source, event, guard, action, target, move } = transition
+  Transition { source, trigger, guard, action, target, move } = transition
   depth = tree.nodes[source].depth
   stays = Route {
     row,
     source,
     depth,
-    event,
+    trigger,
     guard,
     action,
     target,
@@ -118,6 +154,12 @@ fn check_source(states: [State], row: Size, transition: Transition) fails Fault 
   }
 }
 
+fn check_delay(states: [State], row: Size, transition: Transition) fails Fault {
+  if transition.trigger is :after_ms(delay) and delay < 0 {
+    fail fault(states, row, transition, :bad_delay, "waits {delay} ms, which is less than no time")
+  }
+}
+
 fn check_target(states: [State], row: Size, transition: Transition) fails Fault {
   target = transition.target
   if not 0 <= target < states.size {
@@ -137,11 +179,11 @@ fn check_target(states: [State], row: Size, transition: Transition) fails Fault 
 
 // A row that always loses is likely to be a guarded exception that was put after its fallback.
 fn check_none_hidden(states: [State], transitions: [Transition]) fails Fault {
-  var unguarded_rows = Map<(Int, Int), Size>()
+  var unguarded_rows = Map<(Int, Trigger), Size>()
   for row, transition in transitions {
-    key = (transition.source, transition.event)
+    key = (transition.source, transition.trigger)
     if unguarded_rows.get(key) is some(earlier) {
-      why = "is hidden by transition {earlier}, which has the same source and event and no guard"
+      why = "is hidden by transition {earlier}, which has the same source and trigger and no guard"
       fail fault(states, row, transition, :hidden_transition, why)
     }
 

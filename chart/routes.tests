@@ -25,7 +25,7 @@ fn complaint(transitions: [Transition]) -> Text {
 }
 
 fn go(source: Int, target: Int, guard: Int = 0) -> Transition {
-  Transition { source, event: 1, guard, target }
+  Transition { source, trigger: :event(1), guard, target }
 }
 
 // Returns the first and last rows that a transition replaces, and its reach.
@@ -59,7 +59,7 @@ test "a wrong source or target is explained" {
   expect complaint([go(idle, wash), go(wash, number)])
     == `bad_target 1: transition 1 from state 2 "wash" `
       + "has target {number}, but the states are 0 to 6"
-  expect complaint([Transition { source: idle, event: 1 }])
+  expect complaint([Transition { source: idle, trigger: :event(1) }])
     == `bad_target 0: transition 0 from state 1 "idle" has no target. `
       + `Give it one other than the root, or make it stay`
   expect complaint([Transition { ..go(idle, wash), move: :stay }])
@@ -77,5 +77,11 @@ test "a transition that's hidden by an earlier one is explained" {
   expect complaint([go(idle, rest, guard: 1), go(idle, wash)]) == "accepted"
   expect complaint([go(idle, wash), go(idle, rest, guard: 1)])
     == `hidden_transition 1: transition 1 from state 1 "idle" is hidden by transition 0, `
-      + `which has the same source and event and no guard`
+      + `which has the same source and trigger and no guard`
+}
+
+test "a negative delay is explained" {
+  expect complaint([Transition { ..go(idle, wash), trigger: :after_ms(0) }]) == "accepted"
+  expect complaint([Transition { ..go(idle, wash), trigger: :after_ms(-1) }])
+    == `bad_delay 0: transition 0 from state 1 "idle" waits -1 ms, which is less than no time`
 }

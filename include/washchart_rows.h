@@ -15,9 +15,14 @@
 
 // Fields for a row of the table of transitions, as in {WC_ON(IDLE, START), WC_TO(FILL)}. A row has
 // one from each group, and may add `.guard` and `.action`.
-#define WC_ON(source_, event_) .source = (source_), .event = (event_)
+#define WC_ON(state, event_) \
+  .source = (state), .trigger = {.kind = washchart_Trigger_event, .event = (event_)}
+#define WC_AFTER(state, ms) \
+  .source = (state), .trigger = {.kind = washchart_Trigger_after_ms, .after_ms = (ms)}
 
 #define WC_TO(state) .target = (state), .move = washchart_Move_fresh
+#define WC_TO_SHALLOW_HISTORY(state) .target = (state), .move = washchart_Move_shallow_history
+#define WC_TO_DEEP_HISTORY(state) .target = (state), .move = washchart_Move_deep_history
 #define WC_STAY .move = washchart_Move_stay
 
 // A whole table, as washchart_Machine_new takes it. Pass the array itself, and not a pointer.

@@ -1,13 +1,14 @@
 // Where a chart is: its active states, and the child that each nested state has chosen.
 
-import /chart/routes { Span }
+import /chart/routes { Route, Span }
 import /chart/tree { Tree, root }
 import /washchart { Machine }
 import ./active { Active }
 
 pub type Position {
   pub readonly active: Active,
-  // For each nested state, the child that's active while it is.
+  // For each nested state, the child that's active while it is. Leaving a state doesn't clear this,
+  // so it's also the state's history.
   pub readonly choices: List<Size>,
 }
 
@@ -31,8 +32,9 @@ pub fn Position.leave(edit self, span: Span, edit machine: Machine) {
   @active.exit_rows(span.first, span.end, edit machine)
 }
 
-// Fills a span that has just been left, so that the target is active.
-pub fn Position.arrive(edit self, tree: Tree, span: Span, target: Size, edit machine: Machine) {
+// Fills a route's span, which has just been left, so that its target is active.
+pub fn Position.arrive(edit self, tree: Tree, route: Route, span: Span, edit machine: Machine) {
+  target = route.target
   for state in span.first..target + 1 {
     if tree.covers(state, target) { @choices[tree.nodes[state].parent] = state }
   }
@@ -40,7 +42,10 @@ pub fn Position.arrive(edit self, tree: Tree, span: Span, target: Size, edit mac
   for state in span.first..span.end {
     if not @is_called_for(tree, state) { continue }
     leads_to_target = state != target and tree.covers(state, target)
-    if not leads_to_target { @choices[state] = tree.nodes[state].initial }
+    if not leads_to_target and not route.keeps_choice(tree, state) {
+      @choices[state] = tree.nodes[state].initial
+    }
+
     @active.enter(state, edit machine)
   }
 }

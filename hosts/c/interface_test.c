@@ -19,6 +19,7 @@ static const washchart_State states[] = {
 static const washchart_Transition transitions[] = {
   {WC_ON(WASH, NEXT), WC_TO(DRAIN), .guard = IS_CLEAN, .action = BEEP},
   {WC_ON(DRAIN, AGAIN), WC_TO(WASH)},
+  {WC_AFTER(HEATER, 500), WC_STAY, .action = BEEP},
 };
 
 // Each machine's context, in which the callbacks write "+2" for an entry, "-2" for an exit, "?7"
@@ -114,6 +115,17 @@ static void test_an_event_from_a_callback_waits(void) {
   washchart_drop_Machine(&machine);
 }
 
+static void test_time_passes(void) {
+  Recorder recorder = {0};
+  washchart_Machine machine = new_machine(&recorder);
+  washchart_Machine_start(&machine);
+
+  CHECK(washchart_Machine_advance(&machine, -1) == washchart_Status_negative_time);
+  CHECK(washchart_Machine_advance(&machine, 1499) == washchart_Status_ok);
+  CHECK(saw(&recorder, "+0+1+2+3!8!8"));
+  washchart_drop_Machine(&machine);
+}
+
 static void test_a_row_that_was_left_out_is_explained(void) {
   static const washchart_State gapped[] = {
     [ROOT] = WC_NESTED("root", ROOT, DRUM),
@@ -134,5 +146,6 @@ int main(void) {
   test_two_machines_keep_apart();
   test_a_guard_decides();
   test_an_event_from_a_callback_waits();
+  test_time_passes();
   test_a_row_that_was_left_out_is_explained();
 }

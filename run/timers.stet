@@ -1,0 +1,48 @@
+// The time that each timed transition still has to wait. A timer only runs while its source is
+// active, so one that's interrupted keeps what it had left.
+
+import /chart/routes { Route }
+import /chart/tree { Tree }
+
+pub type Timers {
+  // In milliseconds, at each route's position. It's always 0 for a route that waits for an event.
+  pub readonly left: List<Int>,
+}
+
+pub fn Timers.new(routes: [Route]) -> Timers { Timers { left: routes.map(full_time) } }
+
+fn full_time(route: Route) -> Int {
+  match route.trigger {
+    :after_ms(delay) => delay
+    :event(_) => 0
+  }
+}
+
+pub fn Timers.restart_all(edit self, routes: [Route]) {
+  for at, route in routes { @left[at] = full_time(route) }
+}
+
+// Call this once the route at `taken` has been followed. It restarts the timers of the states that
+// were entered afresh. The route's own restarts too, or it would go off again at once if its source
+// stayed active or was resumed.
+pub fn Timers.restart_after(edit self, tree: Tree, routes: [Route], taken: Size, active: [Bool]) {
+  for at, route in routes {
+    if at == taken or (active[route.source] and routes[taken].restarts(tree, route.source)) {
+      @left[at] = full_time(route)
+    }
+  }
+}
+
+// Lets up to `limit` milliseconds pass, but stops when a timer runs out. Returns how many passed.
+pub fn Timers.run(edit self, routes: [Route], active: [Bool], limit: Int) -> Int {
+  var passed = limit
+  for at, route in routes {
+    if active[route.source] and 0 < @left[at] < passed { passed = @left[at] }
+  }
+
+  for at, route in routes {
+    if active[route.source] and @left[at] > 0 { @left[at] -= passed }
+  }
+
+  passed
+}
