@@ -15,3 +15,10 @@ compile() {
 
 compile interface_test hosts/c/interface_test.c
 dist/interface_test
+
+compile wash_program_test hosts/c/wash_program_test.c hosts/c/wash_program.c hosts/c/hardware.c
+dist/wash_program_test
+
+compile demo hosts/c/demo.c hosts/c/wash_program.c hosts/c/hardware.c
+dist/demo > dist/demo.txt
+grep -q 'The load is done' dist/demo.txt

@@ -1,0 +1,158 @@
+#include "wash_program.h"
+#include <stdio.h>
+#include "check.h"
+
+enum { MAX_STEPS = 16, MAX_REDISTRIBUTIONS = 3 };
+enum { WASH_CELSIUS = 60, TUMBLE_RPM = 45, SPIN_RPM = 1000 };
+
+// Guards and actions begin at 1, since 0 means none.
+enum { IS_DOOR_SHUT = 1, IS_FULL, IS_EMPTY, IS_HOT, HAS_COOLED, MAY_REDISTRIBUTE, IS_SAFE_TO_OPEN };
+enum { NEW_LOAD = 1, REDISTRIBUTED, SHOW_DONE, SOUND_ALARM };
+
+static const washchart_State states[STATE_COUNT] = {
+  [WASHER]       = WC_NESTED("washer", WASHER, IDLE),
+  [IDLE]         = WC_SIMPLE("idle", WASHER),
+  [LOCKED]       = WC_NESTED("locked", WASHER, CYCLE),
+  [CYCLE]        = WC_NESTED("cycle", LOCKED, FILL),
+  [FILL]         = WC_SIMPLE("fill", CYCLE),
+  [WASH]         = WC_PARALLEL("wash", CYCLE),
+  [DRUM]         = WC_NESTED("drum", WASH, LEFT),
+  [LEFT]         = WC_SIMPLE("left", DRUM),
+  [LEFT_REST]    = WC_SIMPLE("left rest", DRUM),
+  [RIGHT]        = WC_SIMPLE("right", DRUM),
+  [RIGHT_REST]   = WC_SIMPLE("right rest", DRUM),
+  [HEATER]       = WC_NESTED("heater", WASH, HEATING),
+  [HEATING]      = WC_SIMPLE("heating", HEATER),
+  [HOLDING]      = WC_SIMPLE("holding", HEATER),
+  [DRAIN]        = WC_SIMPLE("drain", CYCLE),
+  [RINSE]        = WC_NESTED("rinse", CYCLE, RINSE_FILL),
+  [RINSE_FILL]   = WC_SIMPLE("rinse fill", RINSE),
+  [RINSE_TUMBLE] = WC_SIMPLE("rinse tumble", RINSE),
+  [RINSE_DRAIN]  = WC_SIMPLE("rinse drain", RINSE),
+  [SPIN]         = WC_SIMPLE("spin", CYCLE),
+  [REDISTRIBUTE] = WC_SIMPLE("redistribute", CYCLE),
+  [PAUSED]       = WC_SIMPLE("paused", LOCKED),
+  [EMPTYING]     = WC_SIMPLE("emptying", LOCKED),
+};
+
+static const washchart_Transition transitions[] = {
+  // The attendant's buttons.
+  {WC_ON(IDLE, START), WC_TO(LOCKED), .guard = IS_DOOR_SHUT, .action = NEW_LOAD},
+  {WC_ON(CYCLE, PAUSE), WC_TO(PAUSED)},
+  {WC_ON(PAUSED, RESUME), WC_TO_DEEP_HISTORY(CYCLE)},
+  {WC_ON(LOCKED, CANCEL), WC_TO(EMPTYING)},
+
+  // The cycle. A guard after 0 ms means "as soon as".
+  {WC_AFTER(FILL, 0), WC_TO(WASH), .guard = IS_FULL},
+  {WC_AFTER(WASH, 15 * MINUTE), WC_TO(DRAIN)},
+  {WC_AFTER(DRAIN, 0), WC_TO(RINSE), .guard = IS_EMPTY},
+  {WC_AFTER(RINSE_FILL, 0), WC_TO(RINSE_TUMBLE), .guard = IS_FULL},
+  {WC_AFTER(RINSE_TUMBLE, 3 * MINUTE), WC_TO(RINSE_DRAIN)},
+  {WC_AFTER(RINSE_DRAIN, 0), WC_TO(SPIN), .guard = IS_EMPTY},
+  {WC_AFTER(SPIN, 4 * MINUTE), WC_TO(EMPTYING), .action = SHOW_DONE},
+  {WC_AFTER(EMPTYING, 0), WC_TO(IDLE), .guard = IS_SAFE_TO_OPEN},
+
+  // The wash's two regions.
+  {WC_AFTER(LEFT, 25 * SECOND), WC_TO(LEFT_REST)},
+  {WC_AFTER(LEFT_REST, 5 * SECOND), WC_TO(RIGHT)},
+  {WC_AFTER(RIGHT, 25 * SECOND), WC_TO(RIGHT_REST)},
+  {WC_AFTER(RIGHT_REST, 5 * SECOND), WC_TO(LEFT)},
+  {WC_AFTER(HEATING, 0), WC_TO(HOLDING), .guard = IS_HOT},
+  {WC_AFTER(HOLDING, 0), WC_TO(HEATING), .guard = HAS_COOLED},
+
+  // Trouble. The spin's own row wins while its guard passes, and after that the cycle's does.
+  {WC_ON(CYCLE, UNBALANCED), WC_TO(EMPTYING), .action = SOUND_ALARM},
+  {WC_ON(SPIN, UNBALANCED), WC_TO(REDISTRIBUTE), .guard = MAY_REDISTRIBUTE},
+  {WC_AFTER(REDISTRIBUTE, 20 * SECOND), WC_TO(SPIN), .action = REDISTRIBUTED},
+  {WC_AFTER(FILL, 5 * MINUTE), WC_TO(EMPTYING), .action = SOUND_ALARM},
+  {WC_AFTER(RINSE_FILL, 5 * MINUTE), WC_TO(EMPTYING), .action = SOUND_ALARM},
+  {WC_AFTER(HEATING, 10 * MINUTE), WC_TO(EMPTYING), .action = SOUND_ALARM},
+};
+
+// Each state's exit action switches off just what its entry action switched on.
+static void set_outputs(Hardware *hardware, int64_t state, bool is_on) {
+  switch (state) {
+    case LOCKED: hardware->door_locked = is_on; break;
+    case FILL: case RINSE_FILL: hardware->inlet_open = is_on; break;
+    case HEATING: hardware->heater_on = is_on; break;
+    case DRAIN: case RINSE_DRAIN: case EMPTYING: hardware->pump_on = is_on; break;
+    case LEFT: case REDISTRIBUTE: hardware->motor_rpm = is_on ? -TUMBLE_RPM : 0; break;
+    case RIGHT: case RINSE_TUMBLE: hardware->motor_rpm = is_on ? TUMBLE_RPM : 0; break;
+    case SPIN: hardware->motor_rpm = is_on ? SPIN_RPM : 0; break;
+  }
+}
+
+void washchart_Firmware_on_entry(washchart_Machine *machine, int64_t state) {
+  Washer *washer = washchart_Machine_context(machine);
+  set_outputs(&washer->hardware, state, true);
+  if (washer->watch) washer->watch(washer, state, true);
+
+  // This event waits until SPIN has been fully entered, so its exit action stops the motor.
+  if (state == SPIN && washer->hardware.lumps > 0) washchart_Machine_send(machine, UNBALANCED);
+}
+
+void washchart_Firmware_on_exit(washchart_Machine *machine, int64_t state) {
+  Washer *washer = washchart_Machine_context(machine);
+  set_outputs(&washer->hardware, state, false);
+  if (washer->watch) washer->watch(washer, state, false);
+}
+
+bool washchart_Firmware_check_guard(washchart_Machine *machine, int64_t guard) {
+  const Washer *washer = washchart_Machine_context(machine);
+  const Hardware *hardware = &washer->hardware;
+  switch (guard) {
+    case IS_DOOR_SHUT: return !hardware->door_open;
+    case IS_FULL: return hardware->litres >= FULL_LITRES;
+    case IS_EMPTY: return hardware->litres == 0;
+    case IS_HOT: return hardware->celsius >= WASH_CELSIUS;
+    case HAS_COOLED: return hardware->celsius < WASH_CELSIUS - 2;
+    case MAY_REDISTRIBUTE: return washer->redistributions < MAX_REDISTRIBUTIONS;
+    case IS_SAFE_TO_OPEN: return hardware->litres == 0 && hardware->drum_rpm == 0;
+  }
+  abort();  // The table has no other guards.
+}
+
+void washchart_Firmware_run_action(washchart_Machine *machine, int64_t action) {
+  Washer *washer = washchart_Machine_context(machine);
+  switch (action) {
+    case NEW_LOAD:
+      washer->redistributions = 0;
+      washer->is_done = washer->is_alarm_on = false;
+      break;
+    case REDISTRIBUTED:
+      washer->redistributions++;
+      washer->hardware.lumps--;
+      break;
+    case SHOW_DONE: washer->is_done = true; break;
+    case SOUND_ALARM: washer->is_alarm_on = true; break;
+  }
+}
+
+bool washer_switch_on(Washer *washer) {
+  washchart_MachineOrFault made =
+      washchart_Machine_new(WC_STATES(states), WC_TRANSITIONS(transitions), MAX_STEPS, washer);
+  if (made.kind == washchart_MachineOrFault_failed) {
+    fprintf(stderr, "%.*s\n", (int)made.failed.message.size, made.failed.message.data);
+    washchart_drop_Fault(&made.failed);
+    return false;
+  }
+
+  washer->machine = made.ok;
+  CHECK(washchart_Machine_start(&washer->machine) == washchart_Status_ok);
+  return true;
+}
+
+void washer_switch_off(Washer *washer) {
+  washchart_Machine_stop(&washer->machine);
+  washchart_drop_Machine(&washer->machine);
+}
+
+void washer_run(Washer *washer, int64_t ms) {
+  for (; ms > 0; ms -= TICK_MS) {
+    hardware_tick(&washer->hardware);
+    washer->clock_ms += TICK_MS;
+    CHECK(washchart_Machine_advance(&washer->machine, TICK_MS) == washchart_Status_ok);
+  }
+}
+
+const char *state_name(int64_t state) { return (const char *)states[state].name.data; }

@@ -1,0 +1,132 @@
+// Interrupts the sample program all through its cycle. The simulated hardware makes its own safety
+// checks on every tick.
+#include "check.h"
+#include "wash_program.h"
+
+// It isn't a factor of any of the program's times, so the interruptions fall all over its states.
+enum { STRIDE_MS = 7300 };
+
+static size_t allocations;
+
+static void *counted_allocate(size_t size) { return allocations++, malloc(size); }
+static void *counted_zeros(size_t size) { return allocations++, calloc(1, size); }
+static void *counted_resize(void *old, size_t size) { return allocations++, realloc(old, size); }
+
+static bool is_in(const Washer *washer, int state) {
+  return washchart_Machine_is_active(&washer->machine, state);
+}
+
+static void press(Washer *washer, int button) {
+  CHECK(washchart_Machine_send(&washer->machine, button) == washchart_Status_ok);
+}
+
+static void begin(Washer *washer, Hardware hardware) {
+  *washer = (Washer){.hardware = hardware};
+  CHECK(washer_switch_on(washer));
+  press(washer, START);
+}
+
+// Runs until the door unlocks or some time is up, and adds to the time spent in each state.
+static void run_and_time(Washer *washer, int64_t limit_ms, int64_t spent_ms[STATE_COUNT]) {
+  for (; limit_ms > 0 && !is_in(washer, IDLE); limit_ms -= TICK_MS) {
+    for (int state = 0; state < STATE_COUNT; state++) {
+      if (is_in(washer, state)) spent_ms[state] += TICK_MS;
+    }
+    washer_run(washer, TICK_MS);
+  }
+}
+
+// Runs to the end of the cycle, and expects that to leave the washer safe to open.
+static void finish(Washer *washer, int64_t spent_ms[STATE_COUNT]) {
+  run_and_time(washer, 60 * MINUTE, spent_ms);
+  CHECK(is_in(washer, IDLE) && is_all_off(&washer->hardware) && !washer->hardware.door_locked);
+  washer_run(washer, TICK_MS);
+  washer_switch_off(washer);
+}
+
+static void test_an_undisturbed_cycle(int64_t spent_ms[STATE_COUNT]) {
+  Washer washer;
+  begin(&washer, (Hardware){.lumps = 1});
+  size_t allocations_to_load = allocations;
+  finish(&washer, spent_ms);
+
+  CHECK(washer.is_done && !washer.is_alarm_on && washer.redistributions == 1);
+  CHECK(spent_ms[WASH] == 15 * MINUTE && spent_ms[LEFT] == 15 * 25 * SECOND);
+  CHECK(spent_ms[RINSE_TUMBLE] == 3 * MINUTE && spent_ms[SPIN] == 4 * MINUTE);
+  CHECK(allocations_to_load > 0 && allocations == allocations_to_load);
+}
+
+static void test_a_pause(int64_t at_ms, const int64_t usual_ms[STATE_COUNT]) {
+  Washer washer;
+  int64_t spent_ms[STATE_COUNT] = {0};
+  begin(&washer, (Hardware){.lumps = 1});
+  run_and_time(&washer, at_ms, spent_ms);
+
+  bool was_in[STATE_COUNT];
+  for (int state = 0; state < STATE_COUNT; state++) was_in[state] = is_in(&washer, state);
+  Hardware before = washer.hardware;
+  press(&washer, PAUSE);
+  CHECK(is_all_off(&washer.hardware) && washer.hardware.door_locked);
+  washer_run(&washer, 2 * MINUTE);
+
+  // Otherwise the water may have cooled enough for the program to go straight on to heating it.
+  washer.hardware.celsius = before.celsius;
+  press(&washer, RESUME);
+  for (int state = 0; state < STATE_COUNT; state++) CHECK(is_in(&washer, state) == was_in[state]);
+  CHECK(washer.hardware.heater_on == before.heater_on);
+  CHECK(washer.hardware.motor_rpm == before.motor_rpm);
+
+  finish(&washer, spent_ms);
+  CHECK(washer.is_done);
+  for (int state = CYCLE; state < PAUSED; state++) CHECK(spent_ms[state] == usual_ms[state]);
+}
+
+static void test_a_cancel(int64_t at_ms, bool is_paused_first) {
+  Washer washer;
+  int64_t spent_ms[STATE_COUNT] = {0};
+  begin(&washer, (Hardware){.lumps = 1});
+  washer_run(&washer, at_ms);
+  if (is_paused_first) press(&washer, PAUSE);
+  press(&washer, CANCEL);
+
+  CHECK(!washer.hardware.heater_on && !washer.hardware.inlet_open && !washer.hardware.motor_rpm);
+  CHECK(washchart_Machine_send(&washer.machine, RESUME) == washchart_Status_ignored);
+  finish(&washer, spent_ms);
+  CHECK(!washer.is_done && spent_ms[CYCLE] == 0);
+}
+
+static void test_trouble_sounds_the_alarm(Hardware hardware, int state, int64_t expected_ms) {
+  Washer washer;
+  int64_t spent_ms[STATE_COUNT] = {0};
+  begin(&washer, hardware);
+  finish(&washer, spent_ms);
+  CHECK(washer.is_alarm_on && !washer.is_done && spent_ms[state] == expected_ms);
+}
+
+static void test_it_wont_start_with_the_door_open(void) {
+  Washer washer = {.hardware = {.door_open = true}};
+  CHECK(washer_switch_on(&washer));
+  CHECK(washchart_Machine_send(&washer.machine, START) == washchart_Status_ignored);
+  washer_switch_off(&washer);
+}
+
+int main(void) {
+  static const washchart_Allocator counting = {
+    .allocate = counted_allocate, .allocate_zeros = counted_zeros,
+    .resize = counted_resize, .release = free,
+  };
+  washchart_use_allocator(&counting);
+
+  int64_t usual_ms[STATE_COUNT] = {0};
+  test_an_undisturbed_cycle(usual_ms);
+  for (int64_t at_ms = 0; at_ms < usual_ms[CYCLE]; at_ms += STRIDE_MS) {
+    test_a_pause(at_ms, usual_ms);
+    test_a_cancel(at_ms, false);
+    test_a_cancel(at_ms, true);
+  }
+
+  test_trouble_sounds_the_alarm((Hardware){.heater_broken = true}, HEATING, 10 * MINUTE);
+  test_trouble_sounds_the_alarm((Hardware){.mains_dry = true}, FILL, 5 * MINUTE);
+  test_trouble_sounds_the_alarm((Hardware){.lumps = 9}, REDISTRIBUTE, 3 * 20 * SECOND);
+  test_it_wont_start_with_the_door_open();
+}
