@@ -25,23 +25,110 @@ pub const root = 0
 pub data Node { kind: Kind, parent: Size, initial: Size, end: Size, depth: Size }
 
 pub type Tree { pub readonly nodes: List<Node> }
+  claim @nodes.size > 0 and @nodes[root].end == @nodes.size
+  claim every row, node in @nodes { node.parent <= row < node.end <= @nodes.size }
+  claim every row in 1..@nodes.size {
+    parent = @nodes[row].parent
+    parent < row < @nodes[parent].end and @nodes[row].depth == @nodes[parent].depth + 1
+  }
+  // A state's rows hold nothing but its children and their rows.
+  claim every outer, node in @nodes {
+    every inner in outer + 1..node.end {
+      outer <= @nodes[inner].parent and @nodes[inner].end <= node.end
+    }
+  }
+  claim every row, node in @nodes {
+    if node.kind is :nested { @has_child(row, node.initial) }
+  }
+
+pub spec fn Tree.has_child(self, parent: Int, child: Int) -> Bool {
+  0 < child < @nodes.size and @nodes[child].parent == parent
+}
+
+// What a table of states has to be, in order to run.
+spec fn is_sound(states: [State]) -> Bool {
+  states.size > 0
+    and (every row in 0..states.size { has_name_and_parent(states, row) })
+    and (every row in 1..states.size { follows_its_parent(states, row) })
+    and (every row in 0..states.size { fits_its_kind(states, row) })
+}
+
+spec fn has_name_and_parent(states: [State], row: Int) -> Bool {
+  require 0 <= row < states.size
+
+  states[row].name.size > 0 and 0 <= states[row].parent < max(row, 1)
+}
+
+// Only the parent's other descendants come between the two.
+spec fn follows_its_parent(states: [State], row: Int) -> Bool {
+  require 0 <= row < states.size
+
+  every between in 0..row {
+    if between > states[row].parent { states[between].parent >= states[row].parent }
+  }
+}
+
+spec fn fits_its_kind(states: [State], row: Int) -> Bool {
+  require 0 <= row < states.size
+
+  initial = states[row].initial
+  has_children = row + 1 < states.size and states[row + 1].parent == row
+  match states[row].kind {
+    :simple => not has_children and initial == 0
+    :parallel => has_children and initial == 0
+    :nested => has_children and 0 < initial < states.size and states[initial].parent == row
+  }
+}
 
 pub fn Tree.new(states: [State]) -> Tree fails Fault {
+  claim succeeds == is_sound(states)
+  claim if succeeds {
+    result.nodes.size == states.size and every row, state in states {
+      node = result.nodes[row]
+      node.kind == state.kind and node.parent == state.parent and node.initial == state.initial
+    }
+  }
+
   if states.is_empty() {
     message = "the table of states is empty. It needs a root in row 0"
     fail Fault { problem: :no_states, row: root, message }
   }
 
-  for row in 0..states.size { check_name_and_parent(states, row) }
-  ends = find_ends(states)
-  for row in 1..states.size { check_order(states, ends, row) }
   for row in 0..states.size {
+    invariant every done in 0..row { has_name_and_parent(states, done) }
+
+    check_name_and_parent(states, row)
+  }
+
+  ends = find_ends(states)
+  for row in 1..states.size {
+    invariant every done in 1..row {
+      follows_its_parent(states, done) and done < ends[states[done].parent]
+    }
+
+    check_order(states, ends, row)
+  }
+
+  for row in 0..states.size {
+    invariant every done in 0..row { fits_its_kind(states, done) }
+
     check_kind(states, row, has_children: ends[row] > row + 1)
     check_initial(states, row)
   }
 
   var nodes = List<Node>()
   for row, state in states {
+    invariant nodes.size == row
+    invariant every done, node in nodes {
+      node.kind == states[done].kind
+        and node.parent == states[done].parent
+        and node.initial == states[done].initial
+        and node.end == ends[done]
+    }
+
+    invariant every done, node in nodes { node.depth <= done }
+    invariant every done in 1..row { nodes[done].depth == nodes[nodes[done].parent].depth + 1 }
+
     depth = if row == root { 0 } else { nodes[state.parent].depth + 1 }
     nodes.push(Node {
       kind: state.kind,
@@ -60,14 +147,33 @@ pub fn Tree.covers(self, outer: Size, inner: Size) -> Bool { outer <= inner < @n
 
 // For each state, finds the first row after it that isn't inside it.
 fn find_ends(states: [State]) -> List<Size> {
+  claim result.size == states.size
+  claim every row, end in result { ends_at(states, row, end) }
+
   var ends: List<Size> = List.filled(states.size, states.size)
   for row in reverse 0..states.size {
+    invariant ends.size == states.size
+    invariant every done in row..states.size { ends_at(states, done, ends[done]) }
+
     var end = row + 1
-    while end < states.size and states[end].parent >= row { end = ends[end] }
+    while end < states.size and states[end].parent >= row {
+      invariant row < end <= states.size
+      invariant every inner in row + 1..end { states[inner].parent >= row }
+      decreases states.size - end
+
+      end = ends[end]
+    }
+
     ends[row] = end
   }
 
   ends
+}
+
+spec fn ends_at(states: [State], row: Int, end: Int) -> Bool {
+  0 <= row < end <= states.size
+    and (every inner in row + 1..end { states[inner].parent >= row })
+    and (end == states.size or states[end].parent < row)
 }
 
 fn check_name_and_parent(states: [State], row: Size) fails Fault {
