@@ -41,6 +41,15 @@ pub data Transition {
 // one of its regions.
 pub data Span { scope: Size, first: Size, end: Size }
 
+pub spec fn Span.fits(self, tree: Tree) -> Bool {
+  @scope < tree.nodes.size
+    and if tree.nodes[@scope].kind is :parallel {
+      tree.has_child(@scope, @first) and @end == tree.nodes[@first].end
+    } else {
+      @first == @scope + 1 and @end == tree.nodes[@scope].end
+    }
+}
+
 // A transition that has been checked.
 pub data Route {
   row: Size,
@@ -56,6 +65,38 @@ pub data Route {
   span: Span?,
   // The innermost state that covers both the source and the span.
   reach: Size,
+}
+
+pub spec fn Route.fits(self, tree: Tree) -> Bool {
+  @reach < tree.nodes.size
+    and @target < tree.nodes.size
+    and @reach <= @source < tree.nodes[@reach].end
+    and @depth == tree.nodes[@source].depth
+    and (if @trigger is :after_ms(delay) { delay >= 0 })
+    and (@span is none) == (@move is :stay)
+    and if @span is some(span) {
+      span.fits(tree)
+        and span.first <= @target < span.end
+        and span.scope <= @source < tree.nodes[span.scope].end
+        and @reach <= span.first
+        and span.end <= tree.nodes[@reach].end
+    }
+}
+
+spec fn Route.stands_for(self, transition: Transition) -> Bool {
+  @source == transition.source
+    and @trigger == transition.trigger
+    and @guard == transition.guard
+    and @action == transition.action
+    and @target == transition.target
+    and @move == transition.move
+}
+
+// Inner sources come first, and ties are in the order of the table.
+pub spec fn is_ranked(routes: [Route]) -> Bool {
+  every later, b in routes {
+    every a in routes[..later] { a.depth > b.depth or (a.depth == b.depth and a.row <= b.row) }
+  }
 }
 
 // When two transitions compete, this decides which is tried first.
@@ -92,8 +133,30 @@ pub fn Route.restarts(self, tree: Tree, state: Size) -> Bool {
 
 // Returns a route for each transition, highest rank first.
 pub fn plan(tree: Tree, states: [State], transitions: [Transition]) -> List<Route> fails Fault {
+  require states.size == tree.nodes.size
+
+  claim if succeeds {
+    is_ranked(result) and every route in result { route.fits(tree) }
+  }
+
+  // No transition is lost, repeated or altered.
+  claim if succeeds {
+    result.size == transitions.size
+      and (every route in result {
+        route.row < transitions.size and route.stands_for(transitions[route.row])
+      })
+      and (every row in 0..transitions.size {
+        any route in result { route.row == row }
+      })
+  }
+
   var routes = List<Route>()
   for row, transition in transitions {
+    invariant routes.size == row
+    invariant every done, route in routes {
+      route.row == done and route.stands_for(transitions[done]) and route.fits(tree)
+    }
+
     check_source(states, row, transition)
     check_delay(states, row, transition)
     check_target(states, row, transition)
@@ -106,6 +169,15 @@ pub fn plan(tree: Tree, states: [State], transitions: [Transition]) -> List<Rout
 }
 
 fn route_of(tree: Tree, states: [State], row: Size, transition: Transition) -> Route fails Fault {
+  require states.size == tree.nodes.size
+  require 0 <= transition.source < states.size, 0 <= transition.target < states.size
+  proved require (transition.move is :stay) == (transition.target == root)
+  proved require if transition.trigger is :after_ms(delay) { delay >= 0 }
+
+  claim if succeeds {
+    result.row == row and result.stands_for(transition) and result.fits(tree)
+  }
+
   Transition { source, trigger, guard, action, target, move } = transition
   depth = tree.nodes[source].depth
   stays = Route {
@@ -142,8 +214,19 @@ fn route_of(tree: Tree, states: [State], row: Size, transition: Transition) -> R
 
 // Returns the outermost state that's entered on the way from the source to the target.
 fn outermost_entered(tree: Tree, source: Size, target: Size) -> Size {
+  require source < tree.nodes.size, root < target < tree.nodes.size
+
+  claim root < result <= target < tree.nodes[result].end
+  claim tree.covers(tree.nodes[result].parent, source)
+
   var top = target
-  while not tree.covers(tree.nodes[top].parent, source) { top = tree.nodes[top].parent }
+  while not tree.covers(tree.nodes[top].parent, source) {
+    invariant root < top <= target < tree.nodes[top].end
+    decreases top
+
+    top = tree.nodes[top].parent
+  }
+
   top
 }
 
