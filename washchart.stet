@@ -4,6 +4,7 @@
 import ./chart/faults { Fault }
 import ./chart/routes { Transition, plan }
 import ./chart/tree { State, Tree }
+import ./run/active { Active, actions_add_up }
 import ./run/engine { Engine }
 
 // Whatever the firmware wants to find again in its callbacks. The library only keeps it.
@@ -52,9 +53,27 @@ pub type Machine {
   announced: List<Bool>,
   // Events that callbacks have sent, oldest first. It's empty between the firmware's calls.
   queue: Deque<Int>,
-  is_running: Bool = false,
+  // Whether it has been started, and hasn't begun to stop.
+  takes_events: Bool = false,
   max_steps: u32,
   context: Context,
+}
+
+// **A heater is never forgotten.** These two have the rules on the order of the actions.
+claim never uses Firmware.on_entry except [Active.enter]
+claim never uses Firmware.on_exit except [Active.exit]
+
+// A call has run an action for each state that it entered or left, and for no other.
+spec fn Machine.actions_add_up_since(self, earlier: Machine) -> Bool {
+  if earlier.engine is some(was) {
+    @engine is some(now) and actions_add_up(was.flags(), now.flags())
+  } else {
+    Firmware.on_entry never called and Firmware.on_exit never called
+  }
+}
+
+spec fn Machine.has_left_everything(self) -> Bool {
+  @engine is some(engine) and every flag in engine.flags() { not flag }
 }
 
 // The queue only has to allocate if more events than this are waiting at once.
@@ -90,11 +109,14 @@ export fn Machine.is_active(self, state: Int) -> Bool { @announced.get(state) ==
 
 // Enters the root and the initial states inside it.
 export fn Machine.start(edit self) -> Status {
+  claim if succeeds { @actions_add_up_since(old self) }
+  claim if result is :runaway { @has_left_everything() }
+
   if @engine is none { return :in_callback }
-  if @is_running { return :already_running }
+  if @engine?.is_running() == true { return :already_running }
 
   var engine = @take_engine()
-  @is_running = true
+  @takes_events = true
   engine.start(edit self)
   status = @settle(edit engine)
   @engine = engine
@@ -103,7 +125,10 @@ export fn Machine.start(edit self) -> Status {
 
 // Handles an event, and then those that its callbacks send. From a callback, it only queues it.
 export fn Machine.send(edit self, event: Int) -> Status {
-  if not @is_running { return :not_running }
+  claim if succeeds { @actions_add_up_since(old self) }
+  claim if result is :runaway { @has_left_everything() }
+
+  if not @takes_events { return :not_running }
   if @engine is none {
     @queue.push_back(event)
     return :queued
@@ -119,13 +144,18 @@ export fn Machine.send(edit self, event: Int) -> Status {
 // Tells the machine how many milliseconds have passed since the last such call. Timers go off in
 // order, each at its own moment, however long that was.
 export fn Machine.advance(edit self, elapsed_ms: Int) -> Status {
+  claim if succeeds { @actions_add_up_since(old self) }
+  claim if result is :runaway { @has_left_everything() }
+
   if @engine is none { return :in_callback }
-  if not @is_running { return :not_running }
+  if not @takes_events { return :not_running }
   if elapsed_ms < 0 { return :negative_time }
 
   var engine = @take_engine()
   var remaining = elapsed_ms, status = Status.ok
   loop {
+    invariant old @engine is some(was) and actions_add_up(was.flags(), engine.flags())
+
     remaining -= engine.wait(remaining)
     status = @settle(edit engine)
     if remaining == 0 or status is :runaway { break }
@@ -137,8 +167,12 @@ export fn Machine.advance(edit self, elapsed_ms: Int) -> Status {
 
 // Leaves every active state. Call this before dropping a machine, which runs no exit actions.
 export fn Machine.stop(edit self) -> Status {
+  claim if succeeds { @actions_add_up_since(old self) }
+  claim if result is :ok { @has_left_everything() }
+  claim (result is :ok) == (old @engine is some(engine) and engine.is_running())
+
   if @engine is none { return :in_callback }
-  if not @is_running { return :not_running }
+  if @engine?.is_running() == false { return :not_running }
 
   var engine = @take_engine()
   @halt(edit engine)
@@ -148,7 +182,14 @@ export fn Machine.stop(edit self) -> Status {
 
 // Handles the waiting events, and then the timers that have run out, until there are no more.
 fn Machine.settle(edit self, edit engine: Engine) -> Status {
-  for _ in 0..=Int(@max_steps) {
+  claim if succeeds { actions_add_up(old engine.flags(), engine.flags()) }
+  claim if result is :runaway {
+    every flag in engine.flags() { not flag }
+  }
+
+  for _ in 0..Int(@max_steps) + 1 {
+    invariant actions_add_up(old engine.flags(), engine.flags())
+
     if @queue.pop_front() is some(event) {
       _ = engine.step(:event(event), edit self)
     } else if not engine.step(:timers, edit self) and @queue.is_empty() {
@@ -161,7 +202,7 @@ fn Machine.settle(edit self, edit engine: Engine) -> Status {
 }
 
 fn Machine.halt(edit self, edit engine: Engine) {
-  @is_running = false
+  @takes_events = false
   @queue.clear()
   engine.stop(edit self)
 }
@@ -170,17 +211,7 @@ fn Machine.take_engine(edit self) -> Engine {
   @engine.take() else panic("only a callback finds the engine gone")
 }
 
-pub fn Machine.announce_entry(edit self, state: Size) {
-  @set_announced(state, true)
-  Firmware.on_entry(edit self, state)
-}
-
-pub fn Machine.announce_exit(edit self, state: Size) {
-  Firmware.on_exit(edit self, state)
-  @set_announced(state, false)
-}
-
-fn Machine.set_announced(edit self, state: Size, is_active: Bool) {
+pub fn Machine.set_announced(edit self, state: Size, is_active: Bool) {
   if state >= @announced.size { panic("a callback overwrote the machine that it was lent") }
   @announced[state] = is_active
 }

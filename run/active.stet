@@ -1,26 +1,68 @@
 // Which states are active. Only `enter` and `exit` change that, and each tells the firmware, so no
 // state can come or go without its action.
 
-import /washchart { Machine }
+import /chart/tree { Tree, root }
+import /washchart { Firmware, Machine }
 
 pub type Active { pub readonly flags: List<Bool> }
 
-pub fn Active.new(state_count: Size) -> Active { Active { flags: List.filled(state_count, false) } }
-
-pub fn Active.enter(edit self, state: Size, edit machine: Machine) {
-  @flags[state] = true
-  machine.announce_entry(state)
+// Each state's entry and exit actions during a call add up to its change from `was` to `now`. As
+// they alternate, a state that has been left has had exactly one exit action for each entry.
+pub spec fn actions_add_up(was: [Bool], now: [Bool]) -> Bool {
+  now.size == was.size and every state in 0..was.size {
+    entries = Firmware.on_entry(state: state).calls.size
+    exits = Firmware.on_exit(state: state).calls.size
+    (if was[state] { 1 } else { 0 }) + entries - exits == if now[state] { 1 } else { 0 }
+  }
 }
 
-pub fn Active.exit(edit self, state: Size, edit machine: Machine) {
-  machine.announce_exit(state)
+pub fn Active.new(state_count: Size) -> Active { Active { flags: List.filled(state_count, false) } }
+
+pub fn Active.enter(edit self, tree: ProofOnly<Tree>, state: Size, edit machine: Machine) {
+  // **Outermost first,** and never twice.
+  proved require state < @flags.size == tree.nodes.size
+  proved require not @flags[state] and (state == root or @flags[tree.nodes[state].parent])
+
+  claim @flags == (old @flags).with_item_at(state, true)
+  claim if succeeds { actions_add_up(old @flags, @flags) }
+
+  @flags[state] = true
+  machine.set_announced(state, true)
+  Firmware.on_entry(edit machine, state)
+}
+
+pub fn Active.exit(edit self, tree: ProofOnly<Tree>, state: Size, edit machine: Machine) {
+  // **Innermost first,** and never twice.
+  proved require state < @flags.size == tree.nodes.size
+  proved require @flags[state]
+    and every inner in state + 1..tree.nodes[state].end { not @flags[inner] }
+
+  claim @flags == (old @flags).with_item_at(state, false)
+  claim if succeeds { actions_add_up(old @flags, @flags) }
+
+  Firmware.on_exit(edit machine, state)
+  machine.set_announced(state, false)
   @flags[state] = false
 }
 
 // Leaves the active states in some rows, last row first. A state's row is above those of the states
 // inside it, so it's left after them.
-pub fn Active.exit_rows(edit self, first: Size, end: Size, edit machine: Machine) {
+pub fn Active.exit_rows(edit self, tree: Tree, first: Size, end: Size, edit machine: Machine) {
+  proved require first <= end <= @flags.size == tree.nodes.size
+  proved require every state in first..end { tree.nodes[state].end <= end }
+
+  claim @flags.size == old @flags.size
+  claim every state, flag in @flags { flag == ((old @flags)[state] and not first <= state < end) }
+  claim if succeeds { actions_add_up(old @flags, @flags) }
+
   for state in reverse first..end {
-    if @flags[state] { @exit(state, edit machine) }
+    invariant @flags.size == old @flags.size
+    invariant every other, flag in @flags {
+      flag == ((old @flags)[other] and not state <= other < end)
+    }
+
+    invariant actions_add_up(old @flags, @flags)
+
+    if @flags[state] { @exit(proof_only(tree), state, edit machine) }
   }
 }

@@ -1,8 +1,9 @@
 // Moves a chart from one set of active states to the next, a step at a time.
 
-import /chart/routes { Route }
-import /chart/tree { Tree }
+import /chart/routes { Route, is_ranked }
+import /chart/tree { Tree, root }
 import /washchart { Firmware, Machine }
+import ./active { actions_add_up }
 import ./contest { Cause, find_winners }
 import ./position { Position }
 import ./timers { Timers }
@@ -15,8 +16,15 @@ pub type Engine {
   // Only used within a step. It's kept so that a step needn't allocate.
   winners: List<Size>,
 }
+  // **Never half in a state.**
+  claim @position.is_whole(@tree)
+  claim is_ranked(@routes) and every route in @routes { route.fits(@tree) }
+
+pub spec fn Engine.flags(self) -> [Bool] { @position.active.flags }
 
 pub fn Engine.new(take tree: Tree, take routes: List<Route>) -> Engine {
+  proved require is_ranked(routes) and every route in routes { route.fits(tree) }
+
   position = Position.new(tree)
   timers = Timers.new(routes)
   var winners = List<Size>()
@@ -24,18 +32,33 @@ pub fn Engine.new(take tree: Tree, take routes: List<Route>) -> Engine {
   Engine { tree, routes, position, timers, winners }
 }
 
+pub fn Engine.is_running(self) -> Bool { @position.active.flags[root] }
+
 pub fn Engine.start(edit self, edit machine: Machine) {
+  proved require not @is_running()
+
+  claim if succeeds { actions_add_up(old @flags(), @flags()) }
+
   @timers.restart_all(@routes)
   @position.start(@tree, edit machine)
 }
 
-pub fn Engine.stop(edit self, edit machine: Machine) { @position.stop(@tree, edit machine) }
+pub fn Engine.stop(edit self, edit machine: Machine) {
+  claim every flag in @flags() { not flag }
+  claim if succeeds { actions_add_up(old @flags(), @flags()) }
+
+  @position.stop(@tree, edit machine)
+}
 
 // Takes the transitions that the cause sets off, and returns whether there were any. All guards are
 // asked before any action runs.
 pub fn Engine.step(edit self, cause: Cause, edit machine: Machine) -> Bool {
+  claim if succeeds { actions_add_up(old @flags(), @flags()) }
+
   find_winners(@tree, @routes, @position.active.flags, @timers, cause, edit @winners, edit machine)
   for winner in @winners {
+    invariant @position.is_whole(@tree) and actions_add_up(old @flags(), @position.active.flags)
+
     follow(@tree, @routes[winner], edit @position, edit machine)
     @timers.restart_after(@tree, @routes, winner, @position.active.flags)
   }
@@ -49,7 +72,14 @@ pub fn Engine.wait(edit self, limit: Int) -> Int {
 }
 
 fn follow(tree: Tree, route: Route, edit position: Position, edit machine: Machine) {
-  if route.span is some(span) { position.leave(span, edit machine) }
+  proved require route.fits(tree) and position.is_whole(tree)
+
+  claim position.is_whole(tree)
+  claim if succeeds {
+    actions_add_up(old position.active.flags, position.active.flags)
+  }
+
+  if route.span is some(span) { position.leave(tree, span, edit machine) }
   if route.action != 0 { Firmware.run_action(edit machine, route.action) }
   if route.span is some(span) { position.arrive(tree, route, span, edit machine) }
 }

@@ -3,7 +3,7 @@
 import /chart/routes { Route, Span }
 import /chart/tree { Tree, root }
 import /washchart { Machine }
-import ./active { Active }
+import ./active { Active, actions_add_up }
 
 pub type Position {
   pub readonly active: Active,
@@ -12,41 +12,123 @@ pub type Position {
   pub readonly choices: List<Size>,
 }
 
+// Each nested state has chosen one of its own children.
+spec fn Position.fits(self, tree: Tree) -> Bool {
+  @active.flags.size == tree.nodes.size
+    and @choices.size == tree.nodes.size
+    and every state, node in tree.nodes {
+      if node.kind is :nested { tree.has_child(state, @choices[state]) }
+    }
+}
+
+// A state is active just if its parent is, and either is parallel or has chosen it.
+spec fn Position.agrees_with_parent(self, tree: Tree, state: Int) -> Bool {
+  require 0 <= state < tree.nodes.size
+  require @active.flags.size == tree.nodes.size, @choices.size == tree.nodes.size
+
+  parent = tree.nodes[state].parent
+  @active.flags[state]
+    == (@active.flags[parent]
+      and (tree.nodes[parent].kind is :parallel or @choices[parent] == state))
+}
+
+// This holds except in the middle of a transition.
+pub spec fn Position.is_whole(self, tree: Tree) -> Bool {
+  @fits(tree) and every state in 1..tree.nodes.size { @agrees_with_parent(tree, state) }
+}
+
+// The rows from `first` to `end` are waiting to be entered, and all the others are as they should
+// be.
+pub spec fn Position.has_gap(self, tree: Tree, first: Int, end: Int) -> Bool {
+  @fits(tree) and every state in 1..tree.nodes.size {
+    if first <= state < end { not @active.flags[state] } else { @agrees_with_parent(tree, state) }
+  }
+}
+
+pub proof fn active_inside_active(position: Position, tree: Tree, outer: Size, inner: Size) {
+  require position.is_whole(tree), outer < tree.nodes.size, outer <= inner < tree.nodes[outer].end
+  decreases inner
+  claim if position.active.flags[inner] { position.active.flags[outer] }
+
+  if inner > outer {
+    active_inside_active(position, tree, outer, tree.nodes[inner].parent)
+  }
+}
+
 pub fn Position.new(tree: Tree) -> Position {
+  claim result.is_whole(tree) and not result.active.flags[root]
+
   Position { active: Active.new(tree.nodes.size), choices: tree.nodes.map(node => node.initial) }
 }
 
 pub fn Position.start(edit self, tree: Tree, edit machine: Machine) {
-  for state, node in tree.nodes { @choices[state] = node.initial }
-  @active.enter(root, edit machine)
+  proved require @is_whole(tree) and not @active.flags[root]
+
+  claim @is_whole(tree) and @active.flags[root]
+  claim if succeeds { actions_add_up(old @active.flags, @active.flags) }
+
+  prove every state in 0..tree.nodes.size { not @active.flags[state] } by {
+    active_inside_active(self, tree, root, state)
+  }
+
+  for state, node in tree.nodes {
+    invariant @fits(tree)
+
+    @choices[state] = node.initial
+  }
+
+  @active.enter(proof_only(tree), root, edit machine)
   for state in 1..tree.nodes.size {
-    if @is_called_for(tree, state) { @active.enter(state, edit machine) }
+    invariant @has_gap(tree, state, tree.nodes.size) and @active.flags[root]
+    invariant actions_add_up(old @active.flags, @active.flags)
+
+    if @is_called_for(tree, state) { @active.enter(proof_only(tree), state, edit machine) }
   }
 }
 
 pub fn Position.stop(edit self, tree: Tree, edit machine: Machine) {
-  @active.exit_rows(root, tree.nodes.size, edit machine)
+  proved require @is_whole(tree)
+
+  claim @is_whole(tree) and every flag in @active.flags { not flag }
+  claim if succeeds { actions_add_up(old @active.flags, @active.flags) }
+
+  @active.exit_rows(tree, root, tree.nodes.size, edit machine)
 }
 
-pub fn Position.leave(edit self, span: Span, edit machine: Machine) {
-  @active.exit_rows(span.first, span.end, edit machine)
+pub fn Position.leave(edit self, tree: Tree, span: Span, edit machine: Machine) {
+  proved require @is_whole(tree) and span.fits(tree)
+
+  claim @has_gap(tree, span.first, span.end) and @choices == old @choices
+  claim if succeeds { actions_add_up(old @active.flags, @active.flags) }
+
+  @active.exit_rows(tree, span.first, span.end, edit machine)
 }
 
 // Fills a route's span, which has just been left, so that its target is active.
 pub fn Position.arrive(edit self, tree: Tree, route: Route, span: Span, edit machine: Machine) {
+  proved require route.fits(tree) and route.span == span and @has_gap(tree, span.first, span.end)
+
+  claim @is_whole(tree)
+  claim if succeeds { actions_add_up(old @active.flags, @active.flags) }
+
   target = route.target
   for state in span.first..target + 1 {
+    invariant @has_gap(tree, span.first, span.end)
+
     if tree.covers(state, target) { @choices[tree.nodes[state].parent] = state }
   }
 
   for state in span.first..span.end {
+    invariant @has_gap(tree, state, span.end)
+    invariant actions_add_up(old @active.flags, @active.flags)
+
     if not @is_called_for(tree, state) { continue }
     leads_to_target = state != target and tree.covers(state, target)
     if not leads_to_target and not route.keeps_choice(tree, state) {
       @choices[state] = tree.nodes[state].initial
     }
 
-    @active.enter(state, edit machine)
+    @active.enter(proof_only(tree), state, edit machine)
   }
 }
 
