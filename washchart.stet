@@ -63,12 +63,16 @@ pub type Machine {
 claim never uses Firmware.on_entry except [Active.enter]
 claim never uses Firmware.on_exit except [Active.exit]
 
-// A call has run an action for each state that it entered or left, and for no other.
+// A call has run an action for each state that it entered or left, and for no other. A call from a
+// callback, which finds the engine gone, has made no callbacks of its own.
 spec fn Machine.actions_add_up_since(self, earlier: Machine) -> Bool {
   if earlier.engine is some(was) {
     @engine is some(now) and actions_add_up(was.flags(), now.flags())
   } else {
-    Firmware.on_entry never called and Firmware.on_exit never called
+    Firmware.on_entry never called
+      and Firmware.on_exit never called
+      and Firmware.check_guard never called
+      and Firmware.run_action never called
   }
 }
 
@@ -127,6 +131,10 @@ export fn Machine.start(edit self) -> Status {
 export fn Machine.send(edit self, event: Int) -> Status {
   claim if succeeds { @actions_add_up_since(old self) }
   claim if result is :runaway { @has_left_everything() }
+
+  // **An event from a callback waits,** behind those that are waiting already.
+  claim (result is :queued) == old (@engine is none and @takes_events)
+  claim if result is :queued { @queue.items() == old @queue.items() + [event] }
 
   if not @takes_events { return :not_running }
   if @engine is none {

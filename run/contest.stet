@@ -1,6 +1,6 @@
 // Decides which transitions happen in a step.
 
-import /chart/routes { Route, compete }
+import /chart/routes { Route, compete, is_ranked }
 import /chart/tree { Tree }
 import /washchart { Firmware, Machine }
 import ./timers { Timers }
@@ -19,11 +19,87 @@ pub fn find_winners(
   edit winners: List<Size>,
   edit machine: Machine,
 ) {
+  proved require is_ranked(routes) and every route in routes { route.fits(tree) }
+  proved require active.size == tree.nodes.size and timers.left.size == routes.size
+
+  // Each winner was in the running, its guard passed, and it competes with no other winner.
+  claim every at in winners {
+    at < routes.size and is_candidate(routes[at], active, timers.left[at], cause)
+  }
+
+  claim if succeeds {
+    every at in winners { has_passed(routes[at]) }
+  }
+
+  claim are_apart(tree, routes, winners)
+
+  // **The innermost wins.** A candidate only loses to its own guard, or to a winner that outranks
+  // it.
+  claim if succeeds {
+    every at, route in routes {
+      if is_candidate(route, active, timers.left[at], cause) {
+        winners.has(at) or has_failed(route) or is_beaten(tree, routes, winners, at)
+      }
+    }
+  }
+
   winners.clear()
   for at, route in routes {
+    invariant every done in winners {
+      done < at and is_candidate(routes[done], active, timers.left[done], cause)
+    }
+
+    invariant every done in winners { has_passed(routes[done]) }
+    invariant are_apart(tree, routes, winners)
+    invariant every done in 0..at {
+      if is_candidate(routes[done], active, timers.left[done], cause) {
+        winners.has(done) or has_failed(routes[done]) or is_beaten(tree, routes, winners, done)
+      }
+    }
+
     if not active[route.source] or not is_set_off(route, timers.left[at], cause) { continue }
     if winners.any(winner => compete(tree, routes[winner], route)) { continue }
     if route.guard == 0 or Firmware.check_guard(edit machine, route.guard) { winners.push(at) }
+  }
+}
+
+pub spec fn is_candidate(route: Route, active: [Bool], time_left: Int, cause: Cause) -> Bool {
+  active.get(route.source) == true and match cause {
+    :event(event) => route.trigger == :event(event)
+    :timers => route.trigger is :after_ms(_) and time_left == 0
+  }
+}
+
+spec fn has_passed(route: Route) -> Bool {
+  route.guard == 0 or Firmware.check_guard(guard: route.guard) returned true
+}
+
+spec fn has_failed(route: Route) -> Bool {
+  route.guard != 0 and Firmware.check_guard(guard: route.guard) returned false
+}
+
+// Whether the rows that two routes reach have any in common.
+spec fn overlap(tree: Tree, a: Route, b: Route) -> Bool {
+  a.reach < tree.nodes.size
+    and b.reach < tree.nodes.size
+    and a.reach < tree.nodes[b.reach].end
+    and b.reach < tree.nodes[a.reach].end
+}
+
+pub spec fn are_apart(tree: Tree, routes: [Route], winners: [Size]) -> Bool {
+  (every at in winners { at < routes.size }) and every later in 0..winners.size {
+    every earlier in 0..later {
+      not overlap(tree, routes[winners[earlier]], routes[winners[later]])
+    }
+  }
+}
+
+spec fn is_beaten(tree: Tree, routes: [Route], winners: [Size], loser: Int) -> Bool {
+  any at in winners {
+    at < loser < routes.size
+      and overlap(tree, routes[at], routes[loser])
+      and (routes[at].depth > routes[loser].depth
+        or (routes[at].depth == routes[loser].depth and routes[at].row <= routes[loser].row))
   }
 }
 

@@ -19,6 +19,7 @@ pub type Engine {
   // **Never half in a state.**
   claim @position.is_whole(@tree)
   claim is_ranked(@routes) and every route in @routes { route.fits(@tree) }
+  claim @timers.left.size == @routes.size
 
 pub spec fn Engine.flags(self) -> [Bool] { @position.active.flags }
 
@@ -57,6 +58,7 @@ pub fn Engine.step(edit self, cause: Cause, edit machine: Machine) -> Bool {
 
   find_winners(@tree, @routes, @position.active.flags, @timers, cause, edit @winners, edit machine)
   for winner in @winners {
+    invariant @timers.left.size == @routes.size
     invariant @position.is_whole(@tree) and actions_add_up(old @flags(), @position.active.flags)
 
     follow(@tree, @routes[winner], edit @position, edit machine)
