@@ -1,11 +1,11 @@
 // Moves a chart from one set of active states to the next, a step at a time.
 
-import /chart/routes { Route, is_ranked }
+import /chart/routes { Route, is_kept, is_ranked }
 import /chart/tree { Tree, root }
 import /washchart { Firmware, Machine }
 import ./active { actions_add_up }
 import ./contest { Cause, find_winners }
-import ./position { Position }
+import ./position { Position, active_inside_active }
 import ./timers { Timers }
 
 pub type Engine {
@@ -57,12 +57,16 @@ pub fn Engine.step(edit self, cause: Cause, edit machine: Machine) -> Bool {
   claim if succeeds { actions_add_up(old @flags(), @flags()) }
 
   find_winners(@tree, @routes, @position.active.flags, @timers, cause, edit @winners, edit machine)
-  for winner in @winners {
+  for at, winner in @winners {
     invariant @timers.left.size == @routes.size
     invariant @position.is_whole(@tree) and actions_add_up(old @flags(), @position.active.flags)
 
-    follow(@tree, @routes[winner], edit @position, edit machine)
-    @timers.restart_after(@tree, @routes, winner, @position.active.flags)
+    // One winner doesn't leave another's source.
+    invariant every later in at..@winners.size {
+      @position.active.flags[@routes[@winners[later]].source]
+    }
+
+    follow(@tree, @routes, winner, edit @position, edit @timers, edit machine)
   }
 
   not @winners.is_empty()
@@ -70,18 +74,55 @@ pub fn Engine.step(edit self, cause: Cause, edit machine: Machine) -> Bool {
 
 // Lets up to `limit` milliseconds pass, but stops when a timer runs out. Returns how many passed.
 pub fn Engine.wait(edit self, limit: Int) -> Int {
+  proved require limit >= 0
+
   @timers.run(@routes, @position.active.flags, limit)
 }
 
-fn follow(tree: Tree, route: Route, edit position: Position, edit machine: Machine) {
-  proved require route.fits(tree) and position.is_whole(tree)
+// Takes the transition at one position in `routes`.
+fn follow(
+  tree: Tree,
+  routes: [Route],
+  taken: Size,
+  edit position: Position,
+  edit timers: Timers,
+  edit machine: Machine,
+) {
+  proved require taken < routes.size == timers.left.size
+    and every each in routes { each.fits(tree) }
+  proved require position.is_whole(tree) and position.active.flags[routes[taken].source]
 
-  claim position.is_whole(tree)
+  claim position.is_whole(tree) and timers.left.size == routes.size
   claim if succeeds {
     actions_add_up(old position.active.flags, position.active.flags)
   }
 
-  if route.span is some(span) { position.leave(tree, span, edit machine) }
+  claim match routes[taken].span {
+    some(span) =>
+      position.active.flags[routes[taken].target] and position.is_same_outside(old position, span)
+    none => position.active.flags == old position.active.flags
+  }
+
+  // **Resuming.** A state keeps its choice and its time while it's left, and when it's resumed.
+  claim every state, choice in position.choices {
+    if is_kept(tree, routes[taken], position.active.flags, state) {
+      choice == (old position.choices)[state]
+    }
+  }
+
+  claim every at, other in routes {
+    if at != taken and is_kept(tree, routes[taken], position.active.flags, other.source) {
+      timers.left[at] == (old timers.left)[at]
+    }
+  }
+
+  route = routes[taken]
+  if route.span is some(span) {
+    proof active_inside_active(position, tree, span.scope, route.source)
+    position.leave(tree, span, edit machine)
+  }
+
   if route.action != 0 { Firmware.run_action(edit machine, route.action) }
   if route.span is some(span) { position.arrive(tree, route, span, edit machine) }
+  timers.restart_after(tree, routes, taken, position.active.flags)
 }

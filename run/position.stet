@@ -1,6 +1,6 @@
 // Where a chart is: its active states, and the child that each nested state has chosen.
 
-import /chart/routes { Route, Span }
+import /chart/routes { Route, Span, is_kept }
 import /chart/tree { Tree, root }
 import /washchart { Machine }
 import ./active { Active, actions_add_up }
@@ -42,6 +42,37 @@ pub spec fn Position.is_whole(self, tree: Tree) -> Bool {
 pub spec fn Position.has_gap(self, tree: Tree, first: Int, end: Int) -> Bool {
   @fits(tree) and every state in 1..tree.nodes.size {
     if first <= state < end { not @active.flags[state] } else { @agrees_with_parent(tree, state) }
+  }
+}
+
+pub spec fn Position.is_same_outside(self, other: Position, span: Span) -> Bool {
+  @active.flags.size == other.active.flags.size and every state, flag in @active.flags {
+    span.first <= state < span.end or flag == other.active.flags[state]
+  }
+}
+
+// **Resuming.** What's active inside a state follows from the choices inside it. So a state whose
+// choices were kept while it was left comes back exactly as it was.
+pub proof fn choices_decide(
+  before: Position,
+  after: Position,
+  tree: Tree,
+  outer: Size,
+  inner: Size,
+) {
+  require before.is_whole(tree), after.is_whole(tree)
+  require outer < tree.nodes.size, outer <= inner < tree.nodes[outer].end
+  require before.active.flags[outer], after.active.flags[outer]
+  require every state in outer..tree.nodes[outer].end {
+    before.choices[state] == after.choices[state]
+  }
+
+  decreases inner
+
+  claim before.active.flags[inner] == after.active.flags[inner]
+
+  if inner > outer {
+    choices_decide(before, after, tree, outer, tree.nodes[inner].parent)
   }
 }
 
@@ -99,6 +130,7 @@ pub fn Position.leave(edit self, tree: Tree, span: Span, edit machine: Machine) 
   proved require @is_whole(tree) and span.fits(tree)
 
   claim @has_gap(tree, span.first, span.end) and @choices == old @choices
+  claim @is_same_outside(old self, span)
   claim if succeeds { actions_add_up(old @active.flags, @active.flags) }
 
   @active.exit_rows(tree, span.first, span.end, edit machine)
@@ -107,19 +139,42 @@ pub fn Position.leave(edit self, tree: Tree, span: Span, edit machine: Machine) 
 // Fills a route's span, which has just been left, so that its target is active.
 pub fn Position.arrive(edit self, tree: Tree, route: Route, span: Span, edit machine: Machine) {
   proved require route.fits(tree) and route.span == span and @has_gap(tree, span.first, span.end)
+  proved require @active.flags[span.scope]
 
-  claim @is_whole(tree)
+  claim @is_whole(tree) and @active.flags[route.target] and @is_same_outside(old self, span)
+  claim every state, choice in @choices {
+    if is_kept(tree, route, @active.flags, state) { choice == (old @choices)[state] }
+  }
+
   claim if succeeds { actions_add_up(old @active.flags, @active.flags) }
 
   target = route.target
   for state in span.first..target + 1 {
     invariant @has_gap(tree, span.first, span.end)
+    invariant @is_aimed(tree, span.first, state, target)
+    invariant every other, choice in @choices {
+      choice == (old @choices)[other]
+        or (span.scope <= other < target < tree.nodes[other].end
+          and (other == span.scope or other >= span.first))
+    }
 
     if tree.covers(state, target) { @choices[tree.nodes[state].parent] = state }
   }
 
   for state in span.first..span.end {
-    invariant @has_gap(tree, state, span.end)
+    invariant @has_gap(tree, state, span.end) and @is_same_outside(old self, span)
+    invariant @is_aimed(tree, span.first, target + 1, target)
+    invariant every done in span.first..state {
+      if tree.covers(done, target) { @active.flags[done] }
+    }
+
+    invariant every other, choice in @choices {
+      choice == (old @choices)[other]
+        or other == span.scope
+        or (span.first <= other < target < tree.nodes[other].end)
+        or (other < state and not is_kept(tree, route, @active.flags, other))
+    }
+
     invariant actions_add_up(old @active.flags, @active.flags)
 
     if not @is_called_for(tree, state) { continue }
@@ -129,6 +184,13 @@ pub fn Position.arrive(edit self, tree: Tree, route: Route, span: Span, edit mac
     }
 
     @active.enter(proof_only(tree), state, edit machine)
+  }
+}
+
+// Each state from `first` to `end` that's on the way to the target is its parent's choice.
+spec fn Position.is_aimed(self, tree: Tree, first: Int, end: Int, target: Int) -> Bool {
+  every state, node in tree.nodes {
+    if first <= state < end and state <= target < node.end { @choices.get(node.parent) == state }
   }
 }
 

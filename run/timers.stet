@@ -1,7 +1,7 @@
 // The time that each timed transition still has to wait. A timer only runs while its source is
 // active, so one that's interrupted keeps what it had left.
 
-import /chart/routes { Route }
+import /chart/routes { Route, is_kept }
 import /chart/tree { Tree }
 
 pub type Timers {
@@ -19,6 +19,8 @@ fn full_time(route: Route) -> Int {
 }
 
 pub fn Timers.restart_all(edit self, routes: [Route]) {
+  proved require @left.size == routes.size
+
   for at, route in routes { @left[at] = full_time(route) }
 }
 
@@ -26,7 +28,24 @@ pub fn Timers.restart_all(edit self, routes: [Route]) {
 // were entered afresh. The route's own restarts too, or it would go off again at once if its source
 // stayed active or was resumed.
 pub fn Timers.restart_after(edit self, tree: Tree, routes: [Route], taken: Size, active: [Bool]) {
+  proved require taken < routes.size == @left.size and active.size == tree.nodes.size
+  proved require every route in routes { route.fits(tree) }
+
+  claim @left.size == routes.size
+  claim every at, route in routes {
+    if at != taken and is_kept(tree, routes[taken], active, route.source) {
+      @left[at] == (old @left)[at]
+    }
+  }
+
   for at, route in routes {
+    invariant @left.size == routes.size
+    invariant every other, it in routes {
+      if other != taken and is_kept(tree, routes[taken], active, it.source) {
+        @left[other] == (old @left)[other]
+      }
+    }
+
     if at == taken or (active[route.source] and routes[taken].restarts(tree, route.source)) {
       @left[at] = full_time(route)
     }
@@ -35,12 +54,34 @@ pub fn Timers.restart_after(edit self, tree: Tree, routes: [Route], taken: Size,
 
 // Lets up to `limit` milliseconds pass, but stops when a timer runs out. Returns how many passed.
 pub fn Timers.run(edit self, routes: [Route], active: [Bool], limit: Int) -> Int {
+  proved require limit >= 0 and @left.size == routes.size
+  proved require every route in routes { route.source < active.size }
+
+  claim 0 <= result <= limit and (result > 0 or limit == 0) and @left.size == routes.size
+
+  // Only an active state's timers run. They all lose the same time, and none is run past its end.
+  claim every at, route in routes {
+    was = (old @left)[at]
+    if active[route.source] and was > 0 { @left[at] == was - result >= 0 } else { @left[at] == was }
+  }
+
   var passed = limit
   for at, route in routes {
+    invariant 0 <= passed <= limit and (passed > 0 or limit == 0)
+    invariant every done in 0..at {
+      if active[routes[done].source] and @left[done] > 0 { passed <= @left[done] }
+    }
+
     if active[route.source] and 0 < @left[at] < passed { passed = @left[at] }
   }
 
   for at, route in routes {
+    invariant @left.size == routes.size
+    invariant every other, was in old @left {
+      @left[other]
+        == if other < at and active[routes[other].source] and was > 0 { was - passed } else { was }
+    }
+
     if active[route.source] and @left[at] > 0 { @left[at] -= passed }
   }
 
