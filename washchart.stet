@@ -1,6 +1,10 @@
 // Runs statecharts for washer firmware that's written in C. The firmware hands over its tables
 // once, and the library calls back to check guards and run actions.
 
+// A panic would end the firmware's process, perhaps with a heater on.
+must only panic explicitly
+must terminate
+
 import ./chart/faults { Fault }
 import ./chart/routes { Transition, plan }
 import ./chart/tree { State, Tree }
@@ -162,6 +166,8 @@ export fn Machine.advance(edit self, elapsed_ms: Int) -> Status {
   var engine = @take_engine()
   var remaining = elapsed_ms, status = Status.ok
   loop {
+    invariant remaining >= 0
+    decreases remaining
     invariant old @engine is some(was) and actions_add_up(was.flags(), engine.flags())
 
     remaining -= engine.wait(remaining)

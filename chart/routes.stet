@@ -106,11 +106,15 @@ pub fn outranks(a: Route, b: Route) -> Bool {
 
 // Two transitions from active states can both happen only if each keeps to its own region.
 pub fn compete(tree: Tree, a: Route, b: Route) -> Bool {
+  require a.reach < tree.nodes.size, b.reach < tree.nodes.size
+
   tree.covers(a.reach, b.reach) or tree.covers(b.reach, a.reach)
 }
 
 // Returns whether a state that the route enters goes back to the child that it had before.
 pub fn Route.keeps_choice(self, tree: Tree, state: Size) -> Bool {
+  require @target < tree.nodes.size
+
   match @move {
     :deep_history => tree.covers(@target, state)
     :shallow_history => state == @target
@@ -121,6 +125,8 @@ pub fn Route.keeps_choice(self, tree: Tree, state: Size) -> Bool {
 // Returns whether a state that's active once the route has been followed was entered by it, other
 // than through history.
 pub fn Route.restarts(self, tree: Tree, state: Size) -> Bool {
+  require state < tree.nodes.size, @target < tree.nodes.size
+
   span = @span else return false
   is_resumed = match @move {
     :deep_history => tree.covers(@target, state)
@@ -247,12 +253,16 @@ fn check_source(states: [State], row: Size, transition: Transition) fails Fault 
 }
 
 fn check_delay(states: [State], row: Size, transition: Transition) fails Fault {
+  require 0 <= transition.source < states.size
+
   if transition.trigger is :after_ms(delay) and delay < 0 {
     fail fault(states, row, transition, :bad_delay, "waits {delay} ms, which is less than no time")
   }
 }
 
 fn check_target(states: [State], row: Size, transition: Transition) fails Fault {
+  require 0 <= transition.source < states.size
+
   target = transition.target
   if not 0 <= target < states.size {
     fail fault(states, row, transition, :bad_target, "has target {target}, {missing_row(states)}")
@@ -271,6 +281,8 @@ fn check_target(states: [State], row: Size, transition: Transition) fails Fault 
 
 // A row that always loses is likely to be a guarded exception that was put after its fallback.
 fn check_none_hidden(states: [State], transitions: [Transition]) fails Fault {
+  proved require every transition in transitions { 0 <= transition.source < states.size }
+
   var unguarded_rows = Map<(Int, Trigger), Size>()
   for row, transition in transitions {
     key = (transition.source, transition.trigger)
@@ -284,5 +296,7 @@ fn check_none_hidden(states: [State], transitions: [Transition]) fails Fault {
 }
 
 fn fault(states: [State], row: Size, transition: Transition, problem: Problem, why: Str) -> Fault {
+  require 0 <= transition.source < states.size
+
   Fault { problem, row, message: "transition {row} from {label(states, transition.source)} {why}" }
 }

@@ -143,7 +143,11 @@ pub fn Tree.new(states: [State]) -> Tree fails Fault {
 }
 
 // Returns whether `inner` is `outer` itself, or is inside it at any depth.
-pub fn Tree.covers(self, outer: Size, inner: Size) -> Bool { outer <= inner < @nodes[outer].end }
+pub fn Tree.covers(self, outer: Size, inner: Size) -> Bool {
+  require outer < @nodes.size
+
+  outer <= inner < @nodes[outer].end
+}
 
 // For each state, finds the first row after it that isn't inside it.
 fn find_ends(states: [State]) -> List<Size> {
@@ -177,6 +181,8 @@ spec fn ends_at(states: [State], row: Int, end: Int) -> Bool {
 }
 
 fn check_name_and_parent(states: [State], row: Size) fails Fault {
+  require row < states.size
+
   parent = states[row].parent
   if states[row].name.is_empty() {
     fail fault(states, row, :unnamed_state, "has no name. Was its row left out of the table?")
@@ -198,6 +204,8 @@ fn check_name_and_parent(states: [State], row: Size) fails Fault {
 }
 
 fn check_order(states: [State], ends: [Size], row: Size) fails Fault {
+  require row < states.size, ends.size == states.size, 0 <= states[row].parent < states.size
+
   parent = states[row].parent
   if row >= ends[parent] {
     stranger = label(states, ends[parent])
@@ -207,6 +215,8 @@ fn check_order(states: [State], ends: [Size], row: Size) fails Fault {
 }
 
 fn check_kind(states: [State], row: Size, has_children: Bool) fails Fault {
+  require row < states.size, if has_children { row + 1 < states.size }
+
   kind = states[row].kind
   if kind is :simple and has_children {
     why = "is simple, but {label(states, row + 1)} is inside it. Make it nested or parallel"
@@ -219,6 +229,8 @@ fn check_kind(states: [State], row: Size, has_children: Bool) fails Fault {
 }
 
 fn check_initial(states: [State], row: Size) fails Fault {
+  require row < states.size
+
   (kind, initial) = (states[row].kind, states[row].initial)
   if kind is not :nested {
     if initial == 0 { return }
@@ -241,11 +253,15 @@ fn check_initial(states: [State], row: Size) fails Fault {
 }
 
 fn fault(states: [State], row: Size, problem: Problem, why: Str) -> Fault {
+  require row < states.size
+
   Fault { problem, row, message: "{label(states, row)} {why}" }
 }
 
 // How a message refers to a state.
 pub fn label(states: [State], row: Size) -> Text {
+  require row < states.size
+
   name = states[row].name
   if name.is_empty() { "state {row}" } else { "state {row} \"{name.utf8_lossy()}\"" }
 }

@@ -196,6 +196,8 @@ spec fn Position.is_aimed(self, tree: Tree, first: Int, end: Int, target: Int) -
 
 // Returns whether a state other than the root ought to be active, to judge by its parent.
 fn Position.is_called_for(self, tree: Tree, state: Size) -> Bool {
+  proved require state < tree.nodes.size and @fits(tree)
+
   parent = tree.nodes[state].parent
   @active.flags[parent] and (tree.nodes[parent].kind is :parallel or @choices[parent] == state)
 }
