@@ -56,10 +56,18 @@ pub fn Engine.stop(edit self, edit machine: Machine) {
 pub fn Engine.step(edit self, cause: Cause, edit machine: Machine) -> Bool {
   claim if succeeds { actions_add_up(old @flags(), @flags()) }
 
+  // Every winner happens, and none undoes another.
+  claim result == (@winners.size > 0)
+  claim every winner in @winners {
+    winner < @routes.size and has_arrived(@routes[winner], @flags())
+  }
+
   find_winners(@tree, @routes, @position.active.flags, @timers, cause, edit @winners, edit machine)
   for at, winner in @winners {
     invariant @timers.left.size == @routes.size
     invariant @position.is_whole(@tree) and actions_add_up(old @flags(), @position.active.flags)
+
+    invariant every done in 0..at { has_arrived(@routes[@winners[done]], @position.active.flags) }
 
     // One winner doesn't leave another's source.
     invariant every later in at..@winners.size {
@@ -70,6 +78,10 @@ pub fn Engine.step(edit self, cause: Cause, edit machine: Machine) -> Bool {
   }
 
   not @winners.is_empty()
+}
+
+spec fn has_arrived(route: Route, flags: [Bool]) -> Bool {
+  flags.get(if route.move is :stay { route.source } else { route.target }) == true
 }
 
 // Lets up to `limit` milliseconds pass, but stops when a timer runs out. Returns how many passed.
