@@ -1,0 +1,67 @@
+// Runs charts far larger than any washer's, since the tables have no limit on their size.
+#include "check.h"
+#include "washchart_rows.h"
+
+enum { DEPTH = 100000, REGIONS = 2000, MAX_STEPS = 4 };
+enum { ROOT, PAUSED, OUTER, FIRST_INNER };
+enum { PAUSE, RESUME };
+
+static washchart_State states[FIRST_INNER + DEPTH];
+static washchart_Transition transitions[2 + REGIONS] = {
+  {WC_ON(OUTER, PAUSE), WC_TO(PAUSED)},
+  {WC_ON(PAUSED, RESUME), WC_TO_DEEP_HISTORY(OUTER)},
+};
+static int64_t active_count;
+
+#pragma GCC diagnostic ignored "-Wunused-parameter"
+void washchart_Firmware_on_entry(washchart_Machine *machine, int64_t state) { active_count++; }
+void washchart_Firmware_on_exit(washchart_Machine *machine, int64_t state) { active_count--; }
+bool washchart_Firmware_check_guard(washchart_Machine *machine, int64_t guard) { abort(); }
+void washchart_Firmware_run_action(washchart_Machine *machine, int64_t action) { abort(); }
+
+// Runs a chart for a second, and then pauses and resumes it. Its last state should then be active.
+static void pause_and_resume(size_t state_count, size_t transition_count, int64_t active_inside) {
+  states[ROOT] = (washchart_State)WC_NESTED("root", ROOT, OUTER);
+  states[PAUSED] = (washchart_State)WC_SIMPLE("paused", ROOT);
+  washchart_StateSlice state_rows = {states, state_count};
+  washchart_TransitionSlice transition_rows = {transitions, transition_count};
+  washchart_MachineOrFault made = washchart_Machine_new(state_rows, transition_rows, MAX_STEPS, NULL);
+  CHECK(made.kind == washchart_MachineOrFault_ok);
+  washchart_Machine *machine = &made.ok;
+
+  CHECK(washchart_Machine_start(machine) == washchart_Status_ok);
+  CHECK(washchart_Machine_advance(machine, 1000) == washchart_Status_ok);
+  CHECK(washchart_Machine_send(machine, PAUSE) == washchart_Status_ok && active_count == 2);
+  CHECK(washchart_Machine_send(machine, RESUME) == washchart_Status_ok);
+  CHECK(active_count == 2 + active_inside && washchart_Machine_is_active(machine, state_count - 1));
+  CHECK(washchart_Machine_stop(machine) == washchart_Status_ok && active_count == 0);
+  washchart_drop_Machine(machine);
+}
+
+static void test_deep(void) {
+  int last = OUTER + DEPTH;
+  for (int state = OUTER; state < last; state++) {
+    int parent = state == OUTER ? ROOT : state - 1;
+    states[state] = (washchart_State)WC_NESTED("level", parent, state + 1);
+  }
+  states[last] = (washchart_State)WC_SIMPLE("innermost", last - 1);
+  pause_and_resume(last + 1, 2, DEPTH);
+}
+
+// Every region's timer goes off in the same step.
+static void test_wide(void) {
+  states[OUTER] = (washchart_State)WC_PARALLEL("outer", ROOT);
+  for (int index = 0; index < REGIONS; index++) {
+    int region = FIRST_INNER + 3 * index;
+    states[region] = (washchart_State)WC_NESTED("region", OUTER, region + 1);
+    states[region + 1] = (washchart_State)WC_SIMPLE("before", region);
+    states[region + 2] = (washchart_State)WC_SIMPLE("after", region);
+    transitions[2 + index] = (washchart_Transition){WC_AFTER(region + 1, 500), WC_TO(region + 2)};
+  }
+  pause_and_resume(FIRST_INNER + 3 * REGIONS, 2 + REGIONS, 2 * REGIONS);
+}
+
+int main(void) {
+  test_deep();
+  test_wide();
+}
