@@ -166,7 +166,6 @@ export fn Machine.advance(edit self, elapsed_ms: Int) -> Status {
   var engine = @take_engine()
   var remaining = elapsed_ms, status = Status.ok
   loop {
-    invariant remaining >= 0
     decreases remaining
     invariant old @engine is some(was) and actions_add_up(was.flags(), engine.flags())
 

@@ -167,11 +167,6 @@ pub fn plan(tree: Tree, states: [State], transitions: [Transition]) -> List<Rout
 
   var routes = List<Route>()
   for row, transition in transitions {
-    invariant routes.size == row
-    invariant every done, route in routes {
-      route.row == done and route.stands_for(transitions[done]) and route.fits(tree)
-    }
-
     check_source(states, row, transition)
     check_delay(states, row, transition)
     check_target(states, row, transition)
@@ -236,7 +231,6 @@ fn outermost_entered(tree: Tree, source: Size, target: Size) -> Size {
 
   var top = target
   while not tree.covers(tree.nodes[top].parent, source) {
-    invariant root < top <= target < tree.nodes[top].end
     decreases top
 
     top = tree.nodes[top].parent

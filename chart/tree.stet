@@ -126,7 +126,6 @@ pub fn Tree.new(states: [State]) -> Tree fails Fault {
         and node.end == ends[done]
     }
 
-    invariant every done, node in nodes { node.depth <= done }
     invariant every done in 1..row { nodes[done].depth == nodes[nodes[done].parent].depth + 1 }
 
     depth = if row == root { 0 } else { nodes[state.parent].depth + 1 }
@@ -156,7 +155,6 @@ fn find_ends(states: [State]) -> List<Size> {
 
   var ends: List<Size> = List.filled(states.size, states.size)
   for row in reverse 0..states.size {
-    invariant ends.size == states.size
     invariant every done in row..states.size { ends_at(states, done, ends[done]) }
 
     var end = row + 1

@@ -56,12 +56,10 @@ pub fn Active.exit_rows(edit self, tree: Tree, first: Size, end: Size, edit mach
   claim if succeeds { actions_add_up(old @flags, @flags) }
 
   for state in reverse first..end {
-    invariant @flags.size == old @flags.size
+    // The rows below have all been left, and those include everything inside the next state.
     invariant every other, flag in @flags {
       flag == ((old @flags)[other] and not state <= other < end)
     }
-
-    invariant actions_add_up(old @flags, @flags)
 
     if @flags[state] { @exit(proof_only(tree), state, edit machine) }
   }

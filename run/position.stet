@@ -102,16 +102,11 @@ pub fn Position.start(edit self, tree: Tree, edit machine: Machine) {
     active_inside_active(self, tree, root, state)
   }
 
-  for state, node in tree.nodes {
-    invariant @fits(tree)
-
-    @choices[state] = node.initial
-  }
+  for state, node in tree.nodes { @choices[state] = node.initial }
 
   @active.enter(proof_only(tree), root, edit machine)
   for state in 1..tree.nodes.size {
     invariant @has_gap(tree, state, tree.nodes.size) and @active.flags[root]
-    invariant actions_add_up(old @active.flags, @active.flags)
 
     if @is_called_for(tree, state) { @active.enter(proof_only(tree), state, edit machine) }
   }

@@ -39,13 +39,6 @@ pub fn Timers.restart_after(edit self, tree: Tree, routes: [Route], taken: Size,
   }
 
   for at, route in routes {
-    invariant @left.size == routes.size
-    invariant every other, it in routes {
-      if other != taken and is_kept(tree, routes[taken], active, it.source) {
-        @left[other] == (old @left)[other]
-      }
-    }
-
     if at == taken or (active[route.source] and routes[taken].restarts(tree, route.source)) {
       @left[at] = full_time(route)
     }
@@ -67,7 +60,6 @@ pub fn Timers.run(edit self, routes: [Route], active: [Bool], limit: Int) -> Int
 
   var passed = limit
   for at, route in routes {
-    invariant 0 <= passed <= limit and (passed > 0 or limit == 0)
     invariant every done in 0..at {
       if active[routes[done].source] and @left[done] > 0 { passed <= @left[done] }
     }
@@ -76,12 +68,6 @@ pub fn Timers.run(edit self, routes: [Route], active: [Bool], limit: Int) -> Int
   }
 
   for at, route in routes {
-    invariant @left.size == routes.size
-    invariant every other, was in old @left {
-      @left[other]
-        == if other < at and active[routes[other].source] and was > 0 { was - passed } else { was }
-    }
-
     if active[route.source] and @left[at] > 0 { @left[at] -= passed }
   }
 
