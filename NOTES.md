@@ -23,3 +23,23 @@
 6. **A faulty table never runs.** It's refused with a message that names the row and the mistake.
 
 ## Other rules
+- A transition to its own source, or to a state around its source, leaves that state and enters it
+  again. One to a state inside its source doesn't leave the source.
+- A transition that stays inside one region of a parallel state doesn't disturb the other regions.
+  Nor does one from the parallel state itself into a region.
+- All of a step's guards are asked before any of its actions runs. A transition that has already
+  lost isn't asked.
+- A state with no history yet starts afresh. `start` forgets all history, but finishing a cycle
+  doesn't.
+- History only covers the target and what's inside it. States around the target that have to be
+  entered start afresh, with their full times.
+- A timer that went off starts over. So a state that timed out and is resumed gets its full time
+  again, and doesn't time out at once or run with no limit.
+- If a timer's guard fails, it's asked again after each step, at each other timer's moment and at the
+  end of each `advance`. A guard that sends an event every time it fails is therefore a runaway.
+- An event that no transition takes is dropped, and `send` returns `ignored`. Any number is an event.
+- Events that are waiting when a machine runs away are dropped, and exit actions can't send any while
+  it stops. The rest of that `advance`'s time is dropped too.
+- A transition is refused if it goes from one region to another, targets the root, waits a negative
+  time, or follows an unguarded row that has the same source and trigger.
+- Every state needs a name, since a row with none was probably left out. Names needn't be unique.

@@ -1,3 +1,140 @@
 # washchart
 
-A statechart library for washer firmware that's written in C. SPEC.md says what it's for.
+A statechart library for washer firmware that's written in C. The firmware describes a wash program
+as two tables, of states and of transitions, and hands them over once. Then it sends events and
+elapsed time, and the library calls back to check guards and run actions. States can be nested or
+parallel. A paused cycle resumes in the states that it was in, with the time that each had left.
+
+## An example
+Save this as example.c. It pauses a wash after 4 of its 10 minutes, and resumes it an hour later.
+
+```c
+#include <stdio.h>
+#include "washchart_rows.h"
+
+enum { WASHER, WASH, TUMBLING, HEATING, PAUSED, DONE };  // States
+enum { PAUSE, RESUME };                                  // Events
+enum { IS_DOOR_SHUT = 1 };                               // Guards. 0 means none.
+enum { BEEP = 1 };                                       // Actions. 0 means none.
+enum { MINUTE = 60000, MAX_STEPS = 16 };
+
+static const washchart_State states[] = {
+  [WASHER]   = WC_NESTED("washer", WASHER, WASH),  // Name, parent and initial child
+  [WASH]     = WC_PARALLEL("wash", WASHER),
+  [TUMBLING] = WC_SIMPLE("tumbling", WASH),
+  [HEATING]  = WC_SIMPLE("heating", WASH),
+  [PAUSED]   = WC_SIMPLE("paused", WASHER),
+  [DONE]     = WC_SIMPLE("done", WASHER),
+};
+
+static const washchart_Transition transitions[] = {
+  {WC_ON(WASH, PAUSE), WC_TO(PAUSED)},
+  {WC_ON(PAUSED, RESUME), WC_TO_DEEP_HISTORY(WASH), .guard = IS_DOOR_SHUT},
+  {WC_AFTER(WASH, 10 * MINUTE), WC_TO(DONE), .action = BEEP},
+};
+
+void washchart_Firmware_on_entry(washchart_Machine *machine, int64_t state) {
+  if (state == HEATING) puts("heater on");
+}
+void washchart_Firmware_on_exit(washchart_Machine *machine, int64_t state) {
+  if (state == HEATING) puts("heater off");
+}
+bool washchart_Firmware_check_guard(washchart_Machine *machine, int64_t guard) { return true; }
+void washchart_Firmware_run_action(washchart_Machine *machine, int64_t action) { puts("beep"); }
+
+int main(void) {
+  washchart_MachineOrFault made =
+      washchart_Machine_new(WC_STATES(states), WC_TRANSITIONS(transitions), MAX_STEPS, NULL);
+  if (made.kind == washchart_MachineOrFault_failed) {
+    fprintf(stderr, "%.*s\n", (int)made.failed.message.size, made.failed.message.data);
+    washchart_drop_Fault(&made.failed);
+    return 1;
+  }
+
+  washchart_Machine *machine = &made.ok;
+  washchart_Machine_start(machine);                 // heater on
+  washchart_Machine_advance(machine, 4 * MINUTE);
+  washchart_Machine_send(machine, PAUSE);           // heater off
+  washchart_Machine_advance(machine, 60 * MINUTE);
+  washchart_Machine_send(machine, RESUME);          // heater on
+  washchart_Machine_advance(machine, 6 * MINUTE);   // heater off, beep
+
+  washchart_Machine_stop(machine);  // Dropping a machine runs no exit actions, so stop it first.
+  washchart_drop_Machine(machine);
+}
+```
+
+Build the library, and then the example and the demo. It needs a 64-bit processor, and gcc or clang.
+
+```sh
+stet release washchart.stet --lib c -o out
+library="-Iinclude -Iout out/washchart_rt.c out/libwashchart.a -pthread"
+cc -O2 example.c $library -o out/example && out/example
+cc -O2 hosts/c/demo.c hosts/c/wash_program.c hosts/c/hardware.c $library -o out/demo && out/demo
+```
+
+The demo runs hosts/c/wash_program.c, a whole wash program for sheets, on simulated hardware.
+out/washchart.h documents every call and status, and test/hosts.sh runs the tests that are in C.
+
+## The tables
+**States.** A state's number is its row, and row 0 is the root. List them as an outline, with each
+followed directly by all that's inside it. While a *nested* state is active, so is one of its
+children. While a *parallel* state is, so are all of them, and they're called its regions.
+
+**Transitions.** A row has one trigger and one move, and may have a guard and an action.
+
+| Write | It means |
+|-|-|
+| `WC_ON(source, event)` | When the event is sent and the source is active |
+| `WC_AFTER(source, ms)` | Once the source has been active that long, and as soon as the guard passes |
+| `WC_TO(target)` | Enter the target afresh |
+| `WC_TO_SHALLOW_HISTORY(target)` | Resume the target and the child that it was in. What's inside that child starts afresh |
+| `WC_TO_DEEP_HISTORY(target)` | Resume the target and everything inside it |
+| `WC_STAY` | Leave nothing, and only run the action. After a time, it repeats |
+
+A faulty table is refused with its first mistake, as a `problem`, a `row` and a message such as:
+
+    state 6 "rest" is cut off from its parent, state 3 "drum", by state 5 "heater". Move it above that
+
+## A step
+1. The transitions that the event or the time sets off are tried, innermost source first, and then
+   in the order of their rows. One wins if its guard passes and it competes with no earlier winner.
+   Two compete unless each keeps to its own region of a parallel state.
+2. Each winner in turn runs its exit actions (last row first, so innermost first), its own action,
+   and its entry actions (first row first).
+3. The events that callbacks have sent get their steps, oldest first, and then any timers that have
+   run out do.
+
+A callback is lent the machine. With that pointer it can call `send`, which queues the event, and
+`is_active` and `context`. `start`, `stop` and `advance` refuse it. It mustn't drop or overwrite the
+machine. Use a machine from one thread at a time, and never from an interrupt.
+
+A machine that takes more than `max_steps` steps by itself, with no time passing, leaves every state
+and stops, and the call returns `washchart_Status_runaway`. After `new`, the library only allocates
+if more than 64 events are waiting at once. NOTES.md has the finer rules.
+
+## What's proved
+These hold for every table that's accepted, whatever the guards answer.
+- **Each state that's left gets its exit action exactly once,** after every state inside it. Each
+  one that's entered gets its entry action once, after its parent. A stop or a runaway leaves them all.
+- **No state is half active.** Between steps, an active nested state has exactly one active child,
+  an active parallel state has all of them, and an inactive state has none.
+- **The innermost transition wins.** One that's set off can only lose to its own guard, or to a
+  competing winner whose source is deeper, or as deep and in an earlier row. Every winner's guard
+  passed, and its target is active when the step ends.
+- **A callback can't start another step.** An event that it sends joins the back of the queue.
+- **A pause loses nothing.** A state keeps its chosen child and its timers while it's left, and when
+  deep history resumes it. Only a timer that itself went off starts over.
+- **A table of states is accepted exactly if it's well formed.**
+- **Every call ends,** if the callbacks do, and no index or sum in the library can go out of range.
+
+## What's only tested
+Random charts are run against a plain model in tests/. That and the example tests check which
+transitions compete, that a transition leaves no more than it must, that transitions' actions run,
+the order between regions, the order in which waiting events are handled, when timers go off, shallow
+history, fresh entries and `is_active`. Which transitions are refused, the messages and the lack of
+allocation are tested too. So is the sample program, which is paused and canceled all through its
+cycle while the simulated hardware watches for a dry heater or an unlocked door.
+
+It's checked at run time that a `kind` or a `move` is one of its constants, and the process aborts if
+it isn't, or if memory runs out.
