@@ -114,7 +114,8 @@ and stops, and the call returns `washchart_Status_runaway`. After `new`, the lib
 if more than 64 events are waiting at once. NOTES.md has the finer rules.
 
 ## What's proved
-These hold for every table that's accepted, whatever the guards answer.
+These hold for every table that's accepted, whatever the guards answer, as long as the callbacks
+use the machine as described above.
 - **Each state that's left gets its exit action exactly once,** after every state inside it. Each
   one that's entered gets its entry action once, after its parent. A stop or a runaway leaves them all.
 - **No state is half active.** Between steps, an active nested state has exactly one active child,
@@ -122,7 +123,8 @@ These hold for every table that's accepted, whatever the guards answer.
 - **The innermost transition wins.** One that's set off can only lose to its own guard, or to a
   competing winner whose source is deeper, or as deep and in an earlier row. Every winner's guard
   passed, and its target is active when the step ends.
-- **A callback can't start another step.** An event that it sends joins the back of the queue.
+- **A queued event waits.** It joins the back of the queue, and that `send` makes no callbacks. That
+  a `send` from a callback is always queued, until the machine stops, is only tested.
 - **A pause loses nothing.** A state keeps its chosen child and its timers while it's left, and when
   deep history resumes it. Only a timer that itself went off starts over.
 - **A table of states is accepted exactly if it's well formed.**

@@ -88,6 +88,12 @@ spec fn has_arrived(route: Route, flags: [Bool]) -> Bool {
 pub fn Engine.wait(edit self, limit: Int) -> Int {
   proved require limit >= 0
 
+  // **Resuming.** No time passes for a state that has been left.
+  claim identical(@position, old @position) and identical(@routes, old @routes)
+  claim every at, route in @routes {
+    if not @flags()[route.source] { @timers.left[at] == (old @timers.left)[at] }
+  }
+
   @timers.run(@routes, @position.active.flags, limit)
 }
 

@@ -25,7 +25,8 @@ static void pause_and_resume(size_t state_count, size_t transition_count, int64_
   states[PAUSED] = (washchart_State)WC_SIMPLE("paused", ROOT);
   washchart_StateSlice state_rows = {states, state_count};
   washchart_TransitionSlice transition_rows = {transitions, transition_count};
-  washchart_MachineOrFault made = washchart_Machine_new(state_rows, transition_rows, MAX_STEPS, NULL);
+  washchart_MachineOrFault made =
+      washchart_Machine_new(state_rows, transition_rows, MAX_STEPS, NULL);
   CHECK(made.kind == washchart_MachineOrFault_ok);
   washchart_Machine *machine = &made.ok;
 

@@ -39,7 +39,7 @@ typedef struct Washer {
   void (*watch)(const struct Washer *washer, int64_t state, bool is_entry);
 } Washer;
 
-// Loads the program, and starts it in IDLE. If its tables are faulty, it says why and returns false.
+// Loads the program, and starts it in IDLE. If a table is faulty, it says why and returns false.
 bool washer_switch_on(Washer *washer);
 void washer_switch_off(Washer *washer);
 
