@@ -184,6 +184,17 @@ test "an event that no active state takes changes nothing" (context: Context) {
   expect machine.stop() == :ok and machine.send(go) == :not_running
 }
 
+test "any number is an event, and is never taken for another" (context: Context) {
+  events = [0, 1000, -1, 256, 65_536, 1 << 32, Int.min_value(), Int.max_value()]
+  at = each(0..events.size)
+  transitions = List.filled_by(events.size, row => stay_on(events[row], cycle, row + 1))
+  var machine = washing(transitions + [stay_on(go, cycle, 99)], context)
+  expect machine.send(events[at]) == :ok and Firmware.story() == "{at + 1}!"
+
+  Firmware.calls = [("99!", :send(events[at]))]
+  expect machine.send(go) == :ok and Firmware.story() == "99! (queued) {at + 1}!"
+}
+
 test "a target deep in one region starts the others in their initial states" (context: Context) {
   var machine = Machine.new(washer_states(), [on(go, idle, holding)], max_steps, context)
   _ = machine.start()
@@ -263,6 +274,22 @@ test "waiting events are handled oldest first" (context: Context) {
   var machine = Machine.new(washer_states(), transitions, max_steps, context)
   expect machine.start() == :ok
   expect Firmware.story() == "+washer (queued) +idle (queued) 1! (queued) 2! 3!"
+}
+
+test "a long queue is handled once and in order, however it grows" (context: Context) {
+  // The second burst comes once the front has moved on, so the queue wraps around and then grows.
+  (first, second) = each((64, 0), (65, 0), (40, 27), (40, 28), (64, 64), (300, 300))
+  count = first + second
+  var transitions = List<Transition>(), story = List<Text>()
+  for event in 1..=count {
+    Firmware.calls.push((if event <= first { "+idle" } else { "3!" }, :send(event)))
+    transitions.push(stay_on(event, idle, event))
+    story.push("{event}!" + " (queued)".repeat(if event == 3 { second } else { 0 }))
+  }
+
+  var machine = Machine.new(washer_states(), transitions, u32(count), context)
+  expect machine.start() == :ok
+  expect Firmware.story() == "+washer +idle{" (queued)".repeat(first)} {story.join(" ")}"
 }
 
 test "a guard's event is handled even if the guard fails" (context: Context) {
@@ -396,6 +423,16 @@ test "a timer whose guard fails waits for it, and then the next time counts" (co
   expect Firmware.story() == "1? 1?"
   Firmware.failing_guards = []
   expect machine.advance(1000) == :ok and Firmware.story() == "1? -left +right"
+}
+
+test "a timer whose guard fails and sends an event every time is a runaway" (context: Context) {
+  Firmware.calls = [("1?", :send(go))]
+  Firmware.failing_guards = [1]
+  var machine = washing([after(10, left, right, guard: 1), stay_on(go, cycle, 9)], context)
+  expect machine.advance(10) == :runaway
+  expect Firmware.story()
+    == "1? (queued) 9! 1? (queued) 9! 1? (queued) "
+      + "-heating -heater -left -drum -wash -cycle -washer"
 }
 
 test "a waiting event comes before a timer that has run out" (context: Context) {

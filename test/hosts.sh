@@ -26,6 +26,9 @@ grep -q 'The load is done' dist/demo.txt
 compile large_test hosts/c/large_test.c
 dist/large_test
 
+compile queue_test hosts/c/queue_test.c
+dist/queue_test
+
 # The README's example has to do what its comments say.
 sed -n '/^```c$/,/^```$/p' README.md | grep -v '^```' > dist/example.c
 compile example -Wno-unused-parameter dist/example.c

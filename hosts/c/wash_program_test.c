@@ -1,16 +1,11 @@
 // Interrupts the sample program all through its cycle. The simulated hardware makes its own safety
 // checks on every tick.
+#include "allocations.h"
 #include "check.h"
 #include "wash_program.h"
 
 // It isn't a factor of any of the program's times, so the interruptions fall all over its states.
 enum { STRIDE_MS = 7300 };
-
-static size_t allocations;
-
-static void *counted_allocate(size_t size) { return allocations++, malloc(size); }
-static void *counted_zeros(size_t size) { return allocations++, calloc(1, size); }
-static void *counted_resize(void *old, size_t size) { return allocations++, realloc(old, size); }
 
 static bool is_in(const Washer *washer, int state) {
   return washchart_Machine_is_active(&washer->machine, state);
@@ -111,11 +106,7 @@ static void test_it_wont_start_with_the_door_open(void) {
 }
 
 int main(void) {
-  static const washchart_Allocator counting = {
-    .allocate = counted_allocate, .allocate_zeros = counted_zeros,
-    .resize = counted_resize, .release = free,
-  };
-  washchart_use_allocator(&counting);
+  count_allocations();
 
   int64_t usual_ms[STATE_COUNT] = {0};
   test_an_undisturbed_cycle(usual_ms);
