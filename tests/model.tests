@@ -7,8 +7,8 @@ import /chart/tree { State }
 // What the firmware does in its callbacks.
 pub data Script {
   failing_guards: Set<Int> = Set(),
-  // The event that a callback sends, by its note, such as "+3".
-  sends: Map<Text, Int> = Map(),
+  // The events that a callback sends, by its note, such as "+3".
+  sends: Map<Text, List<Int>> = Map(),
 }
 
 pub type Model {
@@ -22,7 +22,7 @@ pub type Model {
   // How long each transition's source has been active, by row.
   waited: Map<Int, Int> = Map(),
   queue: List<Int> = [],
-  // The callbacks so far, apart from guards.
+  // The callbacks so far.
   pub notes: List<Text> = [],
 }
 
@@ -57,12 +57,16 @@ pub fn Model.send(edit self, event: Int) -> Str {
 pub fn Model.advance(edit self, ms: Int) -> Str {
   if not @active.has(0) { return "not_running" }
   if ms == 0 { return @settle() }
-  for _ in 0..ms {
+  for passed in 1..=ms {
+    // Guards are only asked at a timer's moment, and at the end.
+    var is_moment = passed == ms
     for row, transition in @transitions {
-      if @active.has(transition.source) { @waited.increment(row) }
+      if not @active.has(transition.source) { continue }
+      @waited.increment(row)
+      if transition.trigger == :after_ms(@waited[row]) { is_moment = true }
     }
 
-    if @settle() == "runaway" { return "runaway" }
+    if is_moment and @settle() == "runaway" { return "runaway" }
   }
 
   "ok"
@@ -72,7 +76,7 @@ fn Model.settle(edit self) -> Str {
   var steps = 0
   while steps <= @max_steps {
     event = if @queue.is_empty() { none } else { @queue.remove(0) }
-    if not @step(event) and event is none { return "ok" }
+    if not @step(event) and event is none and @queue.is_empty() { return "ok" }
     steps += 1
   }
 
@@ -82,12 +86,18 @@ fn Model.settle(edit self) -> Str {
 
 // Responds to an event, or with none, to the time that has passed.
 fn Model.step(edit self, event: Int?) -> Bool {
-  var enabled = rows_of(@transitions.size).filter(row => @is_enabled(row, event))
+  var hopefuls = rows_of(@transitions.size).filter(row => @is_set_off(row, event))
   var winners = List<Int>()
-  while enabled.min_by(row => (-@chain(@transitions[row].source).size, row)) is some(best) {
-    winner = copy best
-    winners.push(winner)
-    enabled.retain(row => not @disturbs(winner, row) and not @disturbs(row, winner))
+  while hopefuls.min_by(row => (-@chain(@transitions[row].source).size, row)) is some(best) {
+    tried = copy best
+    guard = @transitions[tried].guard
+    if guard != 0 { @call("{guard}?") }
+    if @script.failing_guards.has(guard) {
+      hopefuls.retain(row => row != tried)
+    } else {
+      winners.push(tried)
+      hopefuls.retain(row => not @disturbs(tried, row) and not @disturbs(row, tried))
+    }
   }
 
   for row in winners {
@@ -102,14 +112,14 @@ fn Model.step(edit self, event: Int?) -> Bool {
   not winners.is_empty()
 }
 
-fn Model.is_enabled(self, row: Int, event: Int?) -> Bool {
+fn Model.is_set_off(self, row: Int, event: Int?) -> Bool {
   transition = @transitions[row]
   is_due = match transition.trigger {
     :event(wanted) => event == wanted
     :after_ms(delay) => event is none and (@waited.get(row) else 0) >= delay
   }
 
-  is_due and @active.has(transition.source) and not @script.failing_guards.has(transition.guard)
+  is_due and @active.has(transition.source)
 }
 
 // Whether one transition starts from, or leaves, the other's source or a state around it.
@@ -171,7 +181,7 @@ fn Model.enter(edit self, state: Int, transition: Transition) {
 
 fn Model.call(edit self, note: Str) {
   @notes.push(note)
-  if @script.sends.get(note) is some(event) { @queue.push(event) }
+  if @script.sends.get(note) is some(events) { @queue.extend(events) }
 }
 
 // A state and those around it, innermost first.

@@ -97,7 +97,8 @@ Player is Firmware {
     @note("-{state}", edit machine)
   }
 
-  fn check_guard(edit self, edit _machine: Machine, guard: Int) -> Bool {
+  fn check_guard(edit self, edit machine: Machine, guard: Int) -> Bool {
+    @note("{guard}?", edit machine)
     not @script.failing_guards.has(guard)
   }
 
@@ -106,7 +107,9 @@ Player is Firmware {
 
 fn Player.note(edit self, note: Str, edit machine: Machine) {
   @notes.push(note)
-  if @script.sends.get(note) is some(event) { _ = machine.send(event) }
+  if @script.sends.get(note) is some(events) {
+    for event in events { _ = machine.send(event) }
+  }
 }
 
 with Firmware = Player {}
@@ -118,13 +121,14 @@ test "the library agrees with the model" (seed: u64, context: Context) {
   Firmware.parents = states.map(state => state.parent)
   for _ in 0..rng.below(4) {
     number = rng.below(states.size)
-    note = match rng.below(3) {
+    note = match rng.below(4) {
       0 => "+{number}"
       1 => "-{number}"
+      2 => "{1 + rng.below(guard_count)}?"
       else => "{number}!"
     }
 
-    Firmware.script.sends[note] = rng.below(event_count)
+    Firmware.script.sends[note] = List.filled_by(1 + rng.below(3), _ => rng.below(event_count))
   }
 
   var machine = Machine.new(states, transitions, max_steps, context)
