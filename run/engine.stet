@@ -6,6 +6,7 @@ import /washchart { Firmware, Machine }
 import ./active { actions_add_up }
 import ./contest { Cause, find_winners }
 import ./position { Position, active_inside_active }
+import ./rules { delay_of, resets_choice, resets_time, steers }
 import ./timers { Timers }
 
 pub type Engine {
@@ -132,6 +133,20 @@ fn follow(
     if at != taken and is_kept(tree, routes[taken], position.active.flags, other.source) {
       timers.left[at] == (old timers.left)[at]
     }
+  }
+
+  // What's entered afresh starts over, and nothing else does.
+  claim every state, choice in position.choices {
+    if resets_choice(tree, routes[taken], position.active.flags, state) {
+      choice == tree.nodes[state].initial
+    } else {
+      choice == (old position.choices)[state] or steers(tree, routes[taken], state)
+    }
+  }
+
+  claim every at, other in routes {
+    is_reset = at == taken or resets_time(tree, routes[taken], position.active.flags, other.source)
+    timers.left[at] == if is_reset { delay_of(other) } else { (old timers.left)[at] }
   }
 
   route = routes[taken]

@@ -1,9 +1,10 @@
 // Where a chart is: its active states, and the child that each nested state has chosen.
 
-import /chart/routes { Route, Span, is_kept }
+import /chart/routes { Route, Span }
 import /chart/tree { Tree, root }
 import /washchart { Machine }
 import ./active { Active, actions_add_up }
+import ./rules { resets_choice, steers }
 
 pub type Position {
   pub readonly active: Active,
@@ -96,6 +97,7 @@ pub fn Position.start(edit self, tree: Tree, edit machine: Machine) {
   proved require @is_whole(tree) and not @active.flags[root]
 
   claim @is_whole(tree) and @active.flags[root]
+  claim every state, node in tree.nodes { @choices[state] == node.initial }
   claim if succeeds { actions_add_up(old @active.flags, @active.flags) }
 
   prove every state in 0..tree.nodes.size { not @active.flags[state] } by {
@@ -138,7 +140,11 @@ pub fn Position.arrive(edit self, tree: Tree, route: Route, span: Span, edit mac
 
   claim @is_whole(tree) and @active.flags[route.target] and @is_same_outside(old self, span)
   claim every state, choice in @choices {
-    if is_kept(tree, route, @active.flags, state) { choice == (old @choices)[state] }
+    if resets_choice(tree, route, @active.flags, state) {
+      choice == tree.nodes[state].initial
+    } else {
+      choice == (old @choices)[state] or steers(tree, route, state)
+    }
   }
 
   claim if succeeds { actions_add_up(old @active.flags, @active.flags) }
@@ -148,9 +154,7 @@ pub fn Position.arrive(edit self, tree: Tree, route: Route, span: Span, edit mac
     invariant @has_gap(tree, span.first, span.end)
     invariant @is_aimed(tree, span.first, state, target)
     invariant every other, choice in @choices {
-      choice == (old @choices)[other]
-        or (span.scope <= other < target < tree.nodes[other].end
-          and (other == span.scope or other >= span.first))
+      choice == (old @choices)[other] or steers(tree, route, other)
     }
 
     if tree.covers(state, target) { @choices[tree.nodes[state].parent] = state }
@@ -164,10 +168,11 @@ pub fn Position.arrive(edit self, tree: Tree, route: Route, span: Span, edit mac
     }
 
     invariant every other, choice in @choices {
-      choice == (old @choices)[other]
-        or other == span.scope
-        or (span.first <= other < target < tree.nodes[other].end)
-        or (other < state and not is_kept(tree, route, @active.flags, other))
+      if other < state and resets_choice(tree, route, @active.flags, other) {
+        choice == tree.nodes[other].initial
+      } else {
+        choice == (old @choices)[other] or steers(tree, route, other)
+      }
     }
 
     invariant actions_add_up(old @active.flags, @active.flags)

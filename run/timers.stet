@@ -1,8 +1,9 @@
 // The time that each timed transition still has to wait. A timer only runs while its source is
 // active, so one that's interrupted keeps what it had left.
 
-import /chart/routes { Route, is_kept }
+import /chart/routes { Route }
 import /chart/tree { Tree }
+import ./rules { delay_of, resets_time }
 
 pub type Timers {
   // In milliseconds, at each route's position. It's always 0 for a route that waits for an event.
@@ -21,6 +22,8 @@ fn full_time(route: Route) -> Int {
 pub fn Timers.restart_all(edit self, routes: [Route]) {
   proved require @left.size == routes.size
 
+  claim @left.size == routes.size and every at, route in routes { @left[at] == delay_of(route) }
+
   for at, route in routes { @left[at] = full_time(route) }
 }
 
@@ -33,9 +36,8 @@ pub fn Timers.restart_after(edit self, tree: Tree, routes: [Route], taken: Size,
 
   claim @left.size == routes.size
   claim every at, route in routes {
-    if at != taken and is_kept(tree, routes[taken], active, route.source) {
-      @left[at] == (old @left)[at]
-    }
+    is_reset = at == taken or resets_time(tree, routes[taken], active, route.source)
+    @left[at] == if is_reset { delay_of(route) } else { (old @left)[at] }
   }
 
   for at, route in routes {
