@@ -54,6 +54,11 @@ pub fn Active.exit_rows(edit self, tree: Tree, first: Size, end: Size, edit mach
   claim @flags.size == old @flags.size
   claim every state, flag in @flags { flag == ((old @flags)[state] and not first <= state < end) }
   claim if succeeds { actions_add_up(old @flags, @flags) }
+  claim if succeeds {
+    every state, flag in @flags {
+      Firmware.on_exit(state: state).calls.size == if flag == (old @flags)[state] { 0 } else { 1 }
+    }
+  }
 
   for state in reverse first..end {
     // The rows below have all been left, and those include everything inside the next state.

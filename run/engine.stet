@@ -6,7 +6,7 @@ import /washchart { Firmware, Machine }
 import ./active { actions_add_up }
 import ./contest { Cause, find_winners }
 import ./position { Position, active_inside_active }
-import ./rules { delay_of, resets_choice, resets_time, steers }
+import ./rules { delay_of, replaces, resets_choice, resets_time, steers }
 import ./timers { Timers }
 
 pub type Engine {
@@ -114,6 +114,28 @@ fn follow(
   claim position.is_whole(tree) and timers.left.size == routes.size
   claim if succeeds {
     actions_add_up(old position.active.flags, position.active.flags)
+  }
+
+  // Each state that it replaces gets its exit action, even if it's entered again, and no other
+  // does.
+  claim if succeeds {
+    every state, was_active in old position.active.flags {
+      Firmware.on_exit(state: state).calls.size
+        == if was_active and replaces(routes[taken], state) { 1 } else { 0 }
+    }
+  }
+
+  // Its own action runs once, after all of the exits and before any entry.
+  claim if succeeds {
+    Firmware.run_action.calls.size == if routes[taken].action == 0 { 0 } else { 1 }
+  }
+
+  claim before Firmware.on_exit {
+    not Firmware.run_action called and not Firmware.on_entry called
+  }
+
+  claim before Firmware.run_action(_, action) {
+    action == routes[taken].action and not Firmware.on_entry called
   }
 
   claim match routes[taken].span {
