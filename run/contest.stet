@@ -3,6 +3,7 @@
 import /chart/routes { Route, compete, is_ranked }
 import /chart/tree { Tree }
 import /washchart { Firmware, Machine }
+import ./outcome { Snapshot }
 import ./timers { Timers }
 
 // What a step responds to.
@@ -61,6 +62,27 @@ pub fn find_winners(
     if winners.any(winner => compete(tree, routes[winner], route)) { continue }
     if route.guard == 0 or Firmware.check_guard(edit machine, route.guard) { winners.push(at) }
   }
+}
+
+// Whether these are the routes that should win when the cause finds the chart at `was`. It's all
+// that `find_winners` claims, for the functions above it.
+pub spec fn are_rightful(
+  tree: Tree,
+  routes: [Route],
+  was: Snapshot,
+  cause: Cause,
+  winners: [Size],
+) -> Bool {
+  are_apart(tree, routes, winners)
+    and was.time_left.size == routes.size
+    and (every at in winners {
+      is_candidate(routes[at], was.active(), was.time_left[at], cause) and has_passed(routes[at])
+    })
+    and every at, route in routes {
+      if is_candidate(route, was.active(), was.time_left[at], cause) {
+        winners.has(at) or has_failed(route) or is_beaten(tree, routes, winners, at)
+      }
+    }
 }
 
 pub spec fn is_candidate(route: Route, active: [Bool], time_left: Int, cause: Cause) -> Bool {

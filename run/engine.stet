@@ -4,7 +4,8 @@ import /chart/routes { Route, is_kept, is_ranked }
 import /chart/tree { Tree, root }
 import /washchart { Firmware, Machine }
 import ./active { actions_add_up }
-import ./contest { Cause, find_winners }
+import ./contest { Cause, are_rightful, find_winners }
+import ./outcome { Snapshot, is_after_step, is_after_wait }
 import ./position { Position, active_inside_active }
 import ./rules { delay_of, replaces, resets_choice, resets_time, steers }
 import ./timers { Timers }
@@ -23,6 +24,10 @@ pub type Engine {
   claim @timers.left.size == @routes.size
 
 pub spec fn Engine.flags(self) -> [Bool] { @position.active.flags }
+
+spec fn Engine.snapshot(self) -> Snapshot {
+  Snapshot { position: @position, time_left: @timers.left }
+}
 
 pub fn Engine.new(take tree: Tree, take routes: List<Route>) -> Engine {
   proved require is_ranked(routes) and every route in routes { route.fits(tree) }
@@ -59,8 +64,9 @@ pub fn Engine.step(edit self, cause: Cause, edit machine: Machine) -> Bool {
 
   // Every winner happens, and none undoes another.
   claim result == (@winners.size > 0)
-  claim every winner in @winners {
-    winner < @routes.size and has_arrived(@routes[winner], @flags())
+  claim is_after_step(@tree, @routes, @winners, old @snapshot(), @snapshot())
+  claim if succeeds {
+    are_rightful(@tree, @routes, old @snapshot(), cause, @winners)
   }
 
   find_winners(@tree, @routes, @position.active.flags, @timers, cause, edit @winners, edit machine)
@@ -68,7 +74,10 @@ pub fn Engine.step(edit self, cause: Cause, edit machine: Machine) -> Bool {
     invariant @timers.left.size == @routes.size
     invariant @position.is_whole(@tree) and actions_add_up(old @flags(), @position.active.flags)
 
-    invariant every done in 0..at { has_arrived(@routes[@winners[done]], @position.active.flags) }
+    invariant is_after_step(@tree, @routes, @winners[..at], old @snapshot(), Snapshot {
+      position: @position,
+      time_left: @timers.left,
+    })
 
     // One winner doesn't leave another's source.
     invariant every later in at..@winners.size {
@@ -81,19 +90,13 @@ pub fn Engine.step(edit self, cause: Cause, edit machine: Machine) -> Bool {
   not @winners.is_empty()
 }
 
-spec fn has_arrived(route: Route, flags: [Bool]) -> Bool {
-  flags.get(if route.move is :stay { route.source } else { route.target }) == true
-}
-
 // Lets up to `limit` milliseconds pass, but stops when a timer runs out. Returns how many passed.
 pub fn Engine.wait(edit self, limit: Int) -> Int {
   proved require limit >= 0
 
   // **Resuming.** No time passes for a state that has been left.
   claim identical(@position, old @position) and identical(@routes, old @routes)
-  claim every at, route in @routes {
-    if not @flags()[route.source] { @timers.left[at] == (old @timers.left)[at] }
-  }
+  claim is_after_wait(@routes, result, old @snapshot(), @snapshot())
 
   @timers.run(@routes, @position.active.flags, limit)
 }

@@ -1,0 +1,99 @@
+// What a whole step, or a wait, has to do to a chart. Only claims use these.
+
+import /chart/routes { Route }
+import /chart/tree { Tree }
+import ./position { Position }
+import ./rules { delay_of, replaces, resets_choice, resets_time, steers }
+
+// All that a chart remembers between steps.
+pub spec data Snapshot { position: Position, time_left: List<Int> }
+
+pub spec fn Snapshot.active(self) -> [Bool] { @position.active.flags }
+
+pub spec fn Snapshot.fits(self, tree: Tree, routes: [Route]) -> Bool {
+  @position.is_whole(tree) and @time_left.size == routes.size
+}
+
+// Whether a step's winners account for every change from `was` to `now`.
+pub spec fn is_after_step(
+  tree: Tree,
+  routes: [Route],
+  winners: [Size],
+  was: Snapshot,
+  now: Snapshot,
+) -> Bool {
+  was.fits(tree, routes)
+    and now.fits(tree, routes)
+    and (every winner in winners { winner < routes.size })
+    and moves_states(routes, winners, was.active(), now.active())
+    and moves_choices(tree, routes, winners, was.position.choices, now.position)
+    and moves_timers(tree, routes, winners, was.time_left, now)
+}
+
+// Every winner arrives, and no state comes or goes unless a winner replaces it.
+spec fn moves_states(routes: [Route], winners: [Size], was: [Bool], now: [Bool]) -> Bool {
+  require was.size == now.size, every winner in winners { winner < routes.size }
+
+  (every winner in winners { has_arrived(routes[winner], now) }) and every state, flag in now {
+    flag == was[state] or any winner in winners { replaces(routes[winner], state) }
+  }
+}
+
+spec fn has_arrived(route: Route, active: [Bool]) -> Bool {
+  active.get(if route.move is :stay { route.source } else { route.target }) == true
+}
+
+// A state keeps its choice, unless a winner enters it afresh or passes through it.
+spec fn moves_choices(
+  tree: Tree,
+  routes: [Route],
+  winners: [Size],
+  was: [Size],
+  now: Position,
+) -> Bool {
+  require was.size == now.choices.size == tree.nodes.size
+  require every winner in winners { winner < routes.size }
+
+  every state, choice in now.choices {
+    if any winner in winners { resets_choice(tree, routes[winner], now.active.flags, state) } {
+      choice == tree.nodes[state].initial
+    } else {
+      choice == was[state] or any winner in winners { steers(tree, routes[winner], state) }
+    }
+  }
+}
+
+// A timer keeps its time, unless it won or a winner entered its source afresh.
+spec fn moves_timers(
+  tree: Tree,
+  routes: [Route],
+  winners: [Size],
+  was: [Int],
+  now: Snapshot,
+) -> Bool {
+  require was.size == now.time_left.size == routes.size
+  require every winner in winners { winner < routes.size }
+
+  every at, route in routes {
+    is_reset = any winner in winners {
+      winner == at or resets_time(tree, routes[winner], now.active(), route.source)
+    }
+
+    now.time_left[at] == if is_reset { delay_of(route) } else { was[at] }
+  }
+}
+
+// Whether `ms` have passed for the active states, and none for the others. No timer is run past its
+// end, so each one goes off at its own moment.
+pub spec fn is_after_wait(routes: [Route], ms: Int, was: Snapshot, now: Snapshot) -> Bool {
+  ms >= 0
+    and now.position == was.position
+    and was.time_left.size == now.time_left.size == routes.size
+    and every at, route in routes {
+      if was.active().get(route.source) == true and was.time_left[at] > 0 {
+        now.time_left[at] == was.time_left[at] - ms >= 0
+      } else {
+        now.time_left[at] == was.time_left[at]
+      }
+    }
+}
