@@ -80,6 +80,15 @@ spec fn Machine.actions_add_up_since(self, earlier: Machine) -> Bool {
   }
 }
 
+// A call has kept its engine, so all that it did is in that engine's log.
+spec fn Machine.continues(self, earlier: Machine) -> Bool {
+  if earlier.engine is some(was) {
+    @engine is some(now) and now.continues(was)
+  } else {
+    @engine is none
+  }
+}
+
 spec fn Machine.has_left_everything(self) -> Bool {
   @engine is some(engine) and every flag in engine.flags() { not flag }
 }
@@ -118,6 +127,7 @@ export fn Machine.is_active(self, state: Int) -> Bool { @announced.get(state) ==
 // Enters the root and the initial states inside it.
 export fn Machine.start(edit self) -> Status {
   claim if succeeds { @actions_add_up_since(old self) }
+  claim @continues(old self)
   claim if result is :runaway { @has_left_everything() }
 
   if @engine is none { return :in_callback }
@@ -134,6 +144,7 @@ export fn Machine.start(edit self) -> Status {
 // Handles an event, and then those that its callbacks send. From a callback, it only queues it.
 export fn Machine.send(edit self, event: Int) -> Status {
   claim if succeeds { @actions_add_up_since(old self) }
+  claim @continues(old self)
   claim if result is :runaway { @has_left_everything() }
 
   // **An event from a callback waits,** behind those that are waiting already.
@@ -157,6 +168,7 @@ export fn Machine.send(edit self, event: Int) -> Status {
 // order, each at its own moment, however long that was.
 export fn Machine.advance(edit self, elapsed_ms: Int) -> Status {
   claim if succeeds { @actions_add_up_since(old self) }
+  claim @continues(old self)
   claim if result is :runaway { @has_left_everything() }
 
   if @engine is none { return :in_callback }
@@ -168,6 +180,7 @@ export fn Machine.advance(edit self, elapsed_ms: Int) -> Status {
   loop {
     decreases remaining
     invariant old @engine is some(was) and actions_add_up(was.flags(), engine.flags())
+    invariant old @engine is some(was) and engine.continues(was)
 
     remaining -= engine.wait(remaining)
     status = @settle(edit engine)
@@ -181,6 +194,7 @@ export fn Machine.advance(edit self, elapsed_ms: Int) -> Status {
 // Leaves every active state. Call this before dropping a machine, which runs no exit actions.
 export fn Machine.stop(edit self) -> Status {
   claim if succeeds { @actions_add_up_since(old self) }
+  claim @continues(old self)
   claim if result is :ok { @has_left_everything() }
   claim (result is :ok) == (old @engine is some(engine) and engine.is_running())
 
@@ -196,12 +210,13 @@ export fn Machine.stop(edit self) -> Status {
 // Handles the waiting events, and then the timers that have run out, until there are no more.
 fn Machine.settle(edit self, edit engine: Engine) -> Status {
   claim if succeeds { actions_add_up(old engine.flags(), engine.flags()) }
+  claim engine.continues(old engine)
   claim if result is :runaway {
     every flag in engine.flags() { not flag }
   }
 
   for _ in 0..Int(@max_steps) + 1 {
-    invariant actions_add_up(old engine.flags(), engine.flags())
+    invariant actions_add_up(old engine.flags(), engine.flags()) and engine.continues(old engine)
 
     if @queue.pop_front() is some(event) {
       _ = engine.step(:event(event), edit self)

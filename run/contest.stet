@@ -10,7 +10,7 @@ import ./timers { Timers }
 pub type Cause = event(Int) | timers
 
 // Fills `winners` with the positions of the routes that the cause sets off. It tries them by rank,
-// and doesn't ask the guard of one that has already lost.
+// and doesn't ask the guard of one that has already lost. `refused` gets those whose guards failed.
 pub fn find_winners(
   tree: Tree,
   routes: [Route],
@@ -18,6 +18,7 @@ pub fn find_winners(
   timers: Timers,
   cause: Cause,
   edit winners: List<Size>,
+  edit refused: ProofOnly<List<Size>>,
   edit machine: Machine,
 ) {
   proved require is_ranked(routes) and every route in routes { route.fits(tree) }
@@ -28,59 +29,62 @@ pub fn find_winners(
     at < routes.size and is_candidate(routes[at], active, timers.left[at], cause)
   }
 
-  claim if succeeds {
-    every at in winners { has_passed(routes[at]) }
-  }
-
+  claim if succeeds { are_answers(routes, winners, refused) }
   claim are_apart(tree, routes, winners)
 
   // **The innermost wins.** A candidate only loses to its own guard, or to a winner that outranks
   // it.
-  claim if succeeds {
-    every at, route in routes {
-      if is_candidate(route, active, timers.left[at], cause) {
-        winners.has(at) or has_failed(route) or is_beaten(tree, routes, winners, at)
-      }
+  claim every at, route in routes {
+    if is_candidate(route, active, timers.left[at], cause) {
+      winners.has(at) or refused.has(at) or is_beaten(tree, routes, winners, at)
     }
   }
 
   winners.clear()
+  refused = proof_only([])
   for at, route in routes {
     invariant every done in winners {
       done < at and is_candidate(routes[done], active, timers.left[done], cause)
     }
 
-    invariant every done in winners { has_passed(routes[done]) }
+    invariant are_answers(routes, winners, refused)
     invariant are_apart(tree, routes, winners)
     invariant every done in 0..at {
       if is_candidate(routes[done], active, timers.left[done], cause) {
-        winners.has(done) or has_failed(routes[done]) or is_beaten(tree, routes, winners, done)
+        winners.has(done) or refused.has(done) or is_beaten(tree, routes, winners, done)
       }
     }
 
     if not active[route.source] or not is_set_off(route, timers.left[at], cause) { continue }
     if winners.any(winner => compete(tree, routes[winner], route)) { continue }
-    if route.guard == 0 or Firmware.check_guard(edit machine, route.guard) { winners.push(at) }
+    if route.guard == 0 or Firmware.check_guard(edit machine, route.guard) {
+      winners.push(at)
+    } else {
+      refused = proof_only(refused + [at])
+    }
   }
 }
 
-// Whether these are the routes that should win when the cause finds the chart at `was`. It's all
-// that `find_winners` claims, for the functions above it.
+// Whether these are the routes that should win when the cause finds the chart at `was`, if the
+// guards of those in `refused` fail.
 pub spec fn are_rightful(
   tree: Tree,
   routes: [Route],
   was: Snapshot,
   cause: Cause,
   winners: [Size],
+  refused: [Size],
 ) -> Bool {
+  opaque
+
   are_apart(tree, routes, winners)
     and was.time_left.size == routes.size
     and (every at in winners {
-      is_candidate(routes[at], was.active(), was.time_left[at], cause) and has_passed(routes[at])
+      is_candidate(routes[at], was.active(), was.time_left[at], cause)
     })
     and every at, route in routes {
       if is_candidate(route, was.active(), was.time_left[at], cause) {
-        winners.has(at) or has_failed(route) or is_beaten(tree, routes, winners, at)
+        winners.has(at) or refused.has(at) or is_beaten(tree, routes, winners, at)
       }
     }
 }
@@ -90,6 +94,12 @@ pub spec fn is_candidate(route: Route, active: [Bool], time_left: Int, cause: Ca
     :event(event) => route.trigger == :event(event)
     :timers => route.trigger is :after_ms(_) and time_left == 0
   }
+}
+
+// Whether the firmware really passed each winner's guard, and failed each of the others.
+pub spec fn are_answers(routes: [Route], winners: [Size], refused: [Size]) -> Bool {
+  (every at in winners { at < routes.size and has_passed(routes[at]) })
+    and every at in refused { at < routes.size and has_failed(routes[at]) }
 }
 
 spec fn has_passed(route: Route) -> Bool {

@@ -4,10 +4,11 @@ import /chart/routes { Route, is_kept, is_ranked }
 import /chart/tree { Tree, root }
 import /washchart { Firmware, Machine }
 import ./active { actions_add_up }
-import ./contest { Cause, are_rightful, find_winners }
-import ./outcome { Snapshot, is_after_step, is_after_wait }
+import ./contest { Cause, are_answers, are_rightful, find_winners }
+import ./log { Entry, Happening, Step, is_faithful }
+import ./outcome { Snapshot, is_after_step, is_after_wait, one_more_winner }
 import ./position { Position, active_inside_active }
-import ./rules { delay_of, replaces, resets_choice, resets_time, steers }
+import ./rules { replaces }
 import ./timers { Timers }
 
 pub type Engine {
@@ -17,16 +18,32 @@ pub type Engine {
   timers: Timers,
   // Only used within a step. It's kept so that a step needn't allocate.
   winners: List<Size>,
+  pub readonly log: ProofOnly<List<Entry>>,
 }
   // **Never half in a state.**
   claim @position.is_whole(@tree)
   claim is_ranked(@routes) and every route in @routes { route.fits(@tree) }
   claim @timers.left.size == @routes.size
+  // **Nothing else moves it.** The log accounts for its states, its history and its timers.
+  claim @log.size > 0 and @log[@log.size - 1].after == snapshot(@position, @timers)
+  claim is_faithful(@tree, @routes, @log)
+  claim every method { @continues(old self) }
 
 pub spec fn Engine.flags(self) -> [Bool] { @position.active.flags }
 
-spec fn Engine.snapshot(self) -> Snapshot {
-  Snapshot { position: @position, time_left: @timers.left }
+spec fn snapshot(position: Position, timers: Timers) -> Snapshot {
+  Snapshot { position, time_left: timers.left }
+}
+
+spec fn Engine.now(self) -> Snapshot { snapshot(@position, @timers) }
+
+spec fn entry(happening: Happening, position: Position, timers: Timers) -> Entry {
+  Entry { happening, after: snapshot(position, timers) }
+}
+
+// Whether it still runs the same chart, and its log has only grown.
+pub spec fn Engine.continues(self, earlier: Engine) -> Bool {
+  @tree == earlier.tree and @routes == earlier.routes and earlier.log.is_prefix_of(@log)
 }
 
 pub fn Engine.new(take tree: Tree, take routes: List<Route>) -> Engine {
@@ -36,7 +53,8 @@ pub fn Engine.new(take tree: Tree, take routes: List<Route>) -> Engine {
   timers = Timers.new(routes)
   var winners = List<Size>()
   winners.reserve(routes.size)
-  Engine { tree, routes, position, timers, winners }
+  log: ProofOnly<List<Entry>> = proof_only([entry(:stopped, position, timers)])
+  Engine { tree, routes, position, timers, winners, log }
 }
 
 pub fn Engine.is_running(self) -> Bool { @position.active.flags[root] }
@@ -45,16 +63,20 @@ pub fn Engine.start(edit self, edit machine: Machine) {
   proved require not @is_running()
 
   claim if succeeds { actions_add_up(old @flags(), @flags()) }
+  claim @log == old @log + [entry(:started, @position, @timers)]
 
   @timers.restart_all(@routes)
   @position.start(@tree, edit machine)
+  @log = proof_only(@log + [entry(:started, @position, @timers)])
 }
 
 pub fn Engine.stop(edit self, edit machine: Machine) {
   claim every flag in @flags() { not flag }
   claim if succeeds { actions_add_up(old @flags(), @flags()) }
+  claim @log == old @log + [entry(:stopped, @position, @timers)]
 
   @position.stop(@tree, edit machine)
+  @log = proof_only(@log + [entry(:stopped, @position, @timers)])
 }
 
 // Takes the transitions that the cause sets off, and returns whether there were any. All guards are
@@ -64,29 +86,60 @@ pub fn Engine.step(edit self, cause: Cause, edit machine: Machine) -> Bool {
 
   // Every winner happens, and none undoes another.
   claim result == (@winners.size > 0)
-  claim is_after_step(@tree, @routes, @winners, old @snapshot(), @snapshot())
+  claim is_after_step(@tree, @routes, @winners, old @now(), @now())
   claim if succeeds {
-    are_rightful(@tree, @routes, old @snapshot(), cause, @winners)
+    @log[@log.size - 1].happening is :stepped(step)
+      and step.cause == cause
+      and step.winners == @winners
+      and are_answers(@routes, @winners, step.refused)
   }
 
-  find_winners(@tree, @routes, @position.active.flags, @timers, cause, edit @winners, edit machine)
+  claim @log.size == old @log.size + 1
+
+  var refused: ProofOnly<List<Size>> = proof_only([])
+  find_winners(
+    @tree,
+    @routes,
+    @position.active.flags,
+    @timers,
+    cause,
+    edit @winners,
+    edit refused,
+    edit machine,
+  )
+  prove are_rightful(@tree, @routes, old @now(), cause, @winners, refused)
   for at, winner in @winners {
     invariant @timers.left.size == @routes.size
     invariant @position.is_whole(@tree) and actions_add_up(old @flags(), @position.active.flags)
 
-    invariant is_after_step(@tree, @routes, @winners[..at], old @snapshot(), Snapshot {
-      position: @position,
-      time_left: @timers.left,
-    })
+    invariant is_after_step(
+      @tree,
+      @routes,
+      @winners[..at],
+      old @now(),
+      snapshot(@position, @timers),
+    )
 
     // One winner doesn't leave another's source.
     invariant every later in at..@winners.size {
       @position.active.flags[@routes[@winners[later]].source]
     }
 
+    spec between = snapshot(@position, @timers)
     follow(@tree, @routes, winner, edit @position, edit @timers, edit machine)
+    proof one_more_winner(
+      @tree,
+      @routes,
+      @winners,
+      at,
+      old @now(),
+      between,
+      snapshot(@position, @timers),
+    )
   }
 
+  spec step = Step { cause, winners: @winners, refused }
+  @log = proof_only(@log + [entry(:stepped(step), @position, @timers)])
   not @winners.is_empty()
 }
 
@@ -96,9 +149,12 @@ pub fn Engine.wait(edit self, limit: Int) -> Int {
 
   // **Resuming.** No time passes for a state that has been left.
   claim identical(@position, old @position) and identical(@routes, old @routes)
-  claim is_after_wait(@routes, result, old @snapshot(), @snapshot())
+  claim is_after_wait(@routes, result, old @now(), @now())
+  claim @log == old @log + [entry(:waited(result), @position, @timers)]
 
-  @timers.run(@routes, @position.active.flags, limit)
+  passed = @timers.run(@routes, @position.active.flags, limit)
+  @log = proof_only(@log + [entry(:waited(passed), @position, @timers)])
+  passed
 }
 
 // Takes the transition at one position in `routes`.
@@ -161,18 +217,13 @@ fn follow(
   }
 
   // What's entered afresh starts over, and nothing else does.
-  claim every state, choice in position.choices {
-    if resets_choice(tree, routes[taken], position.active.flags, state) {
-      choice == tree.nodes[state].initial
-    } else {
-      choice == (old position.choices)[state] or steers(tree, routes[taken], state)
-    }
-  }
-
-  claim every at, other in routes {
-    is_reset = at == taken or resets_time(tree, routes[taken], position.active.flags, other.source)
-    timers.left[at] == if is_reset { delay_of(other) } else { (old timers.left)[at] }
-  }
+  claim is_after_step(
+    tree,
+    routes,
+    [taken],
+    old snapshot(position, timers),
+    snapshot(position, timers),
+  )
 
   route = routes[taken]
   if route.span is some(span) {

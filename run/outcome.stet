@@ -2,6 +2,7 @@
 
 import /chart/routes { Route }
 import /chart/tree { Tree }
+import ./contest { are_apart }
 import ./position { Position }
 import ./rules { delay_of, replaces, resets_choice, resets_time, steers }
 
@@ -22,12 +23,50 @@ pub spec fn is_after_step(
   was: Snapshot,
   now: Snapshot,
 ) -> Bool {
+  opaque
+
   was.fits(tree, routes)
     and now.fits(tree, routes)
     and (every winner in winners { winner < routes.size })
     and moves_states(routes, winners, was.active(), now.active())
     and moves_choices(tree, routes, winners, was.position.choices, now.position)
     and moves_timers(tree, routes, winners, was.time_left, now)
+}
+
+// Winners keep to their own regions, so the next one undoes nothing that the earlier ones did.
+pub proof fn one_more_winner(
+  tree: Tree,
+  routes: [Route],
+  winners: [Size],
+  at: Size,
+  was: Snapshot,
+  between: Snapshot,
+  now: Snapshot,
+) {
+  require at < winners.size, are_apart(tree, routes, winners)
+  require every route in routes { route.fits(tree) }
+  require is_after_step(tree, routes, winners[..at], was, between)
+  require is_after_step(tree, routes, [winners[at]], between, now)
+
+  claim is_after_step(tree, routes, winners[..at + 1], was, now)
+
+  unfold is_after_step(tree, routes, winners[..at], was, between)
+  unfold is_after_step(tree, routes, [winners[at]], between, now)
+  unfold is_after_step(tree, routes, winners[..at + 1], was, now)
+  next = routes[winners[at]]
+  prove every done in winners[..at] {
+    every state in 0..tree.nodes.size {
+      if replaces(routes[done], state) {
+        not replaces(next, state)
+          and not steers(tree, next, state)
+          and now.active()[state] == between.active()[state]
+      }
+    }
+  }
+
+  prove moves_states(routes, winners[..at + 1], was.active(), now.active())
+  prove moves_choices(tree, routes, winners[..at + 1], was.position.choices, now.position)
+  prove moves_timers(tree, routes, winners[..at + 1], was.time_left, now)
 }
 
 // Every winner arrives, and no state comes or goes unless a winner replaces it.
