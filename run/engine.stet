@@ -12,8 +12,8 @@ import ./rules { replaces }
 import ./timers { Timers }
 
 pub type Engine {
-  tree: Tree,
-  routes: List<Route>,
+  pub readonly tree: Tree,
+  pub readonly routes: List<Route>,
   position: Position,
   timers: Timers,
   // Only used within a step. It's kept so that a step needn't allocate.

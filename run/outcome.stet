@@ -11,6 +11,8 @@ pub spec data Snapshot { position: Position, time_left: List<Int> }
 
 pub spec fn Snapshot.active(self) -> [Bool] { @position.active.flags }
 
+pub spec fn Snapshot.is_active(self, state: Int) -> Bool { @active().get(state) == true }
+
 pub spec fn Snapshot.fits(self, tree: Tree, routes: [Route]) -> Bool {
   @position.is_whole(tree) and @time_left.size == routes.size
 }
@@ -129,7 +131,7 @@ pub spec fn is_after_wait(routes: [Route], ms: Int, was: Snapshot, now: Snapshot
     and now.position == was.position
     and was.time_left.size == now.time_left.size == routes.size
     and every at, route in routes {
-      if was.active().get(route.source) == true and was.time_left[at] > 0 {
+      if was.is_active(route.source) and was.time_left[at] > 0 {
         now.time_left[at] == was.time_left[at] - ms >= 0
       } else {
         now.time_left[at] == was.time_left[at]

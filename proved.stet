@@ -1,0 +1,148 @@
+// **A pause loses nothing,** however long it lasts and whatever else happens meanwhile.
+
+import ./chart/routes { Route }
+import ./chart/tree { Tree }
+import ./run/contest { are_rightful }
+import ./run/engine { Engine }
+import ./run/log { Entry, follows, is_faithful }
+import ./run/outcome { Snapshot, is_after_step }
+import ./run/position { active_inside_active, choices_decide }
+import ./run/rules { is_within, replaces, resets_choice, resets_time, steers }
+
+// Say that `state` was left at one entry of an engine's log, and that deep history resumed it at a
+// later one, with no stop or start in between. Then all that's inside it is just as it was. The one
+// exception is a timer that itself went off to leave the state.
+pub proof fn a_pause_loses_nothing(engine: Engine, state: Size, paused: Size, resumed: Size) {
+  require 0 < paused < resumed < engine.log.size, state < engine.tree.nodes.size
+  require engine.log[paused - 1].after.is_active(state)
+  require every at in paused..resumed { is_away(engine.log[at], state) }
+  require resumes(engine.routes, engine.log[resumed], state)
+
+  claim every inner in state..engine.tree.nodes[state].end {
+    engine.log[resumed].after.is_active(inner) == engine.log[paused - 1].after.is_active(inner)
+  }
+
+  claim remembers(
+    engine.tree,
+    engine.routes,
+    state,
+    engine.log[paused],
+    engine.log[paused - 1].after,
+    engine.log[resumed].after,
+  )
+
+  (tree, routes, log) = (engine.tree, engine.routes, engine.log)
+  (before, after) = (log[paused - 1].after, log[resumed].after)
+  all_the_while(tree, routes, log, state, paused, resumed - 1)
+  on_resuming(tree, routes, log[resumed - 1].after, log[resumed], state)
+  unfold follows(tree, routes, before, log[paused])
+  prove every inner in state..tree.nodes[state].end {
+    after.is_active(inner) == before.is_active(inner)
+  } by {
+    choices_decide(before.position, after.position, tree, state, inner)
+  }
+}
+
+// Whether an entry is a step or a wait that ends with the state inactive.
+spec fn is_away(entry: Entry, state: Int) -> Bool {
+  entry.happening is :stepped(_) | :waited(_) and not entry.after.is_active(state)
+}
+
+spec fn resumes(routes: [Route], entry: Entry, state: Int) -> Bool {
+  entry.happening is :stepped(step) and any winner in step.winners {
+    winner < routes.size and routes[winner].move is :deep_history and routes[winner].target == state
+  }
+}
+
+// Whether the choices and timers inside a state are the same, apart from the timers that won
+// `first`.
+spec fn remembers(
+  tree: Tree,
+  routes: [Route],
+  state: Int,
+  first: Entry,
+  was: Snapshot,
+  now: Snapshot,
+) -> Bool {
+  was.fits(tree, routes)
+    and now.fits(tree, routes)
+    and (every inner, choice in now.position.choices {
+      if is_within(tree, inner, state) { choice == was.position.choices[inner] }
+    })
+    and every at, route in routes {
+      if is_within(tree, route.source, state) {
+        now.time_left[at] == was.time_left[at]
+          or (was.is_active(state) and first.happening is :stepped(step) and step.winners.has(at))
+      }
+    }
+}
+
+proof fn all_the_while(
+  tree: Tree,
+  routes: [Route],
+  log: [Entry],
+  state: Size,
+  paused: Size,
+  last: Size,
+) {
+  require is_faithful(tree, routes, log), every route in routes { route.fits(tree) }
+  require 0 < paused <= last < log.size, state < tree.nodes.size
+  require every at in paused..last + 1 { is_away(log[at], state) }
+  decreases last
+
+  claim remembers(tree, routes, state, log[paused], log[paused - 1].after, log[last].after)
+
+  while_away(tree, routes, log[last - 1].after, log[last], state)
+  if last > paused { all_the_while(tree, routes, log, state, paused, last - 1) }
+}
+
+proof fn while_away(tree: Tree, routes: [Route], was: Snapshot, entry: Entry, state: Size) {
+  require follows(tree, routes, was, entry), every route in routes { route.fits(tree) }
+  require state < tree.nodes.size, is_away(entry, state)
+
+  claim remembers(tree, routes, state, entry, was, entry.after)
+
+  unfold follows(tree, routes, was, entry)
+  stays_inactive(tree, was, state)
+  stays_inactive(tree, entry.after, state)
+  if entry.happening is :stepped(step) {
+    unfold are_rightful(tree, routes, was, step.cause, step.winners, step.refused)
+    unfold is_after_step(tree, routes, step.winners, was, entry.after)
+    prove every winner in step.winners {
+      every inner in state..tree.nodes[state].end { not steers(tree, routes[winner], inner) }
+    }
+  }
+}
+
+proof fn on_resuming(tree: Tree, routes: [Route], was: Snapshot, entry: Entry, state: Size) {
+  require follows(tree, routes, was, entry), every route in routes { route.fits(tree) }
+  require state < tree.nodes.size, not was.is_active(state), resumes(routes, entry, state)
+
+  claim entry.after.is_active(state) and remembers(tree, routes, state, entry, was, entry.after)
+
+  unfold follows(tree, routes, was, entry)
+  stays_inactive(tree, was, state)
+  if entry.happening is :stepped(step) {
+    unfold are_rightful(tree, routes, was, step.cause, step.winners, step.refused)
+    unfold is_after_step(tree, routes, step.winners, was, entry.after)
+
+    // Any other winner keeps to another region.
+    prove every winner in step.winners {
+      route = routes[winner]
+      (route.move is :deep_history and route.target == state)
+        or every inner in state..tree.nodes[state].end {
+          not replaces(route, inner) and not steers(tree, route, inner)
+        }
+    }
+  }
+}
+
+proof fn stays_inactive(tree: Tree, snapshot: Snapshot, state: Size) {
+  require snapshot.position.is_whole(tree), state < tree.nodes.size
+
+  claim every inner in state..tree.nodes[state].end {
+    if snapshot.is_active(inner) { snapshot.is_active(state) }
+  } by {
+    active_inside_active(snapshot.position, tree, state, inner)
+  }
+}
