@@ -61,7 +61,19 @@ pub type Machine {
   takes_events: Bool = false,
   max_steps: u32,
   context: Context,
+  // Every event that `send` has ever queued, oldest first.
+  raised: ProofOnly<List<Int>> = proof_only([]),
+  // Whether each callback so far has only called the library with the machine that it was lent. C
+  // could overwrite it instead, and then nothing is known of the queue.
+  is_intact: ProofOnly<Bool> = proof_only(true),
 }
+  claim every pub method except [lend] {
+    if (old self).is_in_order() { @is_in_order() }
+  }
+  // No call that a callback can make stops its machine from being intact.
+  claim every pub method except [lend] {
+    if old @engine is none { @was_only_sent_to(old self) and @is_intact == old @is_intact }
+  }
 
 // **A heater is never forgotten.** These two have the rules on the order of the actions.
 claim never uses Firmware.on_entry except [Active.enter]
@@ -78,6 +90,34 @@ spec fn Machine.actions_add_up_since(self, earlier: Machine) -> Bool {
       and Firmware.check_guard never called
       and Firmware.run_action never called
   }
+}
+
+// Between the firmware's calls, no event is waiting, and a running machine takes events. This can't
+// be a claim on the type, since the machine passes through C.
+spec fn Machine.is_in_order(self) -> Bool {
+  if @is_intact and @engine is some(engine) {
+    @queue.is_empty() and @takes_events == engine.is_running()
+  }
+}
+
+// Whether the only difference to the queue is that some events have joined the back of it.
+spec fn Machine.was_only_sent_to(self, earlier: Machine) -> Bool {
+  (@engine is none) == (earlier.engine is none)
+    and @takes_events == earlier.takes_events
+    and @max_steps == earlier.max_steps
+    and earlier.raised.is_prefix_of(@raised)
+    and @queue.items() == earlier.queue.items() + @raised[earlier.raised.size..]
+    and (@takes_events or @raised == earlier.raised)
+}
+
+// What the engine's functions claim of a machine that they lend to callbacks.
+pub spec fn Machine.was_only_lent(self, earlier: Machine) -> Bool {
+  if @is_intact { earlier.is_intact and @was_only_sent_to(earlier) }
+}
+
+// Whether `send` would queue an event.
+pub spec fn Machine.is_queueing(self) -> Bool {
+  if @is_intact { @engine is none and @takes_events }
 }
 
 // A call has kept its engine, so all that it did is in that engine's log.
@@ -104,6 +144,10 @@ export fn Machine.new(
   max_steps: u32,
   context: Context,
 ) -> Machine fails Fault {
+  claim if succeeds {
+    result.is_intact and result.is_in_order() and result.has_left_everything()
+  }
+
   tree = Tree.new(states)
   routes = plan(tree, states, transitions)
   var queue = Deque<Int>()
@@ -154,6 +198,7 @@ export fn Machine.send(edit self, event: Int) -> Status {
   if not @takes_events { return :not_running }
   if @engine is none {
     @queue.push_back(event)
+    @raised = proof_only(@raised + [event])
     return :queued
   }
 
@@ -181,6 +226,10 @@ export fn Machine.advance(edit self, elapsed_ms: Int) -> Status {
     decreases remaining
     invariant old @engine is some(was) and actions_add_up(was.flags(), engine.flags())
     invariant old @engine is some(was) and engine.continues(was)
+    invariant @is_queueing()
+    invariant if @is_intact {
+      old @is_intact and ((old self).is_in_order() == false or engine.is_running())
+    }
 
     remaining -= engine.wait(remaining)
     status = @settle(edit engine)
@@ -209,6 +258,18 @@ export fn Machine.stop(edit self) -> Status {
 
 // Handles the waiting events, and then the timers that have run out, until there are no more.
 fn Machine.settle(edit self, edit engine: Engine) -> Status {
+  proved require @is_queueing()
+
+  claim if @is_intact {
+    old @is_intact
+      and @engine is none
+      and @queue.is_empty()
+      and @max_steps == old @max_steps
+      and @takes_events == (result is :ok)
+  }
+
+  claim result is :ok | :runaway
+  claim if result is :ok { engine.is_running() == old engine.is_running() }
   claim if succeeds { actions_add_up(old engine.flags(), engine.flags()) }
   claim engine.continues(old engine)
   claim if result is :runaway {
@@ -217,6 +278,8 @@ fn Machine.settle(edit self, edit engine: Engine) -> Status {
 
   for _ in 0..Int(@max_steps) + 1 {
     invariant actions_add_up(old engine.flags(), engine.flags()) and engine.continues(old engine)
+    invariant @is_queueing() and engine.is_running() == old engine.is_running()
+    invariant if @is_intact { old @is_intact and @max_steps == old @max_steps }
 
     if @queue.pop_front() is some(event) {
       _ = engine.step(:event(event), edit self)
@@ -237,6 +300,15 @@ fn Machine.halt(edit self, edit engine: Engine) {
 
 fn Machine.take_engine(edit self) -> Engine {
   @engine.take() else panic("only a callback finds the engine gone")
+}
+
+// Makes one callback. A proof has to allow for C doing anything at all with the machine, so this is
+// where it notes whether C kept to the rules.
+pub fn Machine.lend<Answer>(edit self, callback: fn(edit Machine) -> Answer) -> Answer {
+  spec lent = self
+  answer = callback(edit self)
+  @is_intact = proof_only(lent.is_intact and @was_only_sent_to(lent))
+  answer
 }
 
 pub fn Machine.set_announced(edit self, state: Size, is_active: Bool) {

@@ -24,11 +24,12 @@ pub fn Active.enter(edit self, tree: ProofOnly<Tree>, state: Size, edit machine:
   proved require not @flags[state] and (state == root or @flags[tree.nodes[state].parent])
 
   claim @flags == (old @flags).with_item_at(state, true)
+  claim machine.was_only_lent(old machine)
   claim if succeeds { actions_add_up(old @flags, @flags) }
 
   @flags[state] = true
   machine.set_announced(state, true)
-  Firmware.on_entry(edit machine, state)
+  machine.lend(lent => Firmware.on_entry(edit lent, state))
 }
 
 pub fn Active.exit(edit self, tree: ProofOnly<Tree>, state: Size, edit machine: Machine) {
@@ -38,9 +39,10 @@ pub fn Active.exit(edit self, tree: ProofOnly<Tree>, state: Size, edit machine: 
     and every inner in state + 1..tree.nodes[state].end { not @flags[inner] }
 
   claim @flags == (old @flags).with_item_at(state, false)
+  claim machine.was_only_lent(old machine)
   claim if succeeds { actions_add_up(old @flags, @flags) }
 
-  Firmware.on_exit(edit machine, state)
+  machine.lend(lent => Firmware.on_exit(edit lent, state))
   machine.set_announced(state, false)
   @flags[state] = false
 }
@@ -53,6 +55,8 @@ pub fn Active.exit_rows(edit self, tree: Tree, first: Size, end: Size, edit mach
 
   claim @flags.size == old @flags.size
   claim every state, flag in @flags { flag == ((old @flags)[state] and not first <= state < end) }
+  claim before Machine.lend(lent) { lent.was_only_lent(old machine) }
+  claim machine.was_only_lent(old machine)
   claim if succeeds { actions_add_up(old @flags, @flags) }
   claim if succeeds {
     every state, flag in @flags {
@@ -65,6 +69,8 @@ pub fn Active.exit_rows(edit self, tree: Tree, first: Size, end: Size, edit mach
     invariant every other, flag in @flags {
       flag == ((old @flags)[other] and not state <= other < end)
     }
+
+    invariant machine.was_only_lent(old machine)
 
     if @flags[state] { @exit(proof_only(tree), state, edit machine) }
   }

@@ -31,6 +31,7 @@ pub fn find_winners(
 
   claim if succeeds { are_answers(routes, winners, refused) }
   claim are_apart(tree, routes, winners)
+  claim machine.was_only_lent(old machine)
 
   // **The innermost wins.** A candidate only loses to its own guard, or to a winner that outranks
   // it.
@@ -49,6 +50,7 @@ pub fn find_winners(
 
     invariant are_answers(routes, winners, refused)
     invariant are_apart(tree, routes, winners)
+    invariant machine.was_only_lent(old machine)
     invariant every done in 0..at {
       if is_candidate(routes[done], active, timers.left[done], cause) {
         winners.has(done) or refused.has(done) or is_beaten(tree, routes, winners, done)
@@ -57,7 +59,7 @@ pub fn find_winners(
 
     if not active[route.source] or not is_set_off(route, timers.left[at], cause) { continue }
     if winners.any(winner => compete(tree, routes[winner], route)) { continue }
-    if route.guard == 0 or Firmware.check_guard(edit machine, route.guard) {
+    if route.guard == 0 or machine.lend(lent => Firmware.check_guard(edit lent, route.guard)) {
       winners.push(at)
     } else {
       refused = proof_only(refused + [at])

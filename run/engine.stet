@@ -60,8 +60,13 @@ pub fn Engine.new(take tree: Tree, take routes: List<Route>) -> Engine {
 pub fn Engine.is_running(self) -> Bool { @position.active.flags[root] }
 
 pub fn Engine.start(edit self, edit machine: Machine) {
-  proved require not @is_running()
+  proved require not @is_running() and machine.is_queueing()
 
+  // **An event from a callback is always queued.**
+  claim before Machine.lend(lent) { lent.is_queueing() }
+
+  claim @is_running()
+  claim machine.was_only_lent(old machine)
   claim if succeeds { actions_add_up(old @flags(), @flags()) }
   claim @log == old @log + [entry(:started, @position, @timers)]
 
@@ -72,6 +77,7 @@ pub fn Engine.start(edit self, edit machine: Machine) {
 
 pub fn Engine.stop(edit self, edit machine: Machine) {
   claim every flag in @flags() { not flag }
+  claim machine.was_only_lent(old machine)
   claim if succeeds { actions_add_up(old @flags(), @flags()) }
   claim @log == old @log + [entry(:stopped, @position, @timers)]
 
@@ -82,6 +88,13 @@ pub fn Engine.stop(edit self, edit machine: Machine) {
 // Takes the transitions that the cause sets off, and returns whether there were any. All guards are
 // asked before any action runs.
 pub fn Engine.step(edit self, cause: Cause, edit machine: Machine) -> Bool {
+  proved require machine.is_queueing()
+
+  // **An event from a callback is always queued.**
+  claim before Machine.lend(lent) { lent.is_queueing() }
+
+  claim @is_running() == old @is_running()
+  claim machine.was_only_lent(old machine)
   claim if succeeds { actions_add_up(old @flags(), @flags()) }
 
   // Every winner happens, and none undoes another.
@@ -110,6 +123,7 @@ pub fn Engine.step(edit self, cause: Cause, edit machine: Machine) -> Bool {
   prove are_rightful(@tree, @routes, old @now(), cause, @winners, refused)
   for at, winner in @winners {
     invariant @timers.left.size == @routes.size
+    invariant machine.was_only_lent(old machine)
     invariant @position.is_whole(@tree) and actions_add_up(old @flags(), @position.active.flags)
 
     invariant is_after_step(
@@ -171,6 +185,7 @@ fn follow(
   proved require position.is_whole(tree) and position.active.flags[routes[taken].source]
 
   claim position.is_whole(tree) and timers.left.size == routes.size
+  claim machine.was_only_lent(old machine)
   claim if succeeds {
     actions_add_up(old position.active.flags, position.active.flags)
   }
@@ -231,7 +246,10 @@ fn follow(
     position.leave(tree, span, edit machine)
   }
 
-  if route.action != 0 { Firmware.run_action(edit machine, route.action) }
+  if route.action != 0 {
+    machine.lend(lent => Firmware.run_action(edit lent, route.action))
+  }
+
   if route.span is some(span) { position.arrive(tree, route, span, edit machine) }
   timers.restart_after(tree, routes, taken, position.active.flags)
 }
