@@ -10,6 +10,7 @@ import ./chart/routes { Transition, plan }
 import ./chart/tree { State, Tree }
 import ./run/active { Active, actions_add_up }
 import ./run/engine { Engine }
+import ./run/log { events_in }
 
 // Whatever the firmware wants to find again in its callbacks. The library only keeps it.
 pub foreign type Context
@@ -129,6 +130,33 @@ spec fn Machine.continues(self, earlier: Machine) -> Bool {
   }
 }
 
+// **Waiting events are handled once, and in order.** Whether the events that an engine has handled
+// since `was` are `first` and then those that callbacks have sent. A runaway only gets partway.
+spec fn Machine.has_handled(
+  self,
+  earlier: Machine,
+  was: Engine,
+  now: Engine,
+  first: [Int],
+  status: Status,
+) -> Bool {
+  earlier.is_intact and earlier.raised.is_prefix_of(@raised) and {
+    all = events_in(was.log) + first + @raised[earlier.raised.size..]
+    if status is :runaway {
+      events_in(now.log).is_prefix_of(all)
+    } else {
+      events_in(now.log) == all
+    }
+  }
+}
+
+// The same, of a call from the firmware.
+spec fn Machine.has_handled_since(self, earlier: Machine, first: [Int], status: Status) -> Bool {
+  if @is_intact and earlier.is_in_order() and earlier.engine is some(was) {
+    @engine is some(now) and @has_handled(earlier, was, now, first, status)
+  }
+}
+
 spec fn Machine.has_left_everything(self) -> Bool {
   @engine is some(engine) and every flag in engine.flags() { not flag }
 }
@@ -173,6 +201,7 @@ export fn Machine.start(edit self) -> Status {
   claim if succeeds { @actions_add_up_since(old self) }
   claim @continues(old self)
   claim if result is :runaway { @has_left_everything() }
+  claim @has_handled_since(old self, [], result)
 
   if @engine is none { return :in_callback }
   if @engine?.is_running() == true { return :already_running }
@@ -190,10 +219,13 @@ export fn Machine.send(edit self, event: Int) -> Status {
   claim if succeeds { @actions_add_up_since(old self) }
   claim @continues(old self)
   claim if result is :runaway { @has_left_everything() }
+  claim @has_handled_since(old self, if result is :not_running { [] } else { [event] }, result)
 
   // **An event from a callback waits,** behind those that are waiting already.
   claim (result is :queued) == old (@engine is none and @takes_events)
-  claim if result is :queued { @queue.items() == old @queue.items() + [event] }
+  claim if result is :queued {
+    @queue.items() == old @queue.items() + [event] and @raised == old @raised + [event]
+  }
 
   if not @takes_events { return :not_running }
   if @engine is none {
@@ -215,6 +247,7 @@ export fn Machine.advance(edit self, elapsed_ms: Int) -> Status {
   claim if succeeds { @actions_add_up_since(old self) }
   claim @continues(old self)
   claim if result is :runaway { @has_left_everything() }
+  claim @has_handled_since(old self, [], result)
 
   if @engine is none { return :in_callback }
   if not @takes_events { return :not_running }
@@ -227,8 +260,9 @@ export fn Machine.advance(edit self, elapsed_ms: Int) -> Status {
     invariant old @engine is some(was) and actions_add_up(was.flags(), engine.flags())
     invariant old @engine is some(was) and engine.continues(was)
     invariant @is_queueing()
-    invariant if @is_intact {
-      old @is_intact and ((old self).is_in_order() == false or engine.is_running())
+    invariant if @is_intact { old @is_intact }
+    invariant if @is_intact and (old self).is_in_order() and old @engine is some(was) {
+      engine.is_running() and @queue.is_empty() and @has_handled(old self, was, engine, [], :ok)
     }
 
     remaining -= engine.wait(remaining)
@@ -246,6 +280,7 @@ export fn Machine.stop(edit self) -> Status {
   claim @continues(old self)
   claim if result is :ok { @has_left_everything() }
   claim (result is :ok) == (old @engine is some(engine) and engine.is_running())
+  claim @has_handled_since(old self, [], result)
 
   if @engine is none { return :in_callback }
   if @engine?.is_running() == false { return :not_running }
@@ -268,6 +303,13 @@ fn Machine.settle(edit self, edit engine: Engine) -> Status {
       and @takes_events == (result is :ok)
   }
 
+  claim if @is_intact {
+    @has_handled(old self, old engine, engine, old @queue.items(), result)
+  }
+
+  // A timer is only tried once no event is waiting.
+  claim before Engine.step(_, cause, machine) { cause is :event(_) or machine.queue.is_empty() }
+
   claim result is :ok | :runaway
   claim if result is :ok { engine.is_running() == old engine.is_running() }
   claim if succeeds { actions_add_up(old engine.flags(), engine.flags()) }
@@ -280,6 +322,11 @@ fn Machine.settle(edit self, edit engine: Engine) -> Status {
     invariant actions_add_up(old engine.flags(), engine.flags()) and engine.continues(old engine)
     invariant @is_queueing() and engine.is_running() == old engine.is_running()
     invariant if @is_intact { old @is_intact and @max_steps == old @max_steps }
+    invariant if @is_intact {
+      (old @raised).is_prefix_of(@raised)
+        and events_in(engine.log) + @queue.items()
+          == events_in(old engine.log) + old @queue.items() + @raised[old @raised.size..]
+    }
 
     if @queue.pop_front() is some(event) {
       _ = engine.step(:event(event), edit self)

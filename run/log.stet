@@ -34,3 +34,10 @@ pub spec fn follows(tree: Tree, routes: [Route], was: Snapshot, entry: Entry) ->
     :stopped => every flag in now.active() { not flag }
   }
 }
+
+// The events that have had their steps, in order.
+pub spec fn events_in(log: [Entry]) -> [Int] { log.flat_map(entry => entry.events()) }
+
+spec fn Entry.events(self) -> [Int] {
+  if @happening is :stepped(step) and step.cause is :event(event) { [event] } else { [] }
+}
