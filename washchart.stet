@@ -10,7 +10,7 @@ import ./chart/routes { Transition, plan }
 import ./chart/tree { State, Tree }
 import ./run/active { Active, actions_add_up }
 import ./run/engine { Engine }
-import ./run/log { events_in }
+import ./run/log { Entry, are_steps, events_in, ms_in, passes_time, settles }
 
 // Whatever the firmware wants to find again in its callbacks. The library only keeps it.
 pub foreign type Context
@@ -130,6 +130,11 @@ spec fn Machine.continues(self, earlier: Machine) -> Bool {
   }
 }
 
+// Its engine's log. A callback finds that empty.
+spec fn Machine.log(self) -> [Entry] {
+  if @engine is some(engine) { engine.log } else { [] }
+}
+
 // **Waiting events are handled once, and in order.** Whether the events that an engine has handled
 // since `was` are `first` and then those that callbacks have sent. A runaway only gets partway.
 spec fn Machine.has_handled(
@@ -198,6 +203,19 @@ export fn Machine.is_active(self, state: Int) -> Bool { @announced.get(state) ==
 
 // Enters the root and the initial states inside it.
 export fn Machine.start(edit self) -> Status {
+  spec first = old @log().size
+
+  claim match old @engine {
+    none => result is :in_callback and identical(self, old self)
+    some(was) if was.is_running() => result is :already_running and identical(self, old self)
+    some(_) => result is :ok | :runaway
+      and first < @log().size
+      and @log()[first].happening is :started
+      and if @is_intact {
+        settles(@log(), first + 1, old @max_steps, result is :runaway)
+      }
+  }
+
   claim if succeeds { @actions_add_up_since(old self) }
   claim @continues(old self)
   claim if result is :runaway { @has_left_everything() }
@@ -216,6 +234,21 @@ export fn Machine.start(edit self) -> Status {
 
 // Handles an event, and then those that its callbacks send. From a callback, it only queues it.
 export fn Machine.send(edit self, event: Int) -> Status {
+  spec first = old @log().size
+
+  // The first step is this event's, and it's ignored just if that step has no winner.
+  claim if not old @takes_events {
+    result is :not_running and identical(self, old self)
+  } else if old @engine is not none {
+    first < @log().size
+      and @log()[first].happening is :stepped(step)
+      and step.cause == :event(event)
+      and (result is :runaway or result == if step.winners.is_empty() { :ignored } else { :ok })
+      and if @is_intact {
+        settles(@log(), first + 1, old @max_steps, result is :runaway)
+      }
+  }
+
   claim if succeeds { @actions_add_up_since(old self) }
   claim @continues(old self)
   claim if result is :runaway { @has_left_everything() }
@@ -244,6 +277,22 @@ export fn Machine.send(edit self, event: Int) -> Status {
 // Tells the machine how many milliseconds have passed since the last such call. Timers go off in
 // order, each at its own moment, however long that was.
 export fn Machine.advance(edit self, elapsed_ms: Int) -> Status {
+  spec first = old @log().size
+
+  claim if old @engine is none {
+    result is :in_callback and identical(self, old self)
+  } else if not old @takes_events {
+    result is :not_running and identical(self, old self)
+  } else if elapsed_ms < 0 {
+    result is :negative_time and identical(self, old self)
+  } else {
+    passed = ms_in(@log()) - ms_in(old @log())
+    (if result is :runaway { passed <= elapsed_ms } else { result is :ok and passed == elapsed_ms })
+      and if @is_intact {
+        passes_time(@log(), first, old @max_steps, result is :runaway)
+      }
+  }
+
   claim if succeeds { @actions_add_up_since(old self) }
   claim @continues(old self)
   claim if result is :runaway { @has_left_everything() }
@@ -260,7 +309,12 @@ export fn Machine.advance(edit self, elapsed_ms: Int) -> Status {
     invariant old @engine is some(was) and actions_add_up(was.flags(), engine.flags())
     invariant old @engine is some(was) and engine.continues(was)
     invariant @is_queueing()
-    invariant if @is_intact { old @is_intact }
+    invariant if @is_intact { old @is_intact and @max_steps == old @max_steps }
+    invariant 0 <= remaining and ms_in(engine.log) + remaining == ms_in(old @log()) + elapsed_ms
+    invariant if @is_intact and engine.log.size != old @log().size {
+      passes_time(engine.log, old @log().size, @max_steps, false)
+    }
+
     invariant if @is_intact and (old self).is_in_order() and old @engine is some(was) {
       engine.is_running() and @queue.is_empty() and @has_handled(old self, was, engine, [], :ok)
     }
@@ -280,6 +334,16 @@ export fn Machine.stop(edit self) -> Status {
   claim @continues(old self)
   claim if result is :ok { @has_left_everything() }
   claim (result is :ok) == (old @engine is some(engine) and engine.is_running())
+  claim if result is not :ok {
+    identical(self, old self)
+      and result == if @engine is none { :in_callback } else { :not_running }
+  }
+
+  // An exit action can't send an event to a machine that's stopping.
+  claim before Machine.lend(lent) {
+    if lent.is_intact { lent.engine is none and not lent.takes_events }
+  }
+
   claim @has_handled_since(old self, [], result)
 
   if @engine is none { return :in_callback }
@@ -311,6 +375,8 @@ fn Machine.settle(edit self, edit engine: Engine) -> Status {
   claim before Engine.step(_, cause, machine) { cause is :event(_) or machine.queue.is_empty() }
 
   claim result is :ok | :runaway
+  claim settles(engine.log, old engine.log.size, old @max_steps, result is :runaway)
+  claim ms_in(engine.log) == ms_in(old engine.log)
   claim if result is :ok { engine.is_running() == old engine.is_running() }
   claim if succeeds { actions_add_up(old engine.flags(), engine.flags()) }
   claim engine.continues(old engine)
@@ -318,7 +384,11 @@ fn Machine.settle(edit self, edit engine: Engine) -> Status {
     every flag in engine.flags() { not flag }
   }
 
-  for _ in 0..Int(@max_steps) + 1 {
+  for count in 0..Int(@max_steps) + 1 {
+    invariant engine.log.size == old engine.log.size + count
+    invariant are_steps(engine.log, old engine.log.size, engine.log.size)
+    invariant if count > 0 and engine.log[engine.log.size - 1].is_quiet() { not @queue.is_empty() }
+    invariant ms_in(engine.log) == ms_in(old engine.log)
     invariant actions_add_up(old engine.flags(), engine.flags()) and engine.continues(old engine)
     invariant @is_queueing() and engine.is_running() == old engine.is_running()
     invariant if @is_intact { old @is_intact and @max_steps == old @max_steps }

@@ -5,7 +5,7 @@ import /chart/tree { Tree, root }
 import /washchart { Firmware, Machine }
 import ./active { actions_add_up }
 import ./contest { Cause, are_answers, are_rightful, find_winners }
-import ./log { Entry, Happening, Step, events_in, is_faithful }
+import ./log { Entry, Happening, Step, events_in, is_faithful, ms_in }
 import ./outcome { Snapshot, is_after_step, is_after_wait, one_more_winner }
 import ./position { Position, active_inside_active }
 import ./rules { replaces }
@@ -28,6 +28,7 @@ pub type Engine {
   claim @log.size > 0 and @log[@log.size - 1].after == snapshot(@position, @timers)
   claim is_faithful(@tree, @routes, @log)
   claim every method { @continues(old self) }
+  claim every method except [wait] { ms_in(@log) == ms_in(old @log) }
   claim every method except [step] { events_in(@log) == events_in(old @log) }
 
 pub spec fn Engine.flags(self) -> [Bool] { @position.active.flags }
