@@ -6,7 +6,7 @@ must only panic explicitly
 must terminate
 
 import ./chart/faults { Fault }
-import ./chart/routes { Transition, plan }
+import ./chart/routes { Transition, are_planned, are_sound, plan }
 import ./chart/tree { State, Tree }
 import ./run/active { Active, actions_add_up }
 import ./run/engine { Engine }
@@ -177,6 +177,15 @@ export fn Machine.new(
   max_steps: u32,
   context: Context,
 ) -> Machine fails Fault {
+  // **A faulty table never runs,** and a sound one is the chart that the machine runs.
+  claim succeeds == (Tree.new(states) returns tree and are_sound(tree, transitions))
+  claim if succeeds {
+    result.engine is some(engine)
+      and engine.tree == Tree.new(states)
+      and are_planned(engine.tree, engine.routes, transitions)
+      and result.max_steps == max_steps
+  }
+
   claim if succeeds {
     result.is_intact and result.is_in_order() and result.has_left_everything()
   }

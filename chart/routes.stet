@@ -83,6 +83,24 @@ pub spec fn Route.fits(self, tree: Tree) -> Bool {
     }
 }
 
+// It leaves no more than it must, and only competes within the state or the region that it keeps
+// to.
+spec fn Route.is_tight(self, tree: Tree) -> Bool {
+  match @span {
+    none => @reach == @source
+    some(span) => (every state, node in tree.nodes {
+      if state < @target < node.end and state <= @source < node.end { state <= span.scope }
+    })
+      and span.scope < tree.nodes.size
+      and @reach
+        == if tree.nodes[span.scope].kind is :parallel and @source != span.scope {
+          span.first
+        } else {
+          span.scope
+        }
+  }
+}
+
 spec fn Route.stands_for(self, transition: Transition) -> Bool {
   @source == transition.source
     and @trigger == transition.trigger
@@ -90,6 +108,50 @@ spec fn Route.stands_for(self, transition: Transition) -> Bool {
     and @action == transition.action
     and @target == transition.target
     and @move == transition.move
+}
+
+// Whether the routes are the transitions, with none lost, repeated or altered.
+pub spec fn are_planned(tree: Tree, routes: [Route], transitions: [Transition]) -> Bool {
+  routes.size == transitions.size
+    and (every route in routes {
+      route.row < transitions.size
+        and route.stands_for(transitions[route.row])
+        and route.is_tight(tree)
+    })
+    and (every row in 0..transitions.size {
+      any route in routes { route.row == row }
+    })
+}
+
+// What a table of transitions has to be, in order to run.
+pub spec fn are_sound(tree: Tree, transitions: [Transition]) -> Bool {
+  (every transition in transitions { is_sound(tree, transition) }) and none_is_hidden(transitions)
+}
+
+spec fn is_sound(tree: Tree, transition: Transition) -> Bool {
+  0 <= transition.source < tree.nodes.size
+    and 0 <= transition.target < tree.nodes.size
+    and (if transition.trigger is :after_ms(delay) { delay >= 0 })
+    and (transition.move is :stay) == (transition.target == root)
+    and not are_in_two_regions(tree, transition.source, transition.target)
+}
+
+spec fn are_in_two_regions(tree: Tree, a: Int, b: Int) -> Bool {
+  any region in 1..tree.nodes.size {
+    parent = tree.nodes[region].parent
+    tree.nodes[parent].kind is :parallel
+      and region <= b < tree.nodes[region].end
+      and parent < a < tree.nodes[parent].end
+      and not region <= a < tree.nodes[region].end
+  }
+}
+
+spec fn none_is_hidden(transitions: [Transition]) -> Bool {
+  every later, b in transitions {
+    every a in transitions[..later] {
+      a.guard != 0 or a.source != b.source or a.trigger != b.trigger
+    }
+  }
 }
 
 // Inner sources come first, and ties are in the order of the table.
@@ -154,19 +216,20 @@ pub fn plan(tree: Tree, states: [State], transitions: [Transition]) -> List<Rout
     is_ranked(result) and every route in result { route.fits(tree) }
   }
 
-  // No transition is lost, repeated or altered.
-  claim if succeeds {
-    result.size == transitions.size
-      and (every route in result {
-        route.row < transitions.size and route.stands_for(transitions[route.row])
-      })
-      and (every row in 0..transitions.size {
-        any route in result { route.row == row }
-      })
-  }
+  claim if succeeds { are_planned(tree, result, transitions) }
+  claim succeeds == are_sound(tree, transitions)
 
   var routes = List<Route>()
   for row, transition in transitions {
+    invariant routes.size == row and every done, route in routes {
+      route.row == done
+        and route.stands_for(transitions[done])
+        and route.fits(tree)
+        and route.is_tight(tree)
+    }
+
+    invariant every done in 0..row { is_sound(tree, transitions[done]) }
+
     check_source(states, row, transition)
     check_delay(states, row, transition)
     check_target(states, row, transition)
@@ -185,8 +248,13 @@ fn route_of(tree: Tree, states: [State], row: Size, transition: Transition) -> R
   proved require if transition.trigger is :after_ms(delay) { delay >= 0 }
 
   claim if succeeds {
-    result.row == row and result.stands_for(transition) and result.fits(tree)
+    result.row == row
+      and result.stands_for(transition)
+      and result.fits(tree)
+      and result.is_tight(tree)
   }
+
+  claim fails == are_in_two_regions(tree, transition.source, transition.target)
 
   Transition { source, trigger, guard, action, target, move } = transition
   depth = tree.nodes[source].depth
@@ -228,10 +296,16 @@ fn outermost_entered(tree: Tree, source: Size, target: Size) -> Size {
 
   claim root < result <= target < tree.nodes[result].end
   claim tree.covers(tree.nodes[result].parent, source)
+  claim every state, node in tree.nodes {
+    if result <= state < target < node.end { not state <= source < node.end }
+  }
 
   var top = target
   while not tree.covers(tree.nodes[top].parent, source) {
     decreases top
+    invariant every state, node in tree.nodes {
+      if top <= state < target < node.end { not state <= source < node.end }
+    }
 
     top = tree.nodes[top].parent
   }
@@ -277,8 +351,21 @@ fn check_target(states: [State], row: Size, transition: Transition) fails Fault 
 fn check_none_hidden(states: [State], transitions: [Transition]) fails Fault {
   proved require every transition in transitions { 0 <= transition.source < states.size }
 
+  claim succeeds == none_is_hidden(transitions)
+
   var unguarded_rows = Map<(Int, Trigger), Size>()
   for row, transition in transitions {
+    invariant none_is_hidden(transitions[..row])
+    invariant every done in transitions[..row] {
+      if done.guard == 0 { unguarded_rows.has((done.source, done.trigger)) }
+    }
+
+    invariant every seen, earlier in unguarded_rows {
+      earlier < row
+        and transitions[earlier].guard == 0
+        and seen == (transitions[earlier].source, transitions[earlier].trigger)
+    }
+
     key = (transition.source, transition.trigger)
     if unguarded_rows.get(key) is some(earlier) {
       why = "is hidden by transition {earlier}, which has the same source and trigger and no guard"
