@@ -9,6 +9,7 @@ import ./chart/faults { Fault }
 import ./chart/routes { Transition, are_planned, are_sound, plan }
 import ./chart/tree { State, Tree }
 import ./run/active { Active, actions_add_up }
+import ./run/contest { find_winners }
 import ./run/engine { Engine }
 import ./run/log { Entry, are_steps, events_in, ms_in, passes_time, settles }
 
@@ -79,6 +80,10 @@ pub type Machine {
 // **A heater is never forgotten.** These two have the rules on the order of the actions.
 claim never uses Firmware.on_entry except [Active.enter]
 claim never uses Firmware.on_exit except [Active.exit]
+
+// And these two have the rules on guards, and on transitions' actions.
+claim never uses Firmware.check_guard except [find_winners]
+claim never uses Firmware.run_action except [engine.follow]
 
 // A call has run an action for each state that it entered or left, and for no other. A call from a
 // callback, which finds the engine gone, has made no callbacks of its own.

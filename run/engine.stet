@@ -99,6 +99,14 @@ pub fn Engine.step(edit self, cause: Cause, edit machine: Machine) -> Bool {
   claim machine.was_only_lent(old machine)
   claim if succeeds { actions_add_up(old @flags(), @flags()) }
 
+  // The winners are followed once each and in order, after the last guard has been asked.
+  claim before Firmware.check_guard { not follow called }
+  claim before follow(taken: taken) {
+    any find_winners(winners: chosen) returned _ { chosen.get(follow.calls.size) == taken }
+  }
+
+  claim if succeeds { follow.calls.size == @winners.size }
+
   // Every winner happens, and none undoes another.
   claim result == (@winners.size > 0)
   claim is_after_step(@tree, @routes, @winners, old @now(), @now())
@@ -125,7 +133,7 @@ pub fn Engine.step(edit self, cause: Cause, edit machine: Machine) -> Bool {
   )
   prove are_rightful(@tree, @routes, old @now(), cause, @winners, refused)
   for at, winner in @winners {
-    invariant @timers.left.size == @routes.size
+    invariant @timers.left.size == @routes.size and follow.calls.size == at
     invariant machine.was_only_lent(old machine)
     invariant @position.is_whole(@tree) and actions_add_up(old @flags(), @position.active.flags)
 
