@@ -303,9 +303,6 @@ fn outermost_entered(tree: Tree, source: Size, target: Size) -> Size {
   var top = target
   while not tree.covers(tree.nodes[top].parent, source) {
     decreases top
-    invariant every state, node in tree.nodes {
-      if top <= state < target < node.end { not state <= source < node.end }
-    }
 
     top = tree.nodes[top].parent
   }
@@ -355,7 +352,6 @@ fn check_none_hidden(states: [State], transitions: [Transition]) fails Fault {
 
   var unguarded_rows = Map<(Int, Trigger), Size>()
   for row, transition in transitions {
-    invariant none_is_hidden(transitions[..row])
     invariant every done in transitions[..row] {
       if done.guard == 0 { unguarded_rows.has((done.source, done.trigger)) }
     }

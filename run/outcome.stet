@@ -52,9 +52,7 @@ pub proof fn one_more_winner(
 
   claim is_after_step(tree, routes, winners[..at + 1], was, now)
 
-  unfold is_after_step(tree, routes, winners[..at], was, between)
   unfold is_after_step(tree, routes, [winners[at]], between, now)
-  unfold is_after_step(tree, routes, winners[..at + 1], was, now)
   next = routes[winners[at]]
   prove every done in winners[..at] {
     every state in 0..tree.nodes.size {
@@ -68,7 +66,6 @@ pub proof fn one_more_winner(
 
   prove moves_states(routes, winners[..at + 1], was.active(), now.active())
   prove moves_choices(tree, routes, winners[..at + 1], was.position.choices, now.position)
-  prove moves_timers(tree, routes, winners[..at + 1], was.time_left, now)
 }
 
 // Every winner arrives, and no state comes or goes unless a winner replaces it.
