@@ -70,6 +70,10 @@ pub type Machine {
   is_intact: ProofOnly<Bool> = proof_only(true),
 }
   claim every pub method except [lend] {
+    if @is_intact { old @is_intact and @max_steps == old @max_steps }
+  }
+  // `new` makes a machine that's in order, and every call leaves it so.
+  claim every pub method except [lend] {
     if (old self).is_in_order() { @is_in_order() }
   }
   // No call that a callback can make stops its machine from being intact.
@@ -346,7 +350,10 @@ export fn Machine.advance(edit self, elapsed_ms: Int) -> Status {
 export fn Machine.stop(edit self) -> Status {
   claim if succeeds { @actions_add_up_since(old self) }
   claim @continues(old self)
-  claim if result is :ok { @has_left_everything() }
+  claim if result is :ok {
+    @has_left_everything() and @log().size == old @log().size + 1
+  }
+
   claim (result is :ok) == (old @engine is some(engine) and engine.is_running())
   claim if result is not :ok {
     identical(self, old self)
