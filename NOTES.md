@@ -35,8 +35,11 @@
   entered start afresh, with their full times.
 - A timer that went off starts over. So a state that timed out and is resumed gets its full time
   again, and doesn't time out at once or run with no limit.
-- If a timer's guard fails, it's asked again after each step, at each other timer's moment and at the
-  end of each `advance`. A guard that sends an event every time it fails is therefore a runaway.
+- If a timer's guard fails, it's asked again after each step that leaves no event waiting, at each
+  other timer's moment and at the end of each `advance`. A guard that sends an event every time it
+  fails is therefore a runaway.
+- A waiting event counts toward `max_steps` even if no transition takes it. So does a try of the
+  timers in which none goes off, if a guard sent an event.
 - An event that no transition takes is dropped, and `send` returns `ignored`. Any number is an event.
 - Events that are waiting when a machine runs away are dropped, and exit actions can't send any while
   it stops. The rest of that `advance`'s time is dropped too.
