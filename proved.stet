@@ -35,6 +35,9 @@ pub proof fn a_pause_loses_nothing(engine: Engine, state: Size, paused: Size, re
   (before, after) = (log[paused - 1].after, log[resumed].after)
   all_the_while(tree, routes, log, state, paused, resumed - 1)
   on_resuming(tree, routes, log[resumed - 1].after, log[resumed], state)
+
+  // The entry that left the state also says that the chart was whole before it.
+  unfold follows(tree, routes, before, log[paused])
   prove every inner in state..tree.nodes[state].end {
     after.is_active(inner) == before.is_active(inner)
   } by {
@@ -105,6 +108,11 @@ proof fn while_away(tree: Tree, routes: [Route], was: Snapshot, entry: Entry, st
   stays_inactive(tree, was, state)
   stays_inactive(tree, entry.after, state)
   if entry.happening is :stepped(step) {
+    // A winner's source was active.
+    unfold are_rightful(tree, routes, was, step.cause, step.winners, step.refused)
+
+    // What a winner resets or passes through is active afterward.
+    unfold is_after_step(tree, routes, step.winners, was, entry.after)
     prove every winner in step.winners {
       every inner in state..tree.nodes[state].end { not steers(tree, routes[winner], inner) }
     }
@@ -120,6 +128,12 @@ proof fn on_resuming(tree: Tree, routes: [Route], was: Snapshot, entry: Entry, s
   unfold follows(tree, routes, was, entry)
   stays_inactive(tree, was, state)
   if entry.happening is :stepped(step) {
+    // No two winners overlap.
+    unfold are_rightful(tree, routes, was, step.cause, step.winners, step.refused)
+
+    // Deep history resets nothing inside its target.
+    unfold is_after_step(tree, routes, step.winners, was, entry.after)
+
     // Any other winner keeps to another region.
     prove every winner in step.winners {
       route = routes[winner]
@@ -136,5 +150,8 @@ proof fn stays_inactive(tree: Tree, snapshot: Snapshot, state: Size) {
 
   claim every inner in state..tree.nodes[state].end {
     if snapshot.is_active(inner) { snapshot.is_active(state) }
+  } by {
+    // This goes up from parent to parent.
+    active_inside_active(snapshot.position, tree, state, inner)
   }
 }
