@@ -114,8 +114,8 @@ and stops, and the call returns `washchart_Status_runaway`. After `new`, the lib
 if more than 64 events are waiting at once. NOTES.md has the finer rules.
 
 ## What's proved
-These hold of `start`, `send`, `advance` and `stop`, for every table that's accepted and whatever the
-guards answer, as long as the callbacks use the machine as described above.
+These hold for every table and every series of calls, whatever the guards answer, as long as the
+callbacks use the machine as described above.
 - **Each state that's left gets its exit action exactly once,** after every state inside it, even if
   the same transition enters it again. Each one that's entered gets its entry action once, after its
   parent. A stop or a runaway leaves them all.
@@ -124,11 +124,11 @@ guards answer, as long as the callbacks use the machine as described above.
 - **The innermost transition wins,** in every step. One that the event or the time sets off can only
   lose to its own guard, or to a competing winner whose source is deeper, or as deep and in an
   earlier row. Every winner was set off and its guard passed, and no two winners compete.
-- **Each winner happens once,** after the step's last guard has been asked. It leaves no more than it
-  must, runs its action between its exits and its entries, and its target is active when the step
+- **Each winner happens once,** after the step's last guard has been asked. It leaves no more than
+  it must, runs its action between its exits and its entries, and its target is active when the step
   ends.
-- **The event that was sent is the one that's handled,** in the call's first step. Unless the machine
-  then runs away, `send` returns `ignored` just if that step had no winner.
+- **The event that was sent is the one that's handled,** in the call's first step. Unless the
+  machine then runs away, `send` returns `ignored` just if that step had no winner.
 - **An event from a callback waits.** Until the machine begins to stop, it's always queued, and that
   `send` makes no callbacks. Before the firmware's call returns, each waiting event gets one step,
   oldest first and ahead of any timer, however many there are. Only a runaway drops any, and those
@@ -137,20 +137,21 @@ guards answer, as long as the callbacks use the machine as described above.
   deep history resumes it, the same states are active inside it and their timers have the same time
   left. Only a timer that itself went off to leave it starts over. That's unless the state was
   entered, or the machine stopped, in between.
-- **What's entered afresh starts over,** in its initial child and with its full times, and so does
-  all below the child that shallow history resumes. `start` forgets everything. No other timer
-  restarts unless it goes off.
+- **What's entered afresh starts over,** with its full times, and in its initial child unless the
+  target is inside it. So does all below the child that shallow history resumes. `start` forgets
+  everything. No other timer restarts unless it goes off.
 - **Timers keep time.** Unless it runs away, `advance` lets exactly its milliseconds pass, and only
   for active states. It stops at each timer's moment, and goes on, or returns, only once every timer
   that has run out has gone off, been left or had its guard fail. `start` and `send` pass no time.
-- **A runaway is real.** It's only reported after `max_steps` + 1 steps of the machine's own, with no
-  time passing. A call that's refused changes nothing, and its status gives the reason.
+- **A runaway is real.** It's only reported after `max_steps` + 1 steps of the machine's own, with
+  no time passing. A call that's refused changes nothing, and its status gives the reason.
 - **A faulty table never runs.** The tables are accepted exactly if they're well formed, and the
   machine runs the rows that it was given.
 - **Every call ends,** if the callbacks do, and no index or sum in the library can go out of range.
 
 Most of these go by a log of the machine's steps that only exists in proofs. run/log.stet says what
-each entry has to be, washchart.stet says which entries each call adds, and proved.stet has the pause.
+each entry has to be, washchart.stet says which entries each call adds, and proved.stet has the
+pause.
 
 **Where the proofs stop.** They can't see C. They assume that a callback only changes its machine by
 calling the library, and it's proved that those calls can do no more than queue an event. They know
@@ -167,5 +168,5 @@ allocated until more than 64 events are waiting, and run a queue of a million. T
 cancel the sample program all through its cycle, while the simulated hardware watches for a dry
 heater or an unlocked door.
 
-It's checked at run time that a `kind` or a `move` is one of its constants, and the process aborts if
-it isn't, or if memory runs out.
+It's checked at run time that a `kind` or a `move` is one of its constants, and the process aborts
+if it isn't, or if memory runs out.
