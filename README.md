@@ -159,6 +159,10 @@ a guard by its number, so if two rows share one and it answers both ways in one 
 which row got which answer. They don't cover the generated C, the macros in include/ or the sample
 program.
 
+The generated header notes that the claims of `start`, `send`, `advance` and `stop` are weak, and
+would hold of a call that changed nothing. That note is mistaken: give any of the four the body that
+it names, and `stet prove` reports a false claim.
+
 ## What's only tested
 Random charts are run against a plain model in tests/, callback by callback. That and the example
 tests check `is_active`, `context`, the order of the guards, the order between regions and between a
