@@ -405,6 +405,27 @@ test "a state that timed out gets its full time again when it's resumed" (contex
   expect machine.advance(1) == :ok and machine.is_active(paused)
 }
 
+test "when a timer goes off, its fallback doesn't go off as well" (context: Context) {
+  exception = Transition { ..stay_after(100, heating, 1), guard: 1 }
+  var machine = washing([exception, after(100, heating, holding)], context)
+  expect machine.advance(100) == :ok and Firmware.story() == "1? 1!"
+  Firmware.failing_guards = [1]
+  expect machine.advance(99) == :ok and Firmware.story() == ""
+  expect machine.advance(1) == :ok and Firmware.story() == "1? -heating +holding"
+}
+
+test "a state that timed out by one row isn't timed out by another on resuming" (context: Context) {
+  // Either row may be the one that pauses it. The other gives up on the load.
+  (failing, first, second) = each((0, paused, idle), (1, idle, paused))
+  timed = [after(100, heating, first, guard: 1), after(100, heating, second)]
+  var machine = washing(pausable(cycle, :deep_history) + timed, context)
+  Firmware.failing_guards = [failing]
+  expect machine.advance(100) == :ok and machine.is_active(paused)
+  Firmware.failing_guards = []
+  expect machine.send(resume) == :ok and machine.advance(99) == :ok and machine.is_active(heating)
+  expect machine.advance(1) == :ok and machine.is_active(first)
+}
+
 test "a timer that stays repeats, and doesn't hold back a longer one" (context: Context) {
   var machine = washing([stay_after(30, heating, 1), after(100, heating, holding)], context)
   expect machine.advance(1000) == :ok and Firmware.story() == "1! 1! 1! -heating +holding"
