@@ -8,7 +8,7 @@ import ./contest { Cause, are_answers, are_rightful, find_winners }
 import ./log { Entry, Happening, Step, events_in, is_faithful, ms_in }
 import ./outcome { Snapshot, is_after_step, is_after_wait, one_more_winner }
 import ./position { Position, active_inside_active }
-import ./rules { replaces }
+import ./rules { are_alternatives, replaces }
 import ./timers { Timers }
 
 pub type Engine {
@@ -24,6 +24,12 @@ pub type Engine {
   claim @position.is_whole(@tree)
   claim is_ranked(@routes) and every route in @routes { route.fits(@tree) }
   claim @timers.left.size == @routes.size
+  // **A time runs out once.** A row is never left due after an alternative to it has gone off.
+  claim every a, one in @routes {
+    every b, other in @routes {
+      if are_alternatives(one, other) { @timers.left[a] == @timers.left[b] }
+    }
+  }
   // **Nothing else moves it.** The log accounts for its states, its history and its timers.
   claim @log.size > 0 and @log[@log.size - 1].after == snapshot(@position, @timers)
   claim is_faithful(@tree, @routes, @log)

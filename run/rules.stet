@@ -39,6 +39,11 @@ pub spec fn resets_time(tree: Tree, route: Route, active: [Bool], state: Int) ->
       and (state == route.target or tree.has_child(route.target, state)))
 }
 
+// Whether two routes are rows for the same thing, of which only one may happen each time.
+pub spec fn are_alternatives(a: Route, b: Route) -> Bool {
+  a.source == b.source and a.trigger == b.trigger
+}
+
 pub spec fn delay_of(route: Route) -> Int {
   if route.trigger is :after_ms(delay) { delay } else { 0 }
 }

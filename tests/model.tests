@@ -1,7 +1,7 @@
 // A slow, plain statechart, written from README.md's rules. It shares only the tables' types with
 // the library. It recurses over parents, takes a snapshot for history, and counts each millisecond.
 
-import /chart/routes { Transition }
+import /chart/routes { Transition, Trigger }
 import /chart/tree { State }
 
 // What the firmware does in its callbacks.
@@ -19,8 +19,8 @@ pub type Model {
   pub readonly active: Set<Int> = Set(),
   // What was active just before each state was last left.
   snapshots: Map<Int, Set<Int>> = Map(),
-  // How long each transition's source has been active, by row.
-  waited: Map<Int, Int> = Map(),
+  // How long each timer has run. A state has one for each delay, however many rows wait for it.
+  waited: Map<(Int, Trigger), Int> = Map(),
   queue: List<Int> = [],
   // The callbacks so far.
   pub notes: List<Text> = [],
@@ -37,7 +37,8 @@ pub fn Model.new(
 
 pub fn Model.start(edit self) -> Str {
   if @active.has(0) { return "already_running" }
-  (@snapshots, @waited, @queue) = (Map(), Map(), [])
+  (@snapshots, @queue) = (Map(), [])
+  @waited = Map.of(@transitions, transition => (timer_of(transition), 0))
   @enter(0, Transition { source: 0, trigger: :event(0) })
   @settle()
 }
@@ -60,10 +61,10 @@ pub fn Model.advance(edit self, ms: Int) -> Str {
   for passed in 1..=ms {
     // Guards are only asked at a timer's moment, and at the end.
     var is_moment = passed == ms
-    for row, transition in @transitions {
-      if not @active.has(transition.source) { continue }
-      @waited.increment(row)
-      if transition.trigger == :after_ms(@waited[row]) { is_moment = true }
+    for (source, trigger), edit waited in @waited {
+      if not @active.has(source) { continue }
+      waited += 1
+      if trigger == :after_ms(waited) { is_moment = true }
     }
 
     if is_moment and @settle() == "runaway" { return "runaway" }
@@ -106,7 +107,7 @@ fn Model.step(edit self, event: Int?) -> Bool {
     if @outermost_left(transition) is some(state) { @exit(state, copy @active) }
     if transition.action != 0 { @call("{transition.action}!") }
     if outermost is some(state) { @enter(state, transition) }
-    @waited[row] = 0
+    @waited[timer_of(transition)] = 0
   }
 
   not winners.is_empty()
@@ -116,7 +117,7 @@ fn Model.is_set_off(self, row: Int, event: Int?) -> Bool {
   transition = @transitions[row]
   is_due = match transition.trigger {
     :event(wanted) => event == wanted
-    :after_ms(delay) => event is none and (@waited.get(row) else 0) >= delay
+    :after_ms(delay) => event is none and @waited[timer_of(transition)] >= delay
   }
 
   is_due and @active.has(transition.source)
@@ -157,9 +158,9 @@ fn Model.enter(edit self, state: Int, transition: Transition) {
   level = @chain(state).find(transition.target)
   is_deep = level is not none and transition.move is :deep_history
   is_shallow = transition.move is :shallow_history
-  for row, other in @transitions {
+  for other in @transitions {
     is_resumed = is_deep or (is_shallow and (level == 0 or level == 1))
-    if other.source == state and not is_resumed { @waited[row] = 0 }
+    if other.source == state and not is_resumed { @waited[timer_of(other)] = 0 }
   }
 
   @active.add(state)
@@ -192,5 +193,7 @@ fn Model.chain(self, state: Int) -> List<Int> {
 fn Model.children(self, state: Int) -> List<Int> {
   rows_of(@states.size).filter(row => row != 0 and @states[row].parent == state)
 }
+
+fn timer_of(transition: Transition) -> (Int, Trigger) { (transition.source, transition.trigger) }
 
 pub fn rows_of(count: Size) -> List<Int> { List.filled_by(count, row => row) }

@@ -43,13 +43,19 @@ fn random_transitions(edit rng: Rng, states: [State], context: Context) -> List<
   var transitions = List<Transition>()
   for action in 0..2 * states.size {
     move = Move.all[rng.below(Move.all.size)]
-    trigger: Trigger = match rng.below(30) {
+    var trigger: Trigger = match rng.below(30) {
       0 => :after_ms(0)
       1..=10 => :after_ms(1 + rng.below(12))
       else => :event(rng.below(event_count))
     }
 
-    source = rng.below(states.size)
+    var source = rng.below(states.size)
+
+    // Some rows are fallbacks for the row before.
+    if rng.below(5) == 0 and transitions.last() is some(last) {
+      (source, trigger) = (last.source, last.trigger)
+    }
+
     guard = rng.below(guard_count + 1)
     target = if move is :stay { 0 } else { 1 + rng.below(states.size - 1) }
     transition = Transition { source, trigger, guard, action, target, move }
