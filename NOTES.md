@@ -7,6 +7,11 @@
   whichever region it's in. So a deep state can take an event from a shallower one in another
   region, if only one of the two transitions can happen. Put a pause or an emergency stop on an
   outer state, and don't handle its event further in.
+- **Is a timed transition that loses dropped, or only put off?** If it has the same source and delay
+  as the winner, it's that row's fallback, and waits for the next time. So two rows that repeat on
+  one state every second don't both run, and a timeout with that delay never comes while the row
+  above it keeps winning. Any other loser goes off straight afterward if its source is still active,
+  so that a busy inner state can't keep a wash from ending.
 - **What if callbacks keep raising events forever?** The firmware chooses `max_steps`. A machine
   that needs more steps than that with no time passing leaves every state, and reports a runaway.
   We think that's safer than hanging, or carrying on, with a heater on.
@@ -33,8 +38,9 @@
   doesn't.
 - History only covers the target and what's inside it. States around the target that have to be
   entered start afresh, with their full times.
-- A timer that went off starts over. So a state that timed out and is resumed gets its full time
-  again, and doesn't time out at once or run with no limit.
+- A timer that went off starts over. So a state that timed out and is resumed gets that time in full
+  again, while its timers for other delays keep what they had left. And a timed transition to a
+  state inside its own source repeats, as one that stays does.
 - If a timer's guard fails, it's asked again after each step that leaves no event waiting, at each
   other timer's moment and at the end of each `advance`. A guard that sends an event every time it
   fails is therefore a runaway.

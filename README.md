@@ -92,6 +92,9 @@ children. While a *parallel* state is, so are all of them, and they're called it
 | `WC_TO_DEEP_HISTORY(target)` | Resume the target and everything inside it |
 | `WC_STAY` | Leave nothing, and only run the action. After a time, it repeats |
 
+Rows that have the same source and trigger are alternatives, so put the guarded ones first and their
+fallback last. Timed ones share one timer, which starts over when any of them wins.
+
 A faulty table is refused with its first mistake, as a `problem`, a `row` and a message such as:
 
     state 6 "rest" is cut off from its parent, state 3 "drum", by state 5 "heater". Move it above that
@@ -143,6 +146,7 @@ callbacks use the machine as described above.
 - **Timers keep time.** Unless it runs away, `advance` lets exactly its milliseconds pass, and only
   for active states. It stops at each timer's moment, and goes on, or returns, only once every timer
   that has run out has gone off, been left or had its guard fail. `start` and `send` pass no time.
+  Rows that share a timer always have the same time left, so when one wins the others aren't due.
 - **A runaway is real.** It's only reported after `max_steps` + 1 steps of the machine's own, with
   no time passing. A call that's refused changes nothing, and its status gives the reason.
 - **A faulty table never runs.** The tables are accepted exactly if they're well formed, and the

@@ -7,7 +7,7 @@ import ./run/engine { Engine }
 import ./run/log { Entry, follows, is_faithful }
 import ./run/outcome { Snapshot, is_after_step }
 import ./run/position { active_inside_active, choices_decide }
-import ./run/rules { is_within, replaces, resets_choice, resets_time, steers }
+import ./run/rules { are_alternatives, is_within, replaces, resets_choice, resets_time, steers }
 
 // Say that `state` was left at one entry of an engine's log, and that deep history resumed it at a
 // later one, with no stop or start in between. Then all that's inside it is just as it was. The one
@@ -56,8 +56,8 @@ spec fn resumes(routes: [Route], entry: Entry, state: Int) -> Bool {
   }
 }
 
-// Whether the choices and timers inside a state are the same, apart from the timers that won
-// `first`.
+// Whether the choices and timers inside a state are the same, apart from the timers that
+// went off in `first`.
 spec fn remembers(
   tree: Tree,
   routes: [Route],
@@ -74,7 +74,11 @@ spec fn remembers(
     and every at, route in routes {
       if is_within(tree, route.source, state) {
         now.time_left[at] == was.time_left[at]
-          or (was.is_active(state) and first.happening is :stepped(step) and step.winners.has(at))
+          or (was.is_active(state)
+            and first.happening is :stepped(step)
+            and any winner in step.winners {
+              winner < routes.size and are_alternatives(route, routes[winner])
+            })
       }
     }
 }

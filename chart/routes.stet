@@ -8,7 +8,8 @@ pub type Trigger =
   // The firmware sends this event.
   | event(Int)
   // The source has been active for this many milliseconds. If the guard fails then, it's asked
-  // again after each step and whenever time passes.
+  // again after each step and whenever time passes. Rows that have the same source and delay share
+  // one timer, which starts over when any of them wins.
   | after_ms(Int)
 
 // What a transition does to the active states.

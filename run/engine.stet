@@ -243,7 +243,8 @@ fn follow(
   }
 
   claim every at, other in routes {
-    if at != taken and is_kept(tree, routes[taken], position.active.flags, other.source) {
+    if not are_alternatives(other, routes[taken])
+        and is_kept(tree, routes[taken], position.active.flags, other.source) {
       timers.left[at] == (old timers.left)[at]
     }
   }

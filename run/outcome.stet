@@ -4,7 +4,7 @@ import /chart/routes { Route }
 import /chart/tree { Tree }
 import ./contest { are_apart }
 import ./position { Position }
-import ./rules { delay_of, replaces, resets_choice, resets_time, steers }
+import ./rules { are_alternatives, delay_of, replaces, resets_choice, resets_time, steers }
 
 // All that a chart remembers between steps.
 pub spec data Snapshot { position: Position, time_left: List<Int> }
@@ -101,7 +101,7 @@ spec fn moves_choices(
   }
 }
 
-// A timer keeps its time, unless it won or a winner entered its source afresh.
+// A timer keeps its time, unless it went off or a winner entered its source afresh.
 spec fn moves_timers(
   tree: Tree,
   routes: [Route],
@@ -114,7 +114,8 @@ spec fn moves_timers(
 
   every at, route in routes {
     is_reset = any winner in winners {
-      winner == at or resets_time(tree, routes[winner], now.active(), route.source)
+      are_alternatives(route, routes[winner])
+        or resets_time(tree, routes[winner], now.active(), route.source)
     }
 
     now.time_left[at] == if is_reset { delay_of(route) } else { was[at] }

@@ -1,9 +1,10 @@
 // The time that each timed transition still has to wait. A timer only runs while its source is
-// active, so one that's interrupted keeps what it had left.
+// active, so one that's interrupted keeps what it had left. Routes that have the same source and
+// delay are kept in step, so they act as one timer.
 
 import /chart/routes { Route }
 import /chart/tree { Tree }
-import ./rules { delay_of, resets_time }
+import ./rules { are_alternatives, delay_of, resets_time }
 
 pub type Timers {
   // In milliseconds, at each route's position. It's always 0 for a route that waits for an event.
@@ -28,20 +29,22 @@ pub fn Timers.restart_all(edit self, routes: [Route]) {
 }
 
 // Call this once the route at `taken` has been followed. It restarts the timers of the states that
-// were entered afresh. The route's own restarts too, or it would go off again at once if its source
-// stayed active or was resumed.
+// were entered afresh. The route's own restarts too, for every row that waits for it, or it would
+// go off again at once if its source stayed active or was resumed.
 pub fn Timers.restart_after(edit self, tree: Tree, routes: [Route], taken: Size, active: [Bool]) {
   proved require taken < routes.size == @left.size and active.size == tree.nodes.size
   proved require every route in routes { route.fits(tree) }
 
   claim @left.size == routes.size
   claim every at, route in routes {
-    is_reset = at == taken or resets_time(tree, routes[taken], active, route.source)
+    is_reset = are_alternatives(route, routes[taken])
+      or resets_time(tree, routes[taken], active, route.source)
     @left[at] == if is_reset { delay_of(route) } else { (old @left)[at] }
   }
 
   for at, route in routes {
-    if at == taken or (active[route.source] and routes[taken].restarts(tree, route.source)) {
+    went_off = route.source == routes[taken].source and route.trigger == routes[taken].trigger
+    if went_off or (active[route.source] and routes[taken].restarts(tree, route.source)) {
       @left[at] = full_time(route)
     }
   }
