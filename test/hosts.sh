@@ -16,6 +16,9 @@ compile() {
 compile interface_test hosts/c/interface_test.c
 dist/interface_test
 
+compile damage_test hosts/c/damage_test.c
+dist/damage_test
+
 compile wash_program_test hosts/c/wash_program_test.c hosts/c/wash_program.c hosts/c/hardware.c
 dist/wash_program_test
 
