@@ -171,10 +171,9 @@ it names, and `stet prove` reports a false claim.
 Random charts are run against a plain model in tests/, callback by callback. That and the example
 tests check `is_active`, `context`, the order of the guards, the order between regions and between a
 step's winners, and that the guard of a transition that has lost isn't asked. Which mistake a faulty
-table is refused for, its row and its message are tested too. The tests in C check that nothing is
-allocated until more than 64 events are waiting, and run a queue of a million. They also pause and
-cancel the sample program all through its cycle, while the simulated hardware watches for a dry
-heater or an unlocked door.
+table is refused for, its row and its message are tested too. The tests in C put every value in every
+byte of a table's numbers, check that nothing is allocated until more than 64 events are waiting,
+and run a queue of a million. They also pause and cancel the sample program all through its cycle,
+while the simulated hardware watches for a dry heater or an unlocked door.
 
-It's checked at run time that a `kind` or a `move` is one of its constants, and the process aborts
-if it isn't, or if memory runs out.
+The process aborts if memory runs out.

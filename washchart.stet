@@ -7,6 +7,7 @@ must terminate
 
 import ./chart/faults { Fault }
 import ./chart/routes { Transition, are_planned, are_sound, plan }
+import ./chart/rows { read_states, read_transitions }
 import ./chart/tree { State, Tree }
 import ./run/active { Active, actions_add_up }
 import ./run/contest { find_winners }
@@ -175,29 +176,51 @@ spec fn Machine.has_left_everything(self) -> Bool {
   @engine is some(engine) and every flag in engine.flags() { not flag }
 }
 
+// Whether it has just been made from these arguments.
+spec fn Machine.is_new(self, states: [State], transitions: [Transition], max_steps: Int) -> Bool {
+  @engine is some(engine)
+    and Tree.new(states) returns tree
+    and engine.tree == tree
+    and are_planned(engine.tree, engine.routes, transitions)
+    and @max_steps == max_steps
+    and @is_intact
+    and @is_in_order()
+    and @has_left_everything()
+}
+
 // The queue only has to allocate if more events than this are waiting at once.
 const reserved_events = 64
 
 // Checks the tables and makes a machine, which isn't running yet. They aren't needed afterward.
 // `max_steps` is how many steps it may take by itself with no time passing. One more is a runaway.
 export fn Machine.new(
+  states: [rows.State],
+  transitions: [rows.Transition],
+  max_steps: u32,
+  context: Context,
+) -> Machine fails Fault {
+  // **A faulty table never runs,** and a sound one is the chart that the machine runs.
+  claim succeeds
+    == (read_states(states) returns known_states
+      and read_transitions(transitions) returns known_transitions
+      and Tree.new(known_states) returns tree
+      and are_sound(tree, known_transitions))
+  claim if succeeds {
+    result.is_new(read_states(states), read_transitions(transitions), max_steps)
+  }
+
+  Machine.of(read_states(states), read_transitions(transitions), max_steps, context)
+}
+
+// The same, for tables that have been read.
+pub fn Machine.of(
   states: [State],
   transitions: [Transition],
   max_steps: u32,
   context: Context,
 ) -> Machine fails Fault {
-  // **A faulty table never runs,** and a sound one is the chart that the machine runs.
   claim succeeds == (Tree.new(states) returns tree and are_sound(tree, transitions))
-  claim if succeeds {
-    result.engine is some(engine)
-      and engine.tree == Tree.new(states)
-      and are_planned(engine.tree, engine.routes, transitions)
-      and result.max_steps == max_steps
-  }
-
-  claim if succeeds {
-    result.is_intact and result.is_in_order() and result.has_left_everything()
-  }
+  claim if succeeds { result.is_new(states, transitions, max_steps) }
 
   tree = Tree.new(states)
   routes = plan(tree, states, transitions)

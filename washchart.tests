@@ -123,7 +123,7 @@ fn Machine.active_names(self) -> Text {
 // Returns a machine that's tumbling left and heating. The test's Recorder doesn't see it get there.
 fn washing(transitions: [Transition], context: Context) -> Machine {
   all = transitions + [on(skip_to_wash, idle, wash)]
-  var machine = Machine.new(washer_states(), all, max_steps, context)
+  var machine = Machine.of(washer_states(), all, max_steps, context)
   with Firmware = Recorder {} {
     expect machine.start() == :ok and machine.send(skip_to_wash) == :ok
   }
@@ -134,7 +134,7 @@ fn washing(transitions: [Transition], context: Context) -> Machine {
 with Firmware = Recorder {}
 
 test "starting enters the initial states, outermost first" (context: Context) {
-  var machine = Machine.new(washing_states(), [], max_steps, context)
+  var machine = Machine.of(washing_states(), [], max_steps, context)
   expect machine.active_names() == "" and Firmware.story() == ""
   expect machine.start() == :ok
   expect Firmware.story() == "+washer +cycle +wash +drum +left +heater +heating"
@@ -144,7 +144,7 @@ test "starting enters the initial states, outermost first" (context: Context) {
 }
 
 test "stopping leaves every state once, innermost first" (context: Context) {
-  var machine = Machine.new(washing_states(), [], max_steps, context)
+  var machine = Machine.of(washing_states(), [], max_steps, context)
   _ = machine.start()
   _ = Firmware.story()
   expect machine.stop() == :ok
@@ -154,7 +154,7 @@ test "stopping leaves every state once, innermost first" (context: Context) {
 }
 
 test "a running machine isn't started twice, but a stopped one can start again" (context: Context) {
-  var machine = Machine.new(washer_states(), [], max_steps, context)
+  var machine = Machine.of(washer_states(), [], max_steps, context)
   expect machine.stop() == :not_running
   expect machine.start() == :ok and machine.start() == :already_running
   expect machine.stop() == :ok and machine.start() == :ok
@@ -164,7 +164,7 @@ test "a running machine isn't started twice, but a stopped one can start again" 
 test "a callback can't start, stop or advance its machine" (context: Context) {
   call = each(Call.start, Call.stop, Call.advance)
   Firmware.calls = [("+washer", call), ("-idle", call)]
-  var machine = Machine.new(washer_states(), [], max_steps, context)
+  var machine = Machine.of(washer_states(), [], max_steps, context)
   expect machine.start() == :ok and machine.stop() == :ok
   expect Firmware.story() == "+washer (in_callback) +idle -idle (in_callback) -washer"
 }
@@ -196,7 +196,7 @@ test "any number is an event, and is never taken for another" (context: Context)
 }
 
 test "a target deep in one region starts the others in their initial states" (context: Context) {
-  var machine = Machine.new(washer_states(), [on(go, idle, holding)], max_steps, context)
+  var machine = Machine.of(washer_states(), [on(go, idle, holding)], max_steps, context)
   _ = machine.start()
   _ = machine.send(go)
   expect Firmware.story() == "+washer +idle -idle +cycle +wash +drum +left +heater +holding"
@@ -271,7 +271,7 @@ test "an event that's sent from any callback waits for the step to finish" (cont
 test "waiting events are handled oldest first" (context: Context) {
   Firmware.calls = [("+washer", :send(1)), ("+idle", :send(2)), ("1!", :send(3))]
   transitions = [stay_on(3, idle, 3), stay_on(2, idle, 2), stay_on(1, idle, 1)]
-  var machine = Machine.new(washer_states(), transitions, max_steps, context)
+  var machine = Machine.of(washer_states(), transitions, max_steps, context)
   expect machine.start() == :ok
   expect Firmware.story() == "+washer (queued) +idle (queued) 1! (queued) 2! 3!"
 }
@@ -287,7 +287,7 @@ test "a long queue is handled once and in order, however it grows" (context: Con
     story.push("{event}!" + " (queued)".repeat(if event == 3 { second } else { 0 }))
   }
 
-  var machine = Machine.new(washer_states(), transitions, u32(count), context)
+  var machine = Machine.of(washer_states(), transitions, u32(count), context)
   expect machine.start() == :ok
   expect Firmware.story() == "+washer +idle{" (queued)".repeat(first)} {story.join(" ")}"
 }
@@ -301,7 +301,7 @@ test "a guard's event is handled even if the guard fails" (context: Context) {
 
 test "a machine that's stopping takes no events" (context: Context) {
   Firmware.calls = [("-idle", :send(go))]
-  var machine = Machine.new(washer_states(), [on(go, washer, cycle)], max_steps, context)
+  var machine = Machine.of(washer_states(), [on(go, washer, cycle)], max_steps, context)
   expect machine.start() == :ok and machine.stop() == :ok and machine.start() == :ok
   expect Firmware.story() == "+washer +idle -idle (not_running) -washer +washer +idle"
 }
@@ -349,14 +349,14 @@ test "history goes back as deep as the transition says" (context: Context) {
 test "a state that has no history yet starts afresh" (context: Context) {
   move = each(Move.shallow_history, Move.deep_history)
   transitions = [Transition { ..on(go, idle, wash), move }]
-  var machine = Machine.new(washer_states(), transitions, max_steps, context)
+  var machine = Machine.of(washer_states(), transitions, max_steps, context)
   expect machine.start() == :ok and machine.send(go) == :ok
   expect machine.active_names() == "washer cycle wash drum left heater heating"
 }
 
 test "starting again forgets all history" (context: Context) {
   transitions = pausable(wash, :deep_history) + [on(go, idle, wash), on(pause, idle, paused)]
-  var machine = Machine.new(washer_states(), transitions, max_steps, context)
+  var machine = Machine.of(washer_states(), transitions, max_steps, context)
   expect machine.start() == :ok and machine.send(go) == :ok and machine.send(go) == :ok
   expect machine.stop() == :ok and machine.start() == :ok
   expect machine.send(pause) == :ok and machine.send(resume) == :ok

@@ -15,6 +15,8 @@ pub type Problem =
   | bad_target
   | crosses_regions
   | hidden_transition
+  // This may be in either table.
+  | unknown_constant
 
 // The first mistake that was found. `row` counts from 0, in the table that the message names.
 pub data Fault { problem: Problem, row: Int, message: Text }

@@ -3,37 +3,15 @@
 import ./faults { Fault, Problem }
 import ./tree { State, Tree, label, missing_row, root }
 
-// What sets a transition off.
-pub type Trigger =
-  // The firmware sends this event.
-  | event(Int)
-  // The source has been active for this many milliseconds. If the guard fails then, it's asked
-  // again after each step and whenever time passes. Rows that have the same source and delay share
-  // one timer, which starts over when any of them wins.
-  | after_ms(Int)
+// rows.stet says what these mean, and reads them from the firmware's table.
+pub type Trigger = event(Int) | after_ms(Int)
+pub type Move = fresh | shallow_history | deep_history | stay
 
-// What a transition does to the active states.
-pub type Move =
-  // It enters its target, and the initial states inside that.
-  | fresh
-  // It enters its target, and the child that was active when the target was last left. What's
-  // inside that child starts afresh.
-  | shallow_history
-  // It enters its target, and all that was active inside the target when that was last left.
-  | deep_history
-  // It has no target, and only runs its action.
-  | stay
-
-// A row of the table of transitions.
 pub data Transition {
-  // The transition can happen while this state is active.
   source: Int,
   trigger: Trigger,
-  // A number to pass to the firmware's check_guard, or 0 for no guard.
   guard: Int = 0,
-  // A number to pass to the firmware's run_action, or 0 for no action.
   action: Int = 0,
-  // The state to enter. A transition that stays leaves it 0.
   target: Int = 0,
   move: Move = :fresh,
 }

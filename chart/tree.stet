@@ -2,21 +2,9 @@
 
 import ./faults { Fault, Problem }
 
-// While a state is active, so is one of its children if it's nested, and all of them if it's
-// parallel. A simple state has none. The children of a parallel state are called its regions.
+// rows.stet says what these mean, and reads them from the firmware's table.
 pub type Kind = simple | nested | parallel
-
-// A row of the table of states. A state's number is its row, and row 0 is the root. The rows are in
-// the order of an outline, so each state is followed directly by all that's inside it.
-pub data State {
-  // For messages. It needn't be unique, or be UTF-8.
-  name: [u8],
-  kind: Kind = :simple,
-  // The state that this one is directly inside. The root leaves it 0.
-  parent: Int = 0,
-  // The child that a nested state begins in. Other kinds leave it 0.
-  initial: Int = 0,
-}
+pub data State { name: [u8], kind: Kind = :simple, parent: Int = 0, initial: Int = 0 }
 
 pub const root = 0
 
@@ -260,7 +248,10 @@ fn fault(states: [State], row: Size, problem: Problem, why: Str) -> Fault {
 pub fn label(states: [State], row: Size) -> Text {
   require row < states.size
 
-  name = states[row].name
+  label_of(row, states[row].name)
+}
+
+pub fn label_of(row: Size, name: [u8]) -> Text {
   if name.is_empty() { "state {row}" } else { "state {row} \"{name.utf8_lossy()}\"" }
 }
 

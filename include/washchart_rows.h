@@ -5,9 +5,9 @@
 #include "washchart.h"
 
 // Rows of the table of states. A name has to be a string literal.
-#define WC_SIMPLE(name, parent) WC_STATE_(name, washchart_Kind_simple, parent, 0)
-#define WC_NESTED(name, parent, initial) WC_STATE_(name, washchart_Kind_nested, parent, initial)
-#define WC_PARALLEL(name, parent) WC_STATE_(name, washchart_Kind_parallel, parent, 0)
+#define WC_SIMPLE(name, parent) WC_STATE_(name, washchart_kind_simple, parent, 0)
+#define WC_NESTED(name, parent, initial) WC_STATE_(name, washchart_kind_nested, parent, initial)
+#define WC_PARALLEL(name, parent) WC_STATE_(name, washchart_kind_parallel, parent, 0)
 
 #define WC_STATE_(name_, kind_, parent_, initial_)                        \
   {.name = {(const uint8_t *)"" name_, sizeof(name_) - 1}, .kind = kind_, \
@@ -15,15 +15,15 @@
 
 // Fields for a row of the table of transitions, as in {WC_ON(IDLE, START), WC_TO(FILL)}. A row has
 // one from each group, and may add `.guard` and `.action`.
-#define WC_ON(state, event_) \
-  .source = (state), .trigger = {.kind = washchart_Trigger_event, .event = (event_)}
+#define WC_ON(state, event) \
+  .source = (state), .trigger = {.kind = washchart_trigger_event, .number = (event)}
 #define WC_AFTER(state, ms) \
-  .source = (state), .trigger = {.kind = washchart_Trigger_after_ms, .after_ms = (ms)}
+  .source = (state), .trigger = {.kind = washchart_trigger_after_ms, .number = (ms)}
 
-#define WC_TO(state) .target = (state), .move = washchart_Move_fresh
-#define WC_TO_SHALLOW_HISTORY(state) .target = (state), .move = washchart_Move_shallow_history
-#define WC_TO_DEEP_HISTORY(state) .target = (state), .move = washchart_Move_deep_history
-#define WC_STAY .move = washchart_Move_stay
+#define WC_TO(state) .target = (state), .move = washchart_move_fresh
+#define WC_TO_SHALLOW_HISTORY(state) .target = (state), .move = washchart_move_shallow_history
+#define WC_TO_DEEP_HISTORY(state) .target = (state), .move = washchart_move_deep_history
+#define WC_STAY .move = washchart_move_stay
 
 // A whole table, as washchart_Machine_new takes it. Pass the array itself, and not a pointer.
 #define WC_STATES(array) ((washchart_StateSlice){array, sizeof(array) / sizeof *(array)})

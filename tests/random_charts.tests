@@ -62,7 +62,7 @@ fn random_transitions(edit rng: Rng, states: [State], context: Context) -> List<
     is_hidden =
       transitions.any(it => it.source == source and it.trigger == trigger and it.guard == 0)
     if is_hidden or (move is not :stay and are_in_two_regions(states, source, target)) {
-      expect Machine.new(states, transitions + [transition], max_steps, context) fails _
+      expect Machine.of(states, transitions + [transition], max_steps, context) fails _
     } else {
       transitions.push(transition)
     }
@@ -137,7 +137,7 @@ test "the library agrees with the model" (seed: u64, context: Context) {
     Firmware.script.sends[note] = List.filled_by(1 + rng.below(3), _ => rng.below(event_count))
   }
 
-  var machine = Machine.new(states, transitions, max_steps, context)
+  var machine = Machine.of(states, transitions, max_steps, context)
   var model = Model.new(states, transitions, max_steps, Firmware.script)
   for _ in 0..40 {
     (event, ms) = (rng.below(event_count), rng.below(15))
@@ -178,7 +178,7 @@ test "a damaged table is explained, or else runs safely" (seed: u64, context: Co
     else => transitions[row].trigger = :after_ms(number)
   }
 
-  var machine = Machine.new(states, transitions, max_steps, context) catch fault {
+  var machine = Machine.of(states, transitions, max_steps, context) catch fault {
     expect fault.message.starts_with("state {fault.row} ")
       or fault.message.starts_with("transition {fault.row} ")
     return

@@ -126,18 +126,15 @@ static void test_time_passes(void) {
   washchart_drop_Machine(&machine);
 }
 
-// Expects the tables to be refused with this row and message, and returns the problem.
-static washchart_Problem refusal(washchart_StateSlice state_rows,
-                                 washchart_TransitionSlice transition_rows, int64_t row,
-                                 const char *message) {
+static void expect_fault(washchart_StateSlice state_rows, washchart_TransitionSlice transition_rows,
+                         washchart_Problem problem, int64_t row, const char *message) {
   washchart_MachineOrFault made =
       washchart_Machine_new(state_rows, transition_rows, MAX_STEPS, NULL);
-  CHECK(made.kind == washchart_MachineOrFault_failed && made.failed.row == row);
+  CHECK(made.kind == washchart_MachineOrFault_failed);
+  CHECK(made.failed.problem == problem && made.failed.row == row);
   CHECK(made.failed.message.size == strlen(message));
   CHECK(memcmp(made.failed.message.data, message, strlen(message)) == 0);
-  washchart_Problem problem = made.failed.problem;
   washchart_drop_Fault(&made.failed);
-  return problem;
 }
 
 static void test_a_row_that_was_left_out_is_explained(void) {
@@ -145,26 +142,26 @@ static void test_a_row_that_was_left_out_is_explained(void) {
     [ROOT] = WC_NESTED("root", ROOT, DRUM),
     [DRUM] = WC_SIMPLE("drum", ROOT),
   };
-  const char *message = "state 1 has no name. Was its row left out of the table?";
-  CHECK(refusal(WC_STATES(gapped), WC_TRANSITIONS(transitions), WASH, message) ==
-        washchart_Problem_unnamed_state);
+  expect_fault(WC_STATES(gapped), WC_TRANSITIONS(transitions), washchart_Problem_unnamed_state,
+               WASH, "state 1 has no name. Was its row left out of the table?");
 }
 
 static void test_an_unknown_constant_is_explained(void) {
+  const washchart_Problem unknown = washchart_Problem_unknown_constant;
   washchart_State odd_states[] = {WC_NESTED("root", ROOT, WASH), WC_SIMPLE("wash", ROOT)};
   odd_states[WASH].kind = 3;
-  refusal(WC_STATES(odd_states), (washchart_TransitionSlice){NULL, 0}, WASH,
-          "state 1 \"wash\" has kind 3, which isn't simple, nested or parallel");
+  expect_fault(WC_STATES(odd_states), (washchart_TransitionSlice){NULL, 0}, unknown, WASH,
+               "state 1 \"wash\" has kind 3, which isn't simple, nested or parallel");
 
   washchart_Transition odd[] = {transitions[0], transitions[1]};
   odd[1].move = 4;
-  refusal(WC_STATES(states), WC_TRANSITIONS(odd), 1,
-          "transition 1 has move 4, which isn't fresh, shallow_history, deep_history or stay");
+  expect_fault(WC_STATES(states), WC_TRANSITIONS(odd), unknown, 1,
+               "transition 1 has move 4, which isn't fresh, shallow_history, deep_history or stay");
 
   // This is what a row reads as in flash memory that has been erased.
   memset(&odd[1], 0xff, sizeof odd[1]);
-  refusal(WC_STATES(states), WC_TRANSITIONS(odd), 1,
-          "transition 1 has a trigger of kind 255, which isn't event or after_ms");
+  expect_fault(WC_STATES(states), WC_TRANSITIONS(odd), unknown, 1,
+               "transition 1 has a trigger of kind 255, which isn't event or after_ms");
 }
 
 int main(void) {
