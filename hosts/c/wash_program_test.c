@@ -76,6 +76,18 @@ static void test_a_pause(int64_t at_ms, const int64_t usual_ms[STATE_COUNT]) {
   for (int state = CYCLE; state < PAUSED; state++) CHECK(spent_ms[state] == usual_ms[state]);
 }
 
+static void test_an_hours_pause_with_the_water_nearly_hot(void) {
+  Washer washer;
+  int64_t spent_ms[STATE_COUNT] = {0};
+  begin(&washer, (Hardware){.celsius = 15});
+  while (washer.hardware.celsius < 59) washer_run(&washer, TICK_MS);
+  press(&washer, PAUSE);
+  washer_run(&washer, 60 * MINUTE);
+  press(&washer, RESUME);
+  finish(&washer, spent_ms);
+  CHECK(washer.is_done && !washer.is_alarm_on);
+}
+
 static void test_a_cancel(int64_t at_ms, bool is_paused_first) {
   Washer washer;
   int64_t spent_ms[STATE_COUNT] = {0};
@@ -116,6 +128,7 @@ int main(void) {
     test_a_cancel(at_ms, true);
   }
 
+  test_an_hours_pause_with_the_water_nearly_hot();
   test_trouble_sounds_the_alarm((Hardware){.heater_broken = true}, HEATING, 10 * MINUTE);
   test_trouble_sounds_the_alarm((Hardware){.mains_dry = true}, FILL, 5 * MINUTE);
   test_trouble_sounds_the_alarm((Hardware){.lumps = 9}, REDISTRIBUTE, 3 * 20 * SECOND);
