@@ -76,6 +76,23 @@ static void test_a_pause(int64_t at_ms, const int64_t usual_ms[STATE_COUNT]) {
   for (int state = CYCLE; state < PAUSED; state++) CHECK(spent_ms[state] == usual_ms[state]);
 }
 
+// The water is left to cool here. However long the pause, the alarm has to tell the truth.
+static void test_a_long_pause(int64_t at_ms, int64_t pause_ms, bool heater_broken) {
+  Washer washer;
+  int64_t spent_ms[STATE_COUNT] = {0};
+  begin(&washer, (Hardware){.lumps = 1, .heater_broken = heater_broken});
+  run_and_time(&washer, at_ms, spent_ms);
+  if (is_in(&washer, CYCLE)) {
+    press(&washer, PAUSE);
+    washer_run(&washer, pause_ms);
+    press(&washer, RESUME);
+  }
+
+  finish(&washer, spent_ms);
+  CHECK(washer.is_alarm_on == heater_broken && washer.is_done == !heater_broken);
+  CHECK(spent_ms[WASH] == (heater_broken ? 10 : 15) * MINUTE);
+}
+
 static void test_an_hours_pause_with_the_water_nearly_hot(void) {
   Washer washer;
   int64_t spent_ms[STATE_COUNT] = {0};
@@ -124,6 +141,10 @@ int main(void) {
   test_an_undisturbed_cycle(usual_ms);
   for (int64_t at_ms = 0; at_ms < usual_ms[CYCLE]; at_ms += STRIDE_MS) {
     test_a_pause(at_ms, usual_ms);
+    for (int64_t pause_ms = 5 * MINUTE; pause_ms <= 80 * MINUTE; pause_ms *= 4) {
+      test_a_long_pause(at_ms, pause_ms, false);
+      test_a_long_pause(at_ms, pause_ms, true);
+    }
     test_a_cancel(at_ms, false);
     test_a_cancel(at_ms, true);
   }
