@@ -5,8 +5,14 @@
 enum { MAX_STEPS = 16, MAX_REDISTRIBUTIONS = 3 };
 enum { WASH_CELSIUS = 60, TUMBLE_RPM = 45, SPIN_RPM = 1000 };
 
+// This is fast enough to take water from the mains to WASH_CELSIUS in ten minutes.
+static const double LEAST_CELSIUS_A_MINUTE = 4.5;
+
 // Guards and actions begin at 1, since 0 means none.
-enum { IS_DOOR_SHUT = 1, IS_FULL, IS_EMPTY, IS_HOT, HAS_COOLED, MAY_REDISTRIBUTE, IS_SAFE_TO_OPEN };
+enum {
+  IS_DOOR_SHUT = 1, IS_SAFE_TO_OPEN,
+  IS_FULL, IS_EMPTY, IS_HOT, HAS_COOLED, IS_WARMING_WELL, MAY_REDISTRIBUTE,
+};
 enum { NEW_LOAD = 1, REDISTRIBUTED, SHOW_DONE, SOUND_ALARM };
 
 static const washchart_State states[STATE_COUNT] = {
@@ -66,6 +72,9 @@ static const washchart_Transition transitions[] = {
   {WC_AFTER(REDISTRIBUTE, 20 * SECOND), WC_TO(SPIN), .action = REDISTRIBUTED},
   {WC_AFTER(FILL, 5 * MINUTE), WC_TO(EMPTYING), .action = SOUND_ALARM},
   {WC_AFTER(RINSE_FILL, 5 * MINUTE), WC_TO(EMPTYING), .action = SOUND_ALARM},
+
+  // Water that cooled during a pause can take a sound heater more than ten minutes in all.
+  {WC_AFTER(HEATING, 10 * MINUTE), WC_STAY, .guard = IS_WARMING_WELL},
   {WC_AFTER(HEATING, 10 * MINUTE), WC_TO(EMPTYING), .action = SOUND_ALARM},
 };
 
@@ -87,6 +96,11 @@ void washchart_Firmware_on_entry(washchart_Machine *machine, int64_t state) {
   set_outputs(&washer->hardware, state, true);
   if (washer->watch) washer->watch(washer, state, true);
 
+  if (state == HEATING) {
+    washer->heater_on_at_ms = washer->clock_ms;
+    washer->heater_on_at_celsius = washer->hardware.celsius;
+  }
+
   // This event waits until SPIN has been fully entered, so its exit action stops the motor.
   if (state == SPIN && washer->hardware.lumps > 0) washchart_Machine_send(machine, UNBALANCED);
 }
@@ -95,6 +109,13 @@ void washchart_Firmware_on_exit(washchart_Machine *machine, int64_t state) {
   Washer *washer = washchart_Machine_context(machine);
   set_outputs(&washer->hardware, state, false);
   if (washer->watch) washer->watch(washer, state, false);
+}
+
+// It goes by the time since the heater last came on, which it does again after a pause.
+static bool is_warming_well(const Washer *washer) {
+  double minutes = (double)(washer->clock_ms - washer->heater_on_at_ms) / MINUTE;
+  double rise = washer->hardware.celsius - washer->heater_on_at_celsius;
+  return rise >= LEAST_CELSIUS_A_MINUTE * minutes;
 }
 
 bool washchart_Firmware_check_guard(washchart_Machine *machine, int64_t guard) {
@@ -106,6 +127,7 @@ bool washchart_Firmware_check_guard(washchart_Machine *machine, int64_t guard) {
     case IS_EMPTY: return hardware->litres == 0;
     case IS_HOT: return hardware->celsius >= WASH_CELSIUS;
     case HAS_COOLED: return hardware->celsius < WASH_CELSIUS - 2;
+    case IS_WARMING_WELL: return is_warming_well(washer);
     case MAY_REDISTRIBUTE: return washer->redistributions < MAX_REDISTRIBUTIONS;
     case IS_SAFE_TO_OPEN: return hardware->litres == 0 && hardware->drum_rpm == 0;
   }

@@ -33,6 +33,8 @@ typedef struct Washer {
   washchart_Machine machine;
   Hardware hardware;
   int64_t clock_ms;
+  int64_t heater_on_at_ms;
+  double heater_on_at_celsius;
   int redistributions;
   bool is_done, is_alarm_on;
   // If it's set, this hears of each entry and exit.
