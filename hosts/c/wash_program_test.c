@@ -119,6 +119,15 @@ static void test_a_cancel(int64_t at_ms, bool is_paused_first) {
   CHECK(!washer.is_done && spent_ms[CYCLE] == 0);
 }
 
+static void test_switching_off_leaves_hot_water_locked_in(void) {
+  Washer washer;
+  begin(&washer, (Hardware){.celsius = 15});
+  washer_run(&washer, 10 * MINUTE);
+  washer_switch_off(&washer);
+  CHECK(washer.hardware.litres == FULL_LITRES && washer.hardware.celsius > 55);
+  CHECK(is_all_off(&washer.hardware) && washer.hardware.door_locked);
+}
+
 static void test_trouble_sounds_the_alarm(Hardware hardware, int state, int64_t expected_ms) {
   Washer washer;
   int64_t spent_ms[STATE_COUNT] = {0};
@@ -150,6 +159,7 @@ int main(void) {
   }
 
   test_an_hours_pause_with_the_water_nearly_hot();
+  test_switching_off_leaves_hot_water_locked_in();
   test_trouble_sounds_the_alarm((Hardware){.heater_broken = true}, HEATING, 10 * MINUTE);
   test_trouble_sounds_the_alarm((Hardware){.mains_dry = true}, FILL, 5 * MINUTE);
   test_trouble_sounds_the_alarm((Hardware){.lumps = 9}, REDISTRIBUTE, 3 * 20 * SECOND);
