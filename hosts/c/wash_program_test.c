@@ -119,6 +119,23 @@ static void test_a_cancel(int64_t at_ms, bool is_paused_first) {
   CHECK(!washer.is_done && spent_ms[CYCLE] == 0);
 }
 
+// The hardware goes on making its checks while the program is off. Once it's on again, the
+// attendant has to be able to get the load out.
+static void test_switching_off(int64_t at_ms, bool is_paused_first) {
+  Washer washer;
+  int64_t spent_ms[STATE_COUNT] = {0};
+  begin(&washer, (Hardware){.lumps = 1});
+  washer_run(&washer, at_ms);
+  if (is_paused_first && is_in(&washer, CYCLE)) press(&washer, PAUSE);
+  washer_switch_off(&washer);
+  CHECK(is_all_off(&washer.hardware));
+  hardware_tick(&washer.hardware);
+
+  CHECK(washer_switch_on(&washer));
+  finish(&washer, spent_ms);
+  CHECK(spent_ms[CYCLE] == 0);
+}
+
 static void test_switching_off_leaves_hot_water_locked_in(void) {
   Washer washer;
   begin(&washer, (Hardware){.celsius = 15});
@@ -156,6 +173,11 @@ int main(void) {
     }
     test_a_cancel(at_ms, false);
     test_a_cancel(at_ms, true);
+  }
+
+  for (int64_t at_ms = 0; at_ms < usual_ms[LOCKED]; at_ms += STRIDE_MS) {
+    test_switching_off(at_ms, false);
+    test_switching_off(at_ms, true);
   }
 
   test_an_hours_pause_with_the_water_nearly_hot();
