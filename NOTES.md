@@ -51,4 +51,7 @@
   it stops. The rest of that `advance`'s time is dropped too.
 - A transition is refused if it goes from one region to another, targets the root, waits a negative
   time, or follows an unguarded row that has the same source and trigger.
+- The sample program keeps its door locked if it's switched off partway through a load, and empties
+  the drum when it's next switched on. It gives up on its heater after ten minutes of heating,
+  unless the water has gained 4.5 C a minute since the heater last came on.
 - Every state needs a name, since a row with none was probably left out. Names needn't be unique.

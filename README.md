@@ -113,8 +113,11 @@ A callback is lent the machine. With that pointer it can call `send`, which queu
 machine. Use a machine from one thread at a time, and never from an interrupt.
 
 A machine that takes more than `max_steps` steps by itself, with no time passing, leaves every state
-and stops, and the call returns `washchart_Status_runaway`. After `new`, the library only allocates
-if more than 64 events are waiting at once. NOTES.md has the finer rules.
+and stops, and the call returns `washchart_Status_runaway`. That and `stop` run every exit action
+with no guard asked, so unlock a door in a guarded transition's action, and never in an exit action.
+
+After `new`, the library only allocates if more than 64 events are waiting at once. NOTES.md has the
+finer rules.
 
 ## What's proved
 These hold for every table and every series of calls, whatever the guards answer, as long as the
@@ -173,7 +176,7 @@ tests check `is_active`, `context`, the order of the guards, the order between r
 step's winners, and that the guard of a transition that has lost isn't asked. Which mistake a faulty
 table is refused for, its row and its message are tested too. The tests in C put every value in every
 byte of a table's numbers, check that nothing is allocated until more than 64 events are waiting,
-and run a queue of a million. They also pause and cancel the sample program all through its cycle,
-while the simulated hardware watches for a dry heater or an unlocked door.
+and run a queue of a million. They also pause, cancel and switch off the sample program all through
+its cycle, while the simulated hardware watches for a dry heater or an unlocked door.
 
 The process aborts if memory runs out.

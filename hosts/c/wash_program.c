@@ -10,10 +10,10 @@ static const double LEAST_CELSIUS_A_MINUTE = 4.5;
 
 // Guards and actions begin at 1, since 0 means none.
 enum {
-  IS_DOOR_SHUT = 1, IS_SAFE_TO_OPEN,
+  IS_DOOR_SHUT = 1, IS_DOOR_LOCKED, IS_SAFE_TO_OPEN,
   IS_FULL, IS_EMPTY, IS_HOT, HAS_COOLED, IS_WARMING_WELL, MAY_REDISTRIBUTE,
 };
-enum { NEW_LOAD = 1, REDISTRIBUTED, SHOW_DONE, SOUND_ALARM };
+enum { NEW_LOAD = 1, REDISTRIBUTED, SHOW_DONE, SOUND_ALARM, UNLOCK_DOOR };
 
 static const washchart_State states[STATE_COUNT] = {
   [WASHER]       = WC_NESTED("washer", WASHER, IDLE),
@@ -56,7 +56,10 @@ static const washchart_Transition transitions[] = {
   {WC_AFTER(RINSE_TUMBLE, 3 * MINUTE), WC_TO(RINSE_DRAIN)},
   {WC_AFTER(RINSE_DRAIN, 0), WC_TO(SPIN), .guard = IS_EMPTY},
   {WC_AFTER(SPIN, 4 * MINUTE), WC_TO(EMPTYING), .action = SHOW_DONE},
-  {WC_AFTER(EMPTYING, 0), WC_TO(IDLE), .guard = IS_SAFE_TO_OPEN},
+  {WC_AFTER(EMPTYING, 0), WC_TO(IDLE), .guard = IS_SAFE_TO_OPEN, .action = UNLOCK_DOOR},
+
+  // If it was switched off partway through a load, it empties when it's next switched on.
+  {WC_AFTER(IDLE, 0), WC_TO(EMPTYING), .guard = IS_DOOR_LOCKED},
 
   // The wash's two regions.
   {WC_AFTER(LEFT, 25 * SECOND), WC_TO(LEFT_REST)},
@@ -81,7 +84,6 @@ static const washchart_Transition transitions[] = {
 // Each state's exit action switches off just what its entry action switched on.
 static void set_outputs(Hardware *hardware, int64_t state, bool is_on) {
   switch (state) {
-    case LOCKED: hardware->door_locked = is_on; break;
     case FILL: case RINSE_FILL: hardware->inlet_open = is_on; break;
     case HEATING: hardware->heater_on = is_on; break;
     case DRAIN: case RINSE_DRAIN: case EMPTYING: hardware->pump_on = is_on; break;
@@ -95,6 +97,9 @@ void washchart_Firmware_on_entry(washchart_Machine *machine, int64_t state) {
   Washer *washer = washchart_Machine_context(machine);
   set_outputs(&washer->hardware, state, true);
   if (washer->watch) washer->watch(washer, state, true);
+
+  // No exit action undoes this, since a stop or a runaway leaves LOCKED whatever is in the drum.
+  if (state == LOCKED) washer->hardware.door_locked = true;
 
   if (state == HEATING) {
     washer->heater_on_at_ms = washer->clock_ms;
@@ -123,6 +128,7 @@ bool washchart_Firmware_check_guard(washchart_Machine *machine, int64_t guard) {
   const Hardware *hardware = &washer->hardware;
   switch (guard) {
     case IS_DOOR_SHUT: return !hardware->door_open;
+    case IS_DOOR_LOCKED: return hardware->door_locked;
     case IS_FULL: return hardware->litres >= FULL_LITRES;
     case IS_EMPTY: return hardware->litres == 0;
     case IS_HOT: return hardware->celsius >= WASH_CELSIUS;
@@ -147,6 +153,7 @@ void washchart_Firmware_run_action(washchart_Machine *machine, int64_t action) {
       break;
     case SHOW_DONE: washer->is_done = true; break;
     case SOUND_ALARM: washer->is_alarm_on = true; break;
+    case UNLOCK_DOOR: washer->hardware.door_locked = false; break;
   }
 }
 

@@ -41,8 +41,10 @@ typedef struct Washer {
   void (*watch)(const struct Washer *washer, int64_t state, bool is_entry);
 } Washer;
 
-// Loads the program, and starts it in IDLE. If a table is faulty, it says why and returns false.
+// Loads the program and starts it. If a table is faulty, it says why and returns false.
 bool washer_switch_on(Washer *washer);
+
+// Switches off every output but the door's lock, which stays as it is.
 void washer_switch_off(Washer *washer);
 
 // Runs the hardware and the program for a whole number of ticks.
