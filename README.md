@@ -133,6 +133,9 @@ callbacks use the machine as described above.
 - **Each winner happens once,** after the step's last guard has been asked. It leaves no more than
   it must, runs its action between its exits and its entries, and its target is active when the step
   ends.
+- **The order never varies.** A step's winners happen innermost source first, and then in the order
+  of their rows. Across regions too, a transition or a stop runs its exit actions last row first,
+  and a transition or a start runs its entry actions first row first.
 - **The event that was sent is the one that's handled,** in the call's first step. Unless the
   machine then runs away, `send` returns `ignored` just if that step had no winner.
 - **An event from a callback waits.** Until the machine begins to stop, it's always queued, and that
@@ -172,11 +175,13 @@ it names, and `stet prove` reports a false claim.
 
 ## What's only tested
 Random charts are run against a plain model in tests/, callback by callback. That and the example
-tests check `is_active`, `context`, the order of the guards, the order between regions and between a
-step's winners, and that the guard of a transition that has lost isn't asked. Which mistake a faulty
-table is refused for, its row and its message are tested too. The tests in C put every value in every
-byte of a table's numbers, check that nothing is allocated until more than 64 events are waiting,
-and run a queue of a million. They also pause, cancel and switch off the sample program all through
-its cycle, while the simulated hardware watches for a dry heater or an unlocked door.
+tests check `is_active`, `context`, the order of the guards, and that the guard of a transition that
+has lost isn't asked. Which mistake a faulty table is refused for, its row and its message are
+tested too.
+
+The tests in C put every value in every byte of a table's numbers, check that nothing is allocated
+until more than 64 events are waiting, and run a queue of a million. They also pause, cancel and
+switch off the sample program all through its cycle, while the simulated hardware watches for a dry
+heater or an unlocked door.
 
 The process aborts if memory runs out.

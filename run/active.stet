@@ -16,6 +16,16 @@ pub spec fn actions_add_up(was: [Bool], now: [Bool]) -> Bool {
   }
 }
 
+// Whether a call has yet to run the exit action of any state in an earlier row.
+pub spec fn exits_in_order(state: Int) -> Bool {
+  every earlier in 0..state { Firmware.on_exit(state: earlier).calls.size == 0 }
+}
+
+// Whether a call has yet to run the entry action of any state in a later row.
+pub spec fn enters_in_order(state: Int, state_count: Int) -> Bool {
+  every later in state + 1..state_count { Firmware.on_entry(state: later).calls.size == 0 }
+}
+
 pub fn Active.new(state_count: Size) -> Active { Active { flags: List.filled(state_count, false) } }
 
 pub fn Active.enter(edit self, tree: ProofOnly<Tree>, state: Size, edit machine: Machine) {

@@ -33,6 +33,9 @@ pub fn find_winners(
   claim are_apart(tree, routes, winners)
   claim machine.was_only_lent(old machine)
 
+  // **Ties break the same way.** The winners are in the order of their ranks.
+  claim every later in 1..winners.size { winners[later - 1] < winners[later] }
+
   // **The innermost wins.** A candidate only loses to its own guard, or to a winner that outranks
   // it.
   claim every at, route in routes {
@@ -48,6 +51,7 @@ pub fn find_winners(
       done < at and is_candidate(routes[done], active, timers.left[done], cause)
     }
 
+    invariant every later in 1..winners.size { winners[later - 1] < winners[later] }
     invariant are_answers(routes, winners, refused)
     invariant are_apart(tree, routes, winners)
     invariant machine.was_only_lent(old machine)

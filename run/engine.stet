@@ -3,7 +3,7 @@
 import /chart/routes { Route, is_kept, is_ranked }
 import /chart/tree { Tree, root }
 import /washchart { Firmware, Machine }
-import ./active { actions_add_up }
+import ./active { actions_add_up, enters_in_order, exits_in_order }
 import ./contest { Cause, are_answers, are_rightful, find_winners }
 import ./log { Entry, Happening, Step, events_in, is_faithful, ms_in }
 import ./outcome { Snapshot, is_after_step, is_after_wait, one_more_winner }
@@ -215,6 +215,10 @@ fn follow(
         == if was_active and replaces(routes[taken], state) { 1 } else { 0 }
     }
   }
+
+  // Regions too are left last row first, and entered first row first.
+  claim before Firmware.on_exit(_, state) { exits_in_order(state) }
+  claim before Firmware.on_entry(_, state) { enters_in_order(state, tree.nodes.size) }
 
   // Its own action runs once, after all of the exits and before any entry.
   claim if succeeds {

@@ -2,8 +2,8 @@
 
 import /chart/routes { Route, Span }
 import /chart/tree { Tree, root }
-import /washchart { Machine }
-import ./active { Active, actions_add_up }
+import /washchart { Firmware, Machine }
+import ./active { Active, actions_add_up, enters_in_order, exits_in_order }
 import ./rules { resets_choice, steers }
 
 pub type Position {
@@ -98,6 +98,7 @@ pub fn Position.start(edit self, tree: Tree, edit machine: Machine) {
 
   claim @is_whole(tree) and @active.flags[root]
   claim every state, node in tree.nodes { @choices[state] == node.initial }
+  claim before Firmware.on_entry(_, state) { enters_in_order(state, tree.nodes.size) }
   claim machine.was_only_lent(old machine)
   claim if succeeds { actions_add_up(old @active.flags, @active.flags) }
 
@@ -119,6 +120,7 @@ pub fn Position.stop(edit self, tree: Tree, edit machine: Machine) {
   proved require @is_whole(tree)
 
   claim @is_whole(tree) and every flag in @active.flags { not flag }
+  claim before Firmware.on_exit(_, state) { exits_in_order(state) }
   claim machine.was_only_lent(old machine)
   claim if succeeds { actions_add_up(old @active.flags, @active.flags) }
 
