@@ -126,7 +126,8 @@ callbacks use the machine as described above.
   the same transition enters it again. Each one that's entered gets its entry action once, after its
   parent. A stop or a runaway leaves them all.
 - **No state is half active.** Between steps, an active nested state has exactly one active child,
-  an active parallel state has all of them, and an inactive state has none.
+  an active parallel state has all of them, and an inactive state has none. Between the firmware's
+  calls, `is_active` is true of just the active states.
 - **The innermost transition wins,** in every step. One that the event or the time sets off can only
   lose to its own guard, or to a competing winner whose source is deeper, or as deep and in an
   earlier row. Every winner was set off and its guard passed, and no two winners compete.
@@ -175,9 +176,9 @@ it names, and `stet prove` reports a false claim.
 
 ## What's only tested
 Random charts are run against a plain model in tests/, callback by callback. That and the example
-tests check `is_active`, `context`, the order of the guards, and that the guard of a transition that
-has lost isn't asked. Which mistake a faulty table is refused for, its row and its message are
-tested too.
+tests check what `is_active` tells a callback, `context`, the order of the guards, and that the
+guard of a transition that has lost isn't asked. Which mistake a faulty table is refused for, its
+row and its message are tested too.
 
 The tests in C put every value in every byte of a table's numbers, check that nothing is allocated
 until more than 64 events are waiting, and run a queue of a million. They also pause, cancel and

@@ -74,12 +74,14 @@ pub type Machine {
     if @is_intact { old @is_intact and @max_steps == old @max_steps }
   }
   // `new` makes a machine that's in order, and every call leaves it so.
-  claim every pub method except [lend] {
+  claim every pub method except [lend, set_announced] {
     if (old self).is_in_order() { @is_in_order() }
   }
   // No call that a callback can make stops its machine from being intact.
-  claim every pub method except [lend] {
-    if old @engine is none { @was_only_sent_to(old self) and @is_intact == old @is_intact }
+  claim every pub method except [lend, set_announced] {
+    if old @engine is none {
+      @was_only_sent_to(old self) and @announced == old @announced and @is_intact == old @is_intact
+    }
   }
 
 // **A heater is never forgotten.** These two have the rules on the order of the actions.
@@ -103,11 +105,12 @@ spec fn Machine.actions_add_up_since(self, earlier: Machine) -> Bool {
   }
 }
 
-// Between the firmware's calls, no event is waiting, and a running machine takes events. This can't
-// be a claim on the type, since the machine passes through C.
+// Between the firmware's calls, no event is waiting, a running machine takes events, and
+// `is_active` tells the truth. This can't be a claim on the type, since the machine passes through
+// C.
 spec fn Machine.is_in_order(self) -> Bool {
   if @is_intact and @engine is some(engine) {
-    @queue.is_empty() and @takes_events == engine.is_running()
+    @queue.is_empty() and @takes_events == engine.is_running() and @announced == engine.flags()
   }
 }
 
@@ -124,6 +127,13 @@ spec fn Machine.was_only_sent_to(self, earlier: Machine) -> Bool {
 // What the engine's functions claim of a machine that they lend to callbacks.
 pub spec fn Machine.was_only_lent(self, earlier: Machine) -> Bool {
   if @is_intact { earlier.is_intact and @was_only_sent_to(earlier) }
+}
+
+// Whether what it announces has kept up with the active states, as they went from `was` to `now`.
+pub spec fn Machine.has_kept_up(self, earlier: Machine, was: [Bool], now: [Bool]) -> Bool {
+  if @is_intact {
+    earlier.is_intact and if earlier.announced == was { @announced == now }
+  }
 }
 
 // Whether `send` would queue an event.
@@ -240,7 +250,13 @@ export fn Machine.context(self) -> Context { @context }
 
 // Returns whether a state is active, which it is from the start of its entry action to the end of
 // its exit action. A number that isn't a state's is never active.
-export fn Machine.is_active(self, state: Int) -> Bool { @announced.get(state) == true }
+export fn Machine.is_active(self, state: Int) -> Bool {
+  claim if @is_intact and @is_in_order() and @engine is some(engine) {
+    result == (0 <= state < engine.flags().size and engine.flags()[state])
+  }
+
+  @announced.get(state) == true
+}
 
 // Enters the root and the initial states inside it.
 export fn Machine.start(edit self) -> Status {
@@ -349,6 +365,7 @@ export fn Machine.advance(edit self, elapsed_ms: Int) -> Status {
     decreases remaining
     invariant old @engine is some(was) and actions_add_up(was.flags(), engine.flags())
     invariant old @engine is some(was) and engine.continues(was)
+    invariant old @engine is some(was) and @has_kept_up(old self, was.flags(), engine.flags())
     invariant @is_queueing()
     invariant if @is_intact { old @is_intact and @max_steps == old @max_steps }
     invariant 0 <= remaining and ms_in(engine.log) + remaining == ms_in(old @log()) + elapsed_ms
@@ -423,7 +440,7 @@ fn Machine.settle(edit self, edit engine: Engine) -> Status {
   claim ms_in(engine.log) == ms_in(old engine.log)
   claim if result is :ok { engine.is_running() == old engine.is_running() }
   claim if succeeds { actions_add_up(old engine.flags(), engine.flags()) }
-  claim engine.continues(old engine)
+  claim engine.continues(old engine) and @has_kept_up(old self, old engine.flags(), engine.flags())
   claim if result is :runaway {
     every flag in engine.flags() { not flag }
   }
@@ -434,6 +451,7 @@ fn Machine.settle(edit self, edit engine: Engine) -> Status {
     invariant if count > 0 and engine.log[engine.log.size - 1].is_quiet() { not @queue.is_empty() }
     invariant ms_in(engine.log) == ms_in(old engine.log)
     invariant actions_add_up(old engine.flags(), engine.flags()) and engine.continues(old engine)
+    invariant @has_kept_up(old self, old engine.flags(), engine.flags())
     invariant @is_queueing() and engine.is_running() == old engine.is_running()
     invariant if @is_intact { old @is_intact and @max_steps == old @max_steps }
     invariant if @is_intact {
@@ -468,11 +486,14 @@ fn Machine.take_engine(edit self) -> Engine {
 pub fn Machine.lend<Answer>(edit self, callback: fn(edit Machine) -> Answer) -> Answer {
   spec lent = self
   answer = callback(edit self)
-  @is_intact = proof_only(lent.is_intact and @was_only_sent_to(lent))
+  @is_intact =
+    proof_only(lent.is_intact and @was_only_sent_to(lent) and @announced == lent.announced)
   answer
 }
 
 pub fn Machine.set_announced(edit self, state: Size, is_active: Bool) {
+  claim identical(self, Machine { ..old self, announced: @announced })
+
   if state >= @announced.size { panic("a callback overwrote the machine that it was lent") }
   @announced[state] = is_active
 }

@@ -35,6 +35,7 @@ pub fn Active.enter(edit self, tree: ProofOnly<Tree>, state: Size, edit machine:
 
   claim @flags == (old @flags).with_item_at(state, true)
   claim machine.was_only_lent(old machine)
+  claim machine.has_kept_up(old machine, old @flags, @flags)
   claim if succeeds { actions_add_up(old @flags, @flags) }
 
   @flags[state] = true
@@ -50,6 +51,7 @@ pub fn Active.exit(edit self, tree: ProofOnly<Tree>, state: Size, edit machine: 
 
   claim @flags == (old @flags).with_item_at(state, false)
   claim machine.was_only_lent(old machine)
+  claim machine.has_kept_up(old machine, old @flags, @flags)
   claim if succeeds { actions_add_up(old @flags, @flags) }
 
   machine.lend(lent => Firmware.on_exit(edit lent, state))
@@ -67,6 +69,7 @@ pub fn Active.exit_rows(edit self, tree: Tree, first: Size, end: Size, edit mach
   claim every state, flag in @flags { flag == ((old @flags)[state] and not first <= state < end) }
   claim before Machine.lend(lent) { lent.was_only_lent(old machine) }
   claim machine.was_only_lent(old machine)
+  claim machine.has_kept_up(old machine, old @flags, @flags)
   claim if succeeds { actions_add_up(old @flags, @flags) }
   claim if succeeds {
     every state, flag in @flags {
@@ -81,6 +84,7 @@ pub fn Active.exit_rows(edit self, tree: Tree, first: Size, end: Size, edit mach
     }
 
     invariant machine.was_only_lent(old machine)
+    invariant machine.has_kept_up(old machine, old @flags, @flags)
 
     if @flags[state] { @exit(proof_only(tree), state, edit machine) }
   }

@@ -32,6 +32,7 @@ pub fn find_winners(
   claim if succeeds { are_answers(routes, winners, refused) }
   claim are_apart(tree, routes, winners)
   claim machine.was_only_lent(old machine)
+  claim machine.has_kept_up(old machine, active, active)
 
   // **Ties break the same way.** The winners are in the order of their ranks.
   claim every later in 1..winners.size { winners[later - 1] < winners[later] }
@@ -55,6 +56,7 @@ pub fn find_winners(
     invariant are_answers(routes, winners, refused)
     invariant are_apart(tree, routes, winners)
     invariant machine.was_only_lent(old machine)
+    invariant machine.has_kept_up(old machine, active, active)
     invariant every done in 0..at {
       if is_candidate(routes[done], active, timers.left[done], cause) {
         winners.has(done) or refused.has(done) or is_beaten(tree, routes, winners, done)

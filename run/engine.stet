@@ -75,6 +75,7 @@ pub fn Engine.start(edit self, edit machine: Machine) {
 
   claim @is_running()
   claim machine.was_only_lent(old machine)
+  claim machine.has_kept_up(old machine, old @flags(), @flags())
   claim if succeeds { actions_add_up(old @flags(), @flags()) }
   claim @log == old @log + [entry(:started, @position, @timers)]
 
@@ -86,6 +87,7 @@ pub fn Engine.start(edit self, edit machine: Machine) {
 pub fn Engine.stop(edit self, edit machine: Machine) {
   claim every flag in @flags() { not flag }
   claim machine.was_only_lent(old machine)
+  claim machine.has_kept_up(old machine, old @flags(), @flags())
   claim if succeeds { actions_add_up(old @flags(), @flags()) }
   claim @log == old @log + [entry(:stopped, @position, @timers)]
 
@@ -103,6 +105,7 @@ pub fn Engine.step(edit self, cause: Cause, edit machine: Machine) -> Bool {
 
   claim @is_running() == old @is_running()
   claim machine.was_only_lent(old machine)
+  claim machine.has_kept_up(old machine, old @flags(), @flags())
   claim if succeeds { actions_add_up(old @flags(), @flags()) }
 
   // The winners are followed once each and in order, after the last guard has been asked.
@@ -141,6 +144,7 @@ pub fn Engine.step(edit self, cause: Cause, edit machine: Machine) -> Bool {
   for at, winner in @winners {
     invariant @timers.left.size == @routes.size and follow.calls.size == at
     invariant machine.was_only_lent(old machine)
+    invariant machine.has_kept_up(old machine, old @flags(), @position.active.flags)
     invariant @position.is_whole(@tree) and actions_add_up(old @flags(), @position.active.flags)
 
     invariant is_after_step(
@@ -203,6 +207,7 @@ fn follow(
 
   claim position.is_whole(tree) and timers.left.size == routes.size
   claim machine.was_only_lent(old machine)
+  claim machine.has_kept_up(old machine, old position.active.flags, position.active.flags)
   claim if succeeds {
     actions_add_up(old position.active.flags, position.active.flags)
   }

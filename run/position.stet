@@ -100,6 +100,7 @@ pub fn Position.start(edit self, tree: Tree, edit machine: Machine) {
   claim every state, node in tree.nodes { @choices[state] == node.initial }
   claim before Firmware.on_entry(_, state) { enters_in_order(state, tree.nodes.size) }
   claim machine.was_only_lent(old machine)
+  claim machine.has_kept_up(old machine, old @active.flags, @active.flags)
   claim if succeeds { actions_add_up(old @active.flags, @active.flags) }
 
   prove every state in 0..tree.nodes.size { not @active.flags[state] } by {
@@ -111,6 +112,7 @@ pub fn Position.start(edit self, tree: Tree, edit machine: Machine) {
   @active.enter(proof_only(tree), root, edit machine)
   for state in 1..tree.nodes.size {
     invariant @has_gap(tree, state, tree.nodes.size) and @active.flags[root]
+    invariant machine.has_kept_up(old machine, old @active.flags, @active.flags)
 
     if @is_called_for(tree, state) { @active.enter(proof_only(tree), state, edit machine) }
   }
@@ -122,6 +124,7 @@ pub fn Position.stop(edit self, tree: Tree, edit machine: Machine) {
   claim @is_whole(tree) and every flag in @active.flags { not flag }
   claim before Firmware.on_exit(_, state) { exits_in_order(state) }
   claim machine.was_only_lent(old machine)
+  claim machine.has_kept_up(old machine, old @active.flags, @active.flags)
   claim if succeeds { actions_add_up(old @active.flags, @active.flags) }
 
   @active.exit_rows(tree, root, tree.nodes.size, edit machine)
@@ -133,6 +136,7 @@ pub fn Position.leave(edit self, tree: Tree, span: Span, edit machine: Machine) 
   claim @has_gap(tree, span.first, span.end) and @choices == old @choices
   claim @is_same_outside(old self, span)
   claim machine.was_only_lent(old machine)
+  claim machine.has_kept_up(old machine, old @active.flags, @active.flags)
   claim if succeeds { actions_add_up(old @active.flags, @active.flags) }
 
   @active.exit_rows(tree, span.first, span.end, edit machine)
@@ -153,6 +157,7 @@ pub fn Position.arrive(edit self, tree: Tree, route: Route, span: Span, edit mac
   }
 
   claim machine.was_only_lent(old machine)
+  claim machine.has_kept_up(old machine, old @active.flags, @active.flags)
   claim if succeeds { actions_add_up(old @active.flags, @active.flags) }
 
   target = route.target
@@ -183,6 +188,7 @@ pub fn Position.arrive(edit self, tree: Tree, route: Route, span: Span, edit mac
 
     invariant actions_add_up(old @active.flags, @active.flags)
     invariant machine.was_only_lent(old machine)
+    invariant machine.has_kept_up(old machine, old @active.flags, @active.flags)
 
     if not @is_called_for(tree, state) { continue }
     leads_to_target = state != target and tree.covers(state, target)
