@@ -165,10 +165,11 @@ each entry has to be, washchart.stet says which entries each call adds, and prov
 pause.
 
 **Where the proofs stop.** They can't see C. They assume that a callback only changes its machine by
-calling the library, and it's proved that those calls can do no more than queue an event. They know
-a guard by its number, so if two rows share one and it answers both ways in one step, they don't say
-which row got which answer. They don't cover the generated C, the macros in include/ or the sample
-program.
+calling the library, and it's proved that those calls can do no more than queue an event. That
+assumption also takes in the library's four one-line closures that make the callbacks, though not
+`Machine.lend`, which runs them. The proofs know a guard by its number, so if two rows share one and
+it answers both ways in one step, they don't say which row got which answer. They don't cover the
+generated C, the macros in include/ or the sample program.
 
 The generated header notes that the claims of `start`, `send`, `advance` and `stop` are weak, and
 would hold of a call that changed nothing. That note is mistaken: give any of the four the body that

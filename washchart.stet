@@ -491,6 +491,14 @@ pub fn Machine.lend<Answer>(edit self, callback: fn(edit Machine) -> Answer) -> 
   answer
 }
 
+// Nothing calls this. It proves that only a callback can spoil a machine. If `lend` itself could,
+// the claims that suppose an intact machine would still hold, and say nothing.
+pub fn lend_to_an_idle_callback(edit machine: Machine) {
+  claim identical(machine, old machine)
+
+  machine.lend(_ => {})
+}
+
 pub fn Machine.set_announced(edit self, state: Size, is_active: Bool) {
   claim identical(self, Machine { ..old self, announced: @announced })
 
