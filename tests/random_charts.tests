@@ -98,9 +98,9 @@ Player is Firmware {
 
   fn on_exit(edit self, edit machine: Machine, state: Int) {
     expect @on.has(state)
+    @note("-{state}", edit machine)
     _ = @on.swap_remove(state)
     expect not @on.any(other => @parents[other] == state)
-    @note("-{state}", edit machine)
   }
 
   fn check_guard(edit self, edit machine: Machine, guard: Int) -> Bool {
@@ -112,6 +112,7 @@ Player is Firmware {
 }
 
 fn Player.note(edit self, note: Str, edit machine: Machine) {
+  expect rows_of(@parents.size).all(state => machine.is_active(state) == @on.has(state))
   @notes.push(note)
   if @script.sends.get(note) is some(events) {
     for event in events { _ = machine.send(event) }
