@@ -56,8 +56,8 @@ spec fn resumes(routes: [Route], entry: Entry, state: Int) -> Bool {
   }
 }
 
-// Whether the choices and timers inside a state are the same, apart from the timers that
-// went off in `first`.
+// Whether the choices and timers inside a state are the same, apart from the timers that went
+// off in `first`.
 spec fn remembers(
   tree: Tree,
   routes: [Route],
@@ -108,6 +108,7 @@ proof fn while_away(tree: Tree, routes: [Route], was: Snapshot, entry: Entry, st
 
   claim remembers(tree, routes, state, entry, was, entry.after)
 
+  // This says what the entry had to do.
   unfold follows(tree, routes, was, entry)
   stays_inactive(tree, was, state)
   stays_inactive(tree, entry.after, state)
@@ -117,6 +118,8 @@ proof fn while_away(tree: Tree, routes: [Route], was: Snapshot, entry: Entry, st
 
     // What a winner resets or passes through is active afterward.
     unfold is_after_step(tree, routes, step.winners, was, entry.after)
+
+    // So no winner passes through a state that's still away.
     prove every winner in step.winners {
       every inner in state..tree.nodes[state].end { not steers(tree, routes[winner], inner) }
     }
@@ -129,6 +132,7 @@ proof fn on_resuming(tree: Tree, routes: [Route], was: Snapshot, entry: Entry, s
 
   claim entry.after.is_active(state) and remembers(tree, routes, state, entry, was, entry.after)
 
+  // This says what the entry had to do.
   unfold follows(tree, routes, was, entry)
   stays_inactive(tree, was, state)
   if entry.happening is :stepped(step) {

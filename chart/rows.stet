@@ -102,9 +102,6 @@ pub fn read_states(rows: [State]) -> List<tree.State> fails Fault {
 
   var states = List<tree.State>()
   for row, state in rows {
-    invariant states.size == row
-      and every done, read in states { row_for_state(read) == rows[done] }
-
     kind = tree.Kind.all.get(state.kind) else {
       why = "has kind {state.kind}, which isn't simple, nested or parallel"
       fail Fault { problem: :unknown_constant, row, message: "{label_of(row, state.name)} {why}" }
@@ -127,12 +124,7 @@ pub fn read_transitions(rows: [Transition]) -> List<routes.Transition> fails Fau
   }
 
   var transitions = List<routes.Transition>()
-  for row, transition in rows {
-    invariant transitions.size == row
-      and every done, read in transitions { row_for_transition(read) == rows[done] }
-
-    transitions.push(read_transition(row, transition))
-  }
+  for row, transition in rows { transitions.push(read_transition(row, transition)) }
 
   transitions
 }

@@ -52,6 +52,7 @@ pub proof fn one_more_winner(
 
   claim is_after_step(tree, routes, winners[..at + 1], was, now)
 
+  // The next winner changes nothing outside its own span.
   unfold is_after_step(tree, routes, [winners[at]], between, now)
   next = routes[winners[at]]
   prove every done in winners[..at] {

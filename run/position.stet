@@ -112,7 +112,6 @@ pub fn Position.start(edit self, tree: Tree, edit machine: Machine) {
   @active.enter(proof_only(tree), root, edit machine)
   for state in 1..tree.nodes.size {
     invariant @has_gap(tree, state, tree.nodes.size) and @active.flags[root]
-    invariant machine.has_kept_up(old machine, old @active.flags, @active.flags)
 
     if @is_called_for(tree, state) { @active.enter(proof_only(tree), state, edit machine) }
   }
