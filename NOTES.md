@@ -15,6 +15,12 @@
 - **What if callbacks keep raising events forever?** The firmware chooses `max_steps`. A machine
   that needs more steps than that with no time passing leaves every state, and reports a runaway.
   We think that's safer than hanging, or carrying on, with a heater on.
+- **Should the queue have a limit?** It has none, so that no event is lost. Beyond 64 waiting events
+  it allocates, and if memory runs out the process aborts with no exit actions. With a very large
+  `max_steps`, callbacks that send more than they handle get there before the runaway. The
+  alternative is a fixed queue whose overflow is a runaway.
+- **Should dropping a running machine leave its states?** It doesn't, since a drop makes no
+  callbacks. Firmware that forgets to call `stop` first leaves its heater on.
 
 ## Rules that must always hold
 1. **A heater is never forgotten.** Every state that's left gets its exit action exactly once, and
