@@ -1,26 +1,10 @@
 # Notes
 
 ## Open questions about the spec
-- **Does "where they were" include time?** We say yes. A state that's resumed through history has
-  the time left that it had when it was left, so a pause never shortens or lengthens a wash.
-- **What is "innermost" across parallel regions?** The source that has the most states around it,
-  whichever region it's in. So a deep state can take an event from a shallower one in another
-  region, if only one of the two transitions can happen. Put a pause or an emergency stop on an
-  outer state, and don't handle its event further in.
-- **Is a timed transition that loses dropped, or only put off?** If it has the same source and delay
-  as the winner, it's that row's fallback, and waits for the next time. So two rows that repeat on
-  one state every second don't both run, and a timeout with that delay never comes while the row
-  above it keeps winning. Any other loser goes off straight afterward if its source is still active,
-  so that a busy inner state can't keep a wash from ending.
-- **What if callbacks keep raising events forever?** The firmware chooses `max_steps`. A machine
-  that needs more steps than that with no time passing leaves every state, and reports a runaway.
-  We think that's safer than hanging, or carrying on, with a heater on.
-- **Should the queue have a limit?** It has none, so that no event is lost. Beyond 64 waiting events
-  it allocates, and if memory runs out the process aborts with no exit actions. With a very large
-  `max_steps`, callbacks that send more than they handle get there before the runaway. The
-  alternative is a fixed queue whose overflow is a runaway.
-- **Should dropping a running machine leave its states?** It doesn't, since a drop makes no
-  callbacks. Firmware that forgets to call `stop` first leaves its heater on.
+- **Should the sample also look for lost water when there has been no power cut?** It doesn't, since
+  the ticket keeps everything else as it was. So a leak during an ordinary pause, or while the wash
+  runs, can still leave the heater on in a drum that isn't full. We'd check on every resume, and all
+  through the wash.
 
 ## Rules that must always hold
 1. **A heater is never forgotten.** Every state that's left gets its exit action exactly once, and
@@ -32,8 +16,32 @@
    are handled in the order in which they were raised.
 5. **A resumed cycle picks up where it left off,** in every region, with the time that it had left.
 6. **A faulty table never runs.** It's refused with a message that names the row and the mistake.
+7. **A restored machine carries on just as the saved one would have,** in every region, with the
+   same history and the same time left.
+8. **No bytes can break a restore.** It either refuses and changes nothing, or enters whole states,
+   each once, that get their exit actions like any others.
 
 ## Other rules
+### Settled by the owner
+- "Where they were" includes time. A state that's resumed through history has the time left that it
+  had when it was left, so a pause never shortens or lengthens a wash.
+- Across parallel regions, the innermost source is the one that has the most states around it. So a
+  deep state can take an event from a shallower one in another region, if only one of the two
+  transitions can happen. Put a pause or an emergency stop on an outer state, and don't handle its
+  event further in.
+- A timed transition that loses to a row with the same source and delay is that row's fallback, and
+  waits for the next time. So two rows that repeat on one state every second don't both run, and a
+  timeout with that delay never comes while the row above it keeps winning. Any other loser goes off
+  straight afterward if its source is still active.
+- A machine that needs more than `max_steps` steps with no time passing leaves every state, and
+  reports a runaway.
+- The queue has no limit. Beyond 64 waiting events it allocates, and if memory runs out the process
+  aborts with no exit actions. With a very large `max_steps`, callbacks that send more than they
+  handle get there before the runaway.
+- Dropping a running machine doesn't leave its states. Firmware that forgets to call `stop` first
+  leaves its heater on.
+
+### Tables and steps
 - A transition to its own source, or to a state around its source, leaves that state and enters it
   again. One to a state inside its source doesn't leave the source.
 - A transition that stays inside one region of a parallel state doesn't disturb the other regions.
@@ -57,7 +65,25 @@
   it stops. The rest of that `advance`'s time is dropped too.
 - A transition is refused if it goes from one region to another, targets the root, waits a negative
   time, or follows an unguarded row that has the same source and trigger.
-- The sample program keeps its door locked if it's switched off partway through a load, and empties
-  the drum when it's next switched on. It gives up on its heater after ten minutes of heating,
-  unless the water has gained 4.5 C a minute since the heater last came on.
 - Every state needs a name, since a row with none was probably left out. Names needn't be unique.
+
+### Snapshots
+- A save into a buffer that's larger than the snapshot leaves the rest of it alone.
+- The tables allow a snapshot if each nested state's history is one of its own children, each timer
+  has between none and all of its delay left, and rows that share a timer agree. A restore doesn't
+  ask whether any series of events could have led there.
+- The same rows in another order are other tables.
+- A restore has read all of the snapshot before its first callback.
+
+### The sample program
+- It saves whenever its active states have changed, and otherwise every ten seconds while the door is
+  locked, even if it's paused or emptying. A switch-off doesn't save, so like a power cut it can
+  repeat up to ten seconds of the cycle.
+- After a power cut or a switch-off, a load that was running or paused comes back paused and locked,
+  and nothing comes on until resume or cancel. An emptying washer goes on, and an idle one is idle.
+- If that load was in its wash and the drum is no longer full, resume sounds the alarm and empties
+  it, with no heating. Any other part of the cycle just carries on, even the rinse.
+- With no snapshot, or a refused one, it empties a locked drum, and takes nothing from the flash.
+  Damage to the signals and the count that it keeps there is treated the same way.
+- It gives up on its heater after ten minutes of heating, unless the water has gained 4.5 C a minute
+  since the heater last came on.
