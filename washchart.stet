@@ -50,6 +50,8 @@ pub type Status =
   | negative_time
   // The machine took more than its max_steps, so it has left every state and stopped.
   | runaway
+  // The buffer has no room for a snapshot. Nothing was done.
+  | buffer_too_small
 
 // A chart, and how far it has got.
 pub type Machine {
@@ -63,6 +65,8 @@ pub type Machine {
   // Whether it has been started, and hasn't begun to stop.
   takes_events: Bool = false,
   max_steps: u32,
+  // The engine knows this too, but a callback may ask while that's out.
+  bytes_in_snapshot: Int,
   context: Context,
   // Every event that `send` has ever queued, oldest first.
   raised: ProofOnly<List<Int>> = proof_only([]),
@@ -234,13 +238,16 @@ pub fn Machine.of(
 
   tree = Tree.new(states)
   routes = plan(tree, states, transitions)
+  engine = Engine.new(tree, routes)
+  bytes_in_snapshot = engine.format.size
   var queue = Deque<Int>()
   queue.reserve(reserved_events)
   Machine {
-    engine: Engine.new(tree, routes),
+    engine,
     announced: List.filled(states.size, false),
     queue,
     max_steps,
+    bytes_in_snapshot,
     context,
   }
 }
@@ -413,6 +420,20 @@ export fn Machine.stop(edit self) -> Status {
   var engine = @take_engine()
   @halt(edit engine)
   @engine = engine
+  :ok
+}
+
+// Returns how many bytes a snapshot takes. That only depends on the tables.
+export fn Machine.snapshot_size(self) -> Int { @bytes_in_snapshot }
+
+// Writes a snapshot of the active states, all history and every timer's time left. It takes the
+// first `snapshot_size` bytes of the buffer.
+export fn Machine.save(self, edit buffer: [u8]) -> Status {
+  engine = @engine else return :in_callback
+  if not engine.is_running() { return :not_running }
+  if buffer.size < engine.format.size { return :buffer_too_small }
+
+  engine.save(edit buffer[..engine.format.size])
   :ok
 }
 

@@ -5,6 +5,7 @@ import /chart/tree { Tree, root }
 import /washchart { Firmware, Machine }
 import ./active { actions_add_up, enters_in_order, exits_in_order }
 import ./contest { Cause, are_answers, are_rightful, find_winners }
+import ./format { Format }
 import ./log { Entry, Happening, Step, events_in, is_faithful, ms_in }
 import ./outcome { Snapshot, is_after_step, is_after_wait, one_more_winner }
 import ./position { Position, active_inside_active }
@@ -14,6 +15,7 @@ import ./timers { Timers }
 pub type Engine {
   pub readonly tree: Tree,
   pub readonly routes: List<Route>,
+  pub readonly format: Format,
   position: Position,
   timers: Timers,
   // Only used within a step. It's kept so that a step needn't allocate.
@@ -57,12 +59,13 @@ pub spec fn Engine.continues(self, earlier: Engine) -> Bool {
 pub fn Engine.new(take tree: Tree, take routes: List<Route>) -> Engine {
   proved require is_ranked(routes) and every route in routes { route.fits(tree) }
 
+  format = Format.new(tree, routes)
   position = Position.new(tree)
   timers = Timers.new(routes)
   var winners = List<Size>()
   winners.reserve(routes.size)
   log: ProofOnly<List<Entry>> = proof_only([entry(:stopped, position, timers)])
-  Engine { tree, routes, position, timers, winners, log }
+  Engine { tree, routes, format, position, timers, winners, log }
 }
 
 pub fn Engine.is_running(self) -> Bool { @position.active.flags[root] }
@@ -82,6 +85,12 @@ pub fn Engine.start(edit self, edit machine: Machine) {
   @timers.restart_all(@routes)
   @position.start(@tree, edit machine)
   @log = proof_only(@log + [entry(:started, @position, @timers)])
+}
+
+pub fn Engine.save(self, edit bytes: [u8]) {
+  proved require bytes.size == @format.size
+
+  @format.write(@tree, @position.choices, @timers.left, edit bytes)
 }
 
 pub fn Engine.stop(edit self, edit machine: Machine) {
