@@ -52,6 +52,11 @@ pub type Status =
   | runaway
   // The buffer has no room for a snapshot. Nothing was done.
   | buffer_too_small
+  // The snapshot is cut short, too long or altered, or the tables don't allow what it describes.
+  // Nothing was done.
+  | damaged
+  // The snapshot was saved from other tables. Nothing was done.
+  | other_tables
 
 // A chart, and how far it has got.
 pub type Machine {
@@ -435,6 +440,28 @@ export fn Machine.save(self, edit buffer: [u8]) -> Status {
 
   engine.save(edit buffer[..engine.format.size])
   :ok
+}
+
+// Takes the place of `start`. It replaces all history and timers with a snapshot's, and enters the
+// states that were active, first row first. Pass just the bytes that were saved.
+//
+// A change to any one byte is always caught. Wider damage or other tables may slip through by
+// chance, about once in four billion at worst.
+export fn Machine.restore(edit self, snapshot: [u8]) -> Status {
+  stopped = @engine else return :in_callback
+  if stopped.is_running() { return :already_running }
+  match stopped.format.refusal(stopped.tree, stopped.routes, snapshot) {
+    some(:damaged) => return :damaged
+    some(:other_tables) => return :other_tables
+    none => {}
+  }
+
+  var engine = @take_engine()
+  @takes_events = true
+  engine.restore(snapshot, edit self)
+  status = @settle(edit engine)
+  @engine = engine
+  status
 }
 
 // Handles the waiting events, and then the timers that have run out, until there are no more.

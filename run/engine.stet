@@ -93,6 +93,13 @@ pub fn Engine.save(self, edit bytes: [u8]) {
   @format.write(@tree, @position.choices, @timers.left, edit bytes)
 }
 
+pub fn Engine.restore(edit self, bytes: [u8], edit machine: Machine) {
+  // All of the bytes are read before any callback runs.
+  @timers.restore(@tree, bytes)
+  @position.restore(@tree, bytes, edit machine)
+  @log = proof_only(@log + [entry(:restored, @position, @timers)])
+}
+
 pub fn Engine.stop(edit self, edit machine: Machine) {
   claim every flag in @flags() { not flag }
   claim machine.was_only_lent(old machine)

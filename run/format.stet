@@ -12,8 +12,9 @@
 
 import crc
 import /chart/fingerprint { fingerprint_of }
-import /chart/routes { Route }
+import /chart/routes { Route, Trigger }
 import /chart/tree { Tree }
+import ./timers { full_time }
 
 const fingerprint_at = 8
 const header_size = 12
@@ -21,10 +22,31 @@ const word_size = 8
 const checksum_size = 4
 
 // What one chart's snapshots have in common. It's worked out once, when the machine is made.
-pub type Format { pub readonly size: Int, fingerprint: u32 }
+pub type Format {
+  pub readonly size: Int,
+  fingerprint: u32,
+  // For each route, the position of the first one that has its source and trigger.
+  leaders: List<Size>,
+}
+
+// Why a snapshot can't be restored.
+pub type Refusal = damaged | other_tables
 
 pub fn Format.new(tree: Tree, routes: [Route]) -> Format {
-  Format { size: size_for(tree.nodes.size, routes.size), fingerprint: fingerprint_of(tree, routes) }
+  Format {
+    size: size_for(tree.nodes.size, routes.size),
+    fingerprint: fingerprint_of(tree, routes),
+    leaders: find_leaders(routes),
+  }
+}
+
+fn find_leaders(routes: [Route]) -> List<Size> {
+  var firsts = Map<(Size, Trigger), Size>(), leaders = List<Size>()
+  for at, route in routes {
+    leaders.push(firsts.get_or_insert((route.source, route.trigger), at))
+  }
+
+  leaders
 }
 
 fn size_for(state_count: Size, route_count: Size) -> Int {
@@ -48,4 +70,50 @@ pub fn Format.write(self, tree: Tree, choices: [Size], time_left: [Int], edit by
 
   end = bytes.size - checksum_size
   bytes.store_le32(end, crc.crc32(0, bytes[..end]))
+}
+
+// Returns the first reason not to restore these bytes, if there is one.
+pub fn Format.refusal(self, tree: Tree, routes: [Route], bytes: [u8]) -> Refusal? {
+  if not is_sealed(bytes) { return :damaged }
+  if bytes.load_le32(fingerprint_at) != @fingerprint { return :other_tables }
+  if bytes.size != @size or not has_allowed_choices(tree, bytes) { return :damaged }
+  if not @has_allowed_times(tree, routes, bytes) { return :damaged }
+  none
+}
+
+// Returns whether the bytes agree with their own size and checksum, whichever tables they're from.
+fn is_sealed(bytes: [u8]) -> Bool {
+  end = bytes.size - checksum_size
+  end >= header_size
+    and bytes.load_le64(0) == u64(bytes.size)
+    and bytes.load_le32(end) == crc.crc32(0, bytes[..end])
+}
+
+fn has_allowed_choices(tree: Tree, bytes: [u8]) -> Bool {
+  for state, node in tree.nodes {
+    choice = choice_in(bytes, state)
+    is_child = 0 < choice < tree.nodes.size and tree.nodes[choice].parent == state
+    is_allowed = if node.kind is :nested { is_child } else { choice == 0 }
+    if not is_allowed { return false }
+  }
+
+  true
+}
+
+fn Format.has_allowed_times(self, tree: Tree, routes: [Route], bytes: [u8]) -> Bool {
+  for at, route in routes {
+    left = time_in(bytes, tree, at)
+    if not 0 <= left <= full_time(route) { return false }
+    if left != time_in(bytes, tree, @leaders[at]) { return false }
+  }
+
+  true
+}
+
+pub fn choice_in(bytes: [u8], state: Size) -> Int { word_in(bytes, state) }
+
+pub fn time_in(bytes: [u8], tree: Tree, at: Size) -> Int { word_in(bytes, tree.nodes.size + at) }
+
+fn word_in(bytes: [u8], index: Int) -> Int {
+  bytes.le_i64(header_size + word_size * index) else panic("its size was checked")
 }

@@ -11,7 +11,7 @@ import ./rules { delay_of }
 pub spec data Step { cause: Cause, winners: List<Size>, refused: List<Size> }
 
 // A wait has its milliseconds.
-pub spec type Happening = started | stepped(Step) | waited(Int) | stopped
+pub spec type Happening = started | restored | stepped(Step) | waited(Int) | stopped
 
 pub spec data Entry { happening: Happening, after: Snapshot }
 
@@ -28,6 +28,7 @@ pub spec fn follows(tree: Tree, routes: [Route], was: Snapshot, entry: Entry) ->
     :started => now.active()[root]
       and (every state, node in tree.nodes { now.position.choices[state] == node.initial })
       and (every at, route in routes { now.time_left[at] == delay_of(route) })
+    :restored => now.active()[root]
     :stepped(step) => are_rightful(tree, routes, was, step.cause, step.winners, step.refused)
       and is_after_step(tree, routes, step.winners, was, now)
     :waited(ms) => is_after_wait(routes, ms, was, now)
@@ -88,7 +89,7 @@ pub spec fn passes_time(log: [Entry], first: Int, max_steps: Int, is_runaway: Bo
         match log[at].happening {
           :waited(_) => log[at - 1].is_quiet()
           :stepped(_) => true
-          :started | :stopped => false
+          :started | :restored | :stopped => false
         }
       }
   }

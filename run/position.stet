@@ -4,6 +4,7 @@ import /chart/routes { Route, Span }
 import /chart/tree { Tree, root }
 import /washchart { Firmware, Machine }
 import ./active { Active, actions_add_up, enters_in_order, exits_in_order }
+import ./format { choice_in }
 import ./rules { resets_choice, steers }
 
 pub type Position {
@@ -109,6 +110,17 @@ pub fn Position.start(edit self, tree: Tree, edit machine: Machine) {
 
   for state, node in tree.nodes { @choices[state] = node.initial }
 
+  @enter_chosen(tree, edit machine)
+}
+
+pub fn Position.restore(edit self, tree: Tree, bytes: [u8], edit machine: Machine) {
+  for state in 0..tree.nodes.size { @choices[state] = choice_in(bytes, state) }
+
+  @enter_chosen(tree, edit machine)
+}
+
+// Enters the root, and the states inside it that the choices lead to.
+fn Position.enter_chosen(edit self, tree: Tree, edit machine: Machine) {
   @active.enter(proof_only(tree), root, edit machine)
   for state in 1..tree.nodes.size {
     invariant @has_gap(tree, state, tree.nodes.size) and @active.flags[root]

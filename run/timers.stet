@@ -4,6 +4,7 @@
 
 import /chart/routes { Route }
 import /chart/tree { Tree }
+import ./format { time_in }
 import ./rules { are_alternatives, delay_of, resets_time }
 
 pub type Timers {
@@ -13,7 +14,7 @@ pub type Timers {
 
 pub fn Timers.new(routes: [Route]) -> Timers { Timers { left: routes.map(full_time) } }
 
-fn full_time(route: Route) -> Int {
+pub fn full_time(route: Route) -> Int {
   match route.trigger {
     :after_ms(delay) => delay
     :event(_) => 0
@@ -26,6 +27,10 @@ pub fn Timers.restart_all(edit self, routes: [Route]) {
   claim @left.size == routes.size and every at, route in routes { @left[at] == delay_of(route) }
 
   for at, route in routes { @left[at] = full_time(route) }
+}
+
+pub fn Timers.restore(edit self, tree: Tree, bytes: [u8]) {
+  for at in 0..@left.size { @left[at] = time_in(bytes, tree, at) }
 }
 
 // Call this once the route at `taken` has been followed. It restarts the timers of the states that

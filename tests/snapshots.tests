@@ -16,7 +16,9 @@ const done = 5
 const pause = 0
 const resume = 1
 const is_door_shut = 1
+const is_hot = 2
 const beep = 1
+const dose = 2
 
 const minute = 60_000
 const max_steps = 16
@@ -50,12 +52,17 @@ fn example(context: Context, extra_rows: [Transition] = []) -> Machine {
   Machine.of(example_states(), example_transitions() + extra_rows, max_steps, context)
 }
 
-type Call = save
+fn dosing() -> Transition {
+  Transition { source: wash, trigger: :after_ms(minute), guard: is_hot, action: dose, move: :stay }
+}
+
+type Call = save | restore(List<u8>) | send(Int)
 
 // Firmware that writes down its callbacks, as "+wash" for an entry, "-wash" for an exit, "1?" for a
 // guard and "1!" for an action.
 type Recorder {
   notes: List<Text> = [],
+  is_water_hot: Bool = false,
   // Calls to make from inside the next callback that has this note. Their statuses are noted too.
   calls: List<(Text, Call)> = [],
 }
@@ -71,7 +78,7 @@ Recorder is Firmware {
 
   fn check_guard(edit self, edit machine: Machine, guard: Int) -> Bool {
     @note("{guard}?", edit machine)
-    true
+    guard != is_hot or @is_water_hot
   }
 
   fn run_action(edit self, edit machine: Machine, action: Int) { @note("{action}!", edit machine) }
@@ -83,6 +90,8 @@ fn Recorder.note(edit self, note: Str, edit machine: Machine) {
     if cue != note { continue }
     status = match call {
       :save => save_is_refused(machine, machine.snapshot_size())
+      :restore(bytes) => machine.restore(bytes)
+      :send(event) => machine.send(event)
     }
 
     @notes.push("({status.name})")
@@ -109,13 +118,23 @@ fn save_is_refused(machine: Machine, room: Size) -> Status {
 }
 
 // Returns a machine that's 4 minutes into its wash. The test's Recorder doesn't see it get there.
-fn washing(context: Context) -> Machine {
-  var machine = example(context)
+fn washing(context: Context, extra_rows: [Transition] = []) -> Machine {
+  var machine = example(context, extra_rows)
   with Firmware = Recorder {} {
     expect machine.start() == :ok and machine.advance(4 * minute) == :ok
   }
 
   machine
+}
+
+const entering_the_wash = "+washer +wash +tumbling +heating"
+const leaving_the_wash = "-heating -tumbling -wash"
+
+fn expect_wash_to_end_after(edit machine: Machine, ms: Int) {
+  with Firmware = Recorder {} {
+    expect machine.advance(ms - 1) == :ok and Firmware.story() == "" and machine.is_active(heating)
+    expect machine.advance(1) == :ok and Firmware.story() == "{leaving_the_wash} {beep}! +done"
+  }
 }
 
 with Firmware = Recorder {}
@@ -156,4 +175,122 @@ test "a refused save gives the first reason, and leaves the buffer alone" (conte
   expect machine.stop() == :ok
   expect Firmware.story() == "-heating -tumbling -wash -washer (in_callback)"
   expect save_is_refused(machine, room) == :not_running
+}
+
+test "a restored wash ends just as the saved one does" (context: Context) {
+  var original = washing(context), machine = example(context)
+  snapshot = saved(original)
+  expect machine.restore(snapshot) == :ok and Firmware.story() == entering_the_wash
+  expect saved(machine) == snapshot
+  expect_wash_to_end_after(edit machine, 6 * minute)
+  expect_wash_to_end_after(edit original, 6 * minute)
+}
+
+test "a paused wash keeps its time, whatever the machine had done before" (context: Context) {
+  var original = washing(context), machine = example(context)
+  expect original.send(pause) == :ok
+  if each(false, true) {
+    expect machine.start() == :ok and machine.advance(9 * minute) == :ok
+    expect machine.send(pause) == :ok and machine.stop() == :ok
+  }
+
+  _ = Firmware.story()
+  expect machine.restore(saved(original)) == :ok and Firmware.story() == "+washer +paused"
+  expect machine.advance(60 * minute) == :ok and machine.send(resume) == :ok
+  expect_wash_to_end_after(edit machine, 6 * minute)
+}
+
+test "an event from a restore's entries comes before a timer that has run out" (context: Context) {
+  var machine = example(context, [dosing()])
+  Firmware.is_water_hot = true
+  Firmware.calls = [("+heating", :send(pause))]
+  expect machine.restore(saved(washing(context, [dosing()]))) == :ok
+  expect Firmware.story() == "{entering_the_wash} (queued) {leaving_the_wash} +paused"
+
+  expect machine.send(resume) == :ok
+  expect Firmware.story() == "{is_door_shut}? -paused +wash +tumbling +heating {is_hot}? {dose}!"
+  expect machine.advance(minute - 1) == :ok and Firmware.story() == ""
+  expect machine.advance(1) == :ok and Firmware.story() == "{is_hot}? {dose}!"
+}
+
+test "a timer that had run out goes off after a restore's entries" (context: Context) {
+  var machine = example(context, [dosing()])
+  Firmware.is_water_hot = true
+  expect machine.restore(saved(washing(context, [dosing()]))) == :ok
+  expect Firmware.story() == "{entering_the_wash} {is_hot}? {dose}!"
+}
+
+test "a restore can run away" (context: Context) {
+  endless = [Transition { ..dosing(), trigger: :after_ms(0) }]
+  var machine = example(context, endless)
+  Firmware.is_water_hot = true
+  expect machine.restore(saved(washing(context, endless))) == :runaway
+  doses = " {is_hot}? {dose}!".repeat(max_steps + 1)
+  expect Firmware.story() == "{entering_the_wash}{doses} {leaving_the_wash} -washer"
+}
+
+test "a snapshot that's cut short, too long or altered is damaged" (context: Context) {
+  snapshot = saved(washing(context))
+  var machine = example(context)
+  for size in 0..snapshot.size { expect machine.restore(snapshot[..size]) == :damaged }
+
+  for value in 0..=255 {
+    byte = u8(value)
+    expect machine.restore(snapshot + [byte]) == :damaged
+    expect machine.restore(List.filled(snapshot.size, byte)) == :damaged
+    for at in 0..snapshot.size {
+      var altered = copy snapshot
+      altered[at] = byte
+      if altered != snapshot { expect machine.restore(altered) == :damaged }
+    }
+  }
+
+  expect Firmware.story() == "" and machine.send(pause) == :not_running
+  expect machine.start() == :ok
+  expect_wash_to_end_after(edit machine, 10 * minute)
+}
+
+test "any difference in the tables' numbers makes them other tables" (context: Context) {
+  var states = example_states(), transitions = example_transitions()
+  match each(0..14) {
+    0 => transitions[2].trigger = :after_ms(11 * minute)
+    1 => transitions[2].action = beep + 1
+    2 => transitions.push(dosing())
+    3 => transitions[2].trigger = :event(10 * minute)
+    4 => transitions[2].source = heating
+    5 => transitions[2].target = paused
+    6 => transitions[1].guard = is_door_shut + (1 << 32)
+    7 => transitions[1].move = :shallow_history
+    8 => transitions[0].trigger = :event(7)
+    9 => transitions.swap(0, 1)
+    10 => states[washer].initial = paused
+    11 => states[wash] = State { name: "wash", kind: :nested, initial: heating }
+    12 => states[heating].parent = washer
+    else => states.push(State { name: "spare" })
+  }
+
+  var machine = Machine.of(states, transitions, max_steps, context)
+  var snapshot = saved(washing(context))
+  expect machine.restore(snapshot) == :other_tables
+
+  // Damage is the first reason.
+  snapshot[20] ^= 1
+  expect machine.restore(snapshot) == :damaged and Firmware.story() == ""
+}
+
+test "the names, the step limit and the context may differ" (context: Context, other: Context) {
+  renamed = example_states().map(state => State { ..state, name: "renamed" })
+  var machine = Machine.of(renamed, example_transitions(), 100, other)
+  expect machine.restore(saved(washing(context))) == :ok
+  expect_wash_to_end_after(edit machine, 6 * minute)
+}
+
+test "neither a callback nor a running machine can restore, whatever the bytes" (context: Context) {
+  bytes = each(saved(washing(context)), [1, 2, 3])
+  var machine = example(context)
+  Firmware.calls = [("+heating", :restore(bytes)), ("-washer", :restore(bytes))]
+  expect machine.start() == :ok and Firmware.story() == "{entering_the_wash} (in_callback)"
+  expect machine.restore(bytes) == :already_running and Firmware.story() == ""
+  expect_wash_to_end_after(edit machine, 10 * minute)
+  expect machine.stop() == :ok and Firmware.story() == "-done -washer (in_callback)"
 }
