@@ -43,6 +43,27 @@ pub fn Model.start(edit self) -> Str {
   @settle()
 }
 
+// The model has no bytes. It saves copies of what it remembers.
+pub type Saved { active: Set<Int>, snapshots: Map<Int, Set<Int>>, waited: Map<(Int, Trigger), Int> }
+
+pub fn Model.save(self) -> Saved {
+  Saved { active: @active, snapshots: @snapshots, waited: @waited }
+}
+
+pub fn Model.lose_power(edit self) { (@active, @snapshots, @waited) = (Set(), Map(), Map()) }
+
+pub fn Model.restore(edit self, saved: Saved) -> Str {
+  if @active.has(0) { return "already_running" }
+  (@snapshots, @waited, @queue) = (saved.snapshots, saved.waited, [])
+  for state in 0..@states.size {
+    if not saved.active.has(state) { continue }
+    @active.add(state)
+    @call("+{state}")
+  }
+
+  @settle()
+}
+
 pub fn Model.stop(edit self) -> Str {
   if not @active.has(0) { return "not_running" }
   @exit(0, copy @active)

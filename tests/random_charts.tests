@@ -1,10 +1,12 @@
-// Runs random charts through the library and the model, and damages their tables.
+// Runs random charts through the library and the model, and damages their tables and
+// snapshots.
 
+import crc
 import random { Rng }
 import /chart/routes { Move, Transition, Trigger }
 import /chart/tree { Kind, State }
 import /washchart { Context, Firmware, Machine }
-import ./model { Model, Script, rows_of }
+import ./model { Model, Saved, Script, rows_of }
 
 const event_count = 3
 const guard_count = 3
@@ -119,6 +121,12 @@ fn Player.note(edit self, note: Str, edit machine: Machine) {
   }
 }
 
+fn saved(machine: Machine) -> List<u8> {
+  var bytes = List.filled(machine.snapshot_size(), u8(0))
+  expect machine.save(edit bytes) == :ok
+  bytes
+}
+
 with Firmware = Player {}
 
 test "the library agrees with the model" (seed: u64, context: Context) {
@@ -140,7 +148,21 @@ test "the library agrees with the model" (seed: u64, context: Context) {
 
   var machine = Machine.of(states, transitions, max_steps, context)
   var model = Model.new(states, transitions, max_steps, Firmware.script)
+  var flash: (List<u8>, Saved)? = none
   for _ in 0..40 {
+    if not model.active.is_empty() and rng.below(5) == 0 { flash = (saved(machine), model.save()) }
+
+    // Some restores follow a power cut, and the others find the machine stopped or running.
+    if rng.below(if model.active.is_empty() { 2 } else { 8 }) == 0 and flash is some((bytes, was)) {
+      if rng.below(2) == 0 {
+        machine = Machine.of(states, transitions, max_steps, context)
+        model.lose_power()
+        Firmware.on = Set()
+      }
+
+      expect machine.restore(bytes).name == model.restore(was)
+    }
+
     (event, ms) = (rng.below(event_count), rng.below(15))
     match if model.active.is_empty() and rng.below(4) > 0 { 0 } else { rng.below(30) } {
       0 => expect machine.start().name == model.start()
@@ -194,4 +216,37 @@ test "a damaged table is explained, or else runs safely" (seed: u64, context: Co
 
   _ = machine.stop()
   expect Firmware.on.is_empty()
+}
+
+test "a forged snapshot is refused, or else runs safely" (seed: u64, context: Context) {
+  var rng = random.new(seed)
+  states = random_states(edit rng)
+  transitions = random_transitions(edit rng, states, context)
+  Firmware.parents = states.map(state => state.parent)
+  var machine = Machine.of(states, transitions, max_steps, context)
+  if machine.start() == :runaway { return }
+  original = saved(machine)
+  for _ in 0..20 {
+    _ = machine.stop()
+    expect Firmware.on.is_empty()
+
+    wild = [Int.min_value(), -1, states.size, Int.max_value()][rng.below(4)]
+    number = if rng.below(4) == 0 { wild } else { rng.below(states.size) }
+    var forged = copy original
+    forged.store_le64(12 + 8 * rng.below(states.size + transitions.size), u64.wrap(number))
+    checksum = crc.crc32(0, forged[..forged.size - 4])
+    forged.store_le32(forged.size - 4, checksum)
+
+    Firmware.notes = []
+    status = machine.restore(forged)
+    expect if status is :damaged { Firmware.notes.is_empty() } else { status is :ok | :runaway }
+    for row in Firmware.on {
+      children = rows_of(states.size).filter(child => child > 0 and states[child].parent == row)
+      wanted = if states[row].kind is :nested { 1 } else { children.size }
+      expect children.count(child => Firmware.on.has(child)) == wanted
+    }
+
+    _ = machine.send(rng.below(event_count))
+    _ = machine.advance(rng.below(15))
+  }
 }

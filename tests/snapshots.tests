@@ -1,6 +1,7 @@
 // Saves and restores README.md's first example.
 
 import codec
+import crc
 import /chart/routes { Transition }
 import /chart/tree { State }
 import /washchart { Context, Firmware, Machine, Status }
@@ -125,6 +126,18 @@ fn washing(context: Context, extra_rows: [Transition] = []) -> Machine {
   }
 
   machine
+}
+
+// Returns a snapshot that has these words, and whose size, fingerprint and checksum are in order.
+fn forged(machine: Machine, words: [Int]) -> List<u8> {
+  var bytes = List<u8>()
+  bytes.put_le_i64(16 + 8 * words.size)
+  bytes.extend(saved(machine)[8..12])
+  for word in words { bytes.put_le_i64(word) }
+
+  checksum = crc.crc32(0, bytes)
+  bytes.put_le32(checksum)
+  bytes
 }
 
 const entering_the_wash = "+washer +wash +tumbling +heating"
@@ -293,4 +306,39 @@ test "neither a callback nor a running machine can restore, whatever the bytes" 
   expect machine.restore(bytes) == :already_running and Firmware.story() == ""
   expect_wash_to_end_after(edit machine, 10 * minute)
   expect machine.stop() == :ok and Firmware.story() == "-done -washer (in_callback)"
+}
+
+test "a well-sealed snapshot is damaged if the tables don't allow it" (context: Context) {
+  // The two doses share a timer. The words are six choices, and then five times.
+  doses = [dosing(), Transition { ..dosing(), action: 3 }]
+  original = washing(context, doses)
+  var words: List<Int> = [wash, 0, 0, 0, 0, 0, 0, 0, 6 * minute, 0, 0]
+  expect forged(original, words) == saved(original)
+
+  (at, word, status) = each(
+    (0, done, Status.ok),
+    (0, washer, Status.damaged),
+    (0, heating, Status.damaged),
+    (0, done + 1, Status.damaged),
+    (0, wash + (1 << 32), Status.damaged),
+    (0, -1, Status.damaged),
+    (1, heating, Status.damaged),
+    (2, 1, Status.damaged),
+    (6, 1, Status.damaged),
+    (8, 0, Status.ok),
+    (8, 10 * minute, Status.ok),
+    (8, 10 * minute + 1, Status.damaged),
+    (8, -1, Status.damaged),
+    (9, 1, Status.damaged),
+    (10, 1, Status.damaged),
+  )
+  var machine = example(context, doses)
+  expect machine.restore(forged(original, words + [0])) == :damaged
+  for size in 0..words.size {
+    expect machine.restore(forged(original, words[..size])) == :damaged
+  }
+
+  words[at] = word
+  expect machine.restore(forged(original, words)) == status
+  expect Firmware.story().is_empty() == (status is :damaged)
 }
