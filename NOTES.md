@@ -73,7 +73,6 @@
   has between none and all of its delay left, and rows that share a timer agree. A restore doesn't
   ask whether any series of events could have led there.
 - The same rows in another order are other tables.
-- A restore has read all of the snapshot before its first callback.
 
 ### The sample program
 - It saves whenever its active states have changed, and otherwise every ten seconds while the door is

@@ -19,6 +19,9 @@ dist/interface_test
 compile damage_test hosts/c/damage_test.c
 dist/damage_test
 
+compile snapshot_test hosts/c/snapshot_test.c
+dist/snapshot_test
+
 compile wash_program_test hosts/c/wash_program_test.c hosts/c/wash_program.c hosts/c/hardware.c
 dist/wash_program_test
 

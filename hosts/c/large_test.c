@@ -7,7 +7,7 @@ enum { ROOT, PAUSED, OUTER, FIRST_INNER };
 enum { PAUSE, RESUME };
 
 static washchart_State states[FIRST_INNER + DEPTH];
-static washchart_Transition transitions[2 + REGIONS] = {
+static washchart_Transition transitions[2 + DEPTH] = {
   {WC_ON(OUTER, PAUSE), WC_TO(PAUSED)},
   {WC_ON(PAUSED, RESUME), WC_TO_DEEP_HISTORY(OUTER)},
 };
@@ -18,6 +18,19 @@ void washchart_Firmware_on_entry(washchart_Machine *machine, int64_t state) { ac
 void washchart_Firmware_on_exit(washchart_Machine *machine, int64_t state) { active_count--; }
 bool washchart_Firmware_check_guard(washchart_Machine *machine, int64_t guard) { abort(); }
 void washchart_Firmware_run_action(washchart_Machine *machine, int64_t action) { abort(); }
+
+static void save_stop_and_restore(washchart_Machine *machine) {
+  size_t size = washchart_Machine_snapshot_size(machine);
+  uint8_t *bytes = malloc(size);
+  CHECK(bytes != NULL);
+  int64_t was_active = active_count;
+  CHECK(washchart_Machine_save(machine, (washchart_MutableBytes){bytes, size}) ==
+        washchart_Status_ok);
+  CHECK(washchart_Machine_stop(machine) == washchart_Status_ok && active_count == 0);
+  CHECK(washchart_Machine_restore(machine, (washchart_Bytes){bytes, size}) == washchart_Status_ok);
+  CHECK(active_count == was_active);
+  free(bytes);
+}
 
 // Runs a chart for a second, and then pauses and resumes it. Its last state should then be active.
 static void pause_and_resume(size_t state_count, size_t transition_count, int64_t active_inside) {
@@ -33,7 +46,9 @@ static void pause_and_resume(size_t state_count, size_t transition_count, int64_
   CHECK(washchart_Machine_start(machine) == washchart_Status_ok);
   CHECK(washchart_Machine_advance(machine, 1000) == washchart_Status_ok);
   CHECK(washchart_Machine_send(machine, PAUSE) == washchart_Status_ok && active_count == 2);
+  save_stop_and_restore(machine);
   CHECK(washchart_Machine_send(machine, RESUME) == washchart_Status_ok);
+  save_stop_and_restore(machine);
   CHECK(active_count == 2 + active_inside && washchart_Machine_is_active(machine, state_count - 1));
   CHECK(washchart_Machine_stop(machine) == washchart_Status_ok && active_count == 0);
   washchart_drop_Machine(machine);
@@ -47,6 +62,12 @@ static void test_deep(void) {
   }
   states[last] = (washchart_State)WC_SIMPLE("innermost", last - 1);
   pause_and_resume(last + 1, 2, DEPTH);
+
+  // The same again, with a timer running at every level.
+  for (int index = 0; index < DEPTH; index++) {
+    transitions[2 + index] = (washchart_Transition){WC_AFTER(OUTER + index, 5000), WC_STAY};
+  }
+  pause_and_resume(last + 1, 2 + DEPTH, DEPTH);
 }
 
 // Every region's timer goes off in the same step.
