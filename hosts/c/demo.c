@@ -18,7 +18,7 @@ static void print_change(const Washer *washer, int64_t state, bool is_entry) {
 
 static void press(Washer *washer, int button, const char *name) {
   print_line(washer, "The attendant presses", name);
-  washchart_Machine_send(&washer->machine, button);
+  washer_press(washer, button);
 }
 
 int main(void) {

@@ -1,8 +1,9 @@
 #include "wash_program.h"
 #include <stdio.h>
+#include <string.h>
 #include "check.h"
 
-enum { MAX_STEPS = 16, MAX_REDISTRIBUTIONS = 3 };
+enum { MAX_STEPS = 16, MAX_REDISTRIBUTIONS = 3, SAVE_EVERY_MS = 10 * SECOND };
 enum { WASH_CELSIUS = 60, TUMBLE_RPM = 45, SPIN_RPM = 1000 };
 
 // This is fast enough to take water from the mains to WASH_CELSIUS in ten minutes.
@@ -58,7 +59,7 @@ static const washchart_Transition transitions[] = {
   {WC_AFTER(SPIN, 4 * MINUTE), WC_TO(EMPTYING), .action = SHOW_DONE},
   {WC_AFTER(EMPTYING, 0), WC_TO(IDLE), .guard = IS_SAFE_TO_OPEN, .action = UNLOCK_DOOR},
 
-  // If it was switched off partway through a load, it empties when it's next switched on.
+  // If it went off partway through a load, and has nothing to restore, it empties.
   {WC_AFTER(IDLE, 0), WC_TO(EMPTYING), .guard = IS_DOOR_LOCKED},
 
   // The wash's two regions.
@@ -95,7 +96,13 @@ static void set_outputs(Hardware *hardware, int64_t state, bool is_on) {
 
 void washchart_Firmware_on_entry(washchart_Machine *machine, int64_t state) {
   Washer *washer = washchart_Machine_context(machine);
-  set_outputs(&washer->hardware, state, true);
+  washer->has_unsaved_change = true;
+
+  // A restore enters the states that the cycle was in, and only then handles this pause. So they
+  // mustn't switch anything on.
+  bool is_passing_through = washer->is_held && washchart_Machine_is_active(machine, CYCLE);
+  if (is_passing_through && state == CYCLE) washchart_Machine_send(machine, PAUSE);
+  if (!is_passing_through) set_outputs(&washer->hardware, state, true);
   if (washer->watch) washer->watch(washer, state, true);
 
   // No exit action undoes this, since a stop or a runaway leaves LOCKED whatever is in the drum.
@@ -114,6 +121,7 @@ void washchart_Firmware_on_exit(washchart_Machine *machine, int64_t state) {
   Washer *washer = washchart_Machine_context(machine);
   set_outputs(&washer->hardware, state, false);
   if (washer->watch) washer->watch(washer, state, false);
+  if (state == PAUSED) washer->is_held = false;
 }
 
 // It goes by the time since the heater last came on, which it does again after a pause.
@@ -157,6 +165,48 @@ void washchart_Firmware_run_action(washchart_Machine *machine, int64_t action) {
   }
 }
 
+enum { KEPT_DONE, KEPT_ALARM, KEPT_REDISTRIBUTIONS };
+
+// A callback can't save, so this follows each call that could change the active states.
+static void save_if_due(Washer *washer) {
+  bool has_load = washchart_Machine_is_active(&washer->machine, LOCKED);
+  bool is_stale = has_load && washer->clock_ms - washer->saved_at_ms >= SAVE_EVERY_MS;
+  if (!washer->has_unsaved_change && !is_stale) return;
+
+  Flash *flash = &washer->flash;
+  memset(flash, 0xff, sizeof *flash);
+  flash->kept[KEPT_DONE] = washer->is_done;
+  flash->kept[KEPT_ALARM] = washer->is_alarm_on;
+  flash->kept[KEPT_REDISTRIBUTIONS] = washer->redistributions;
+  for (size_t at = 0; at < sizeof flash->kept; at++) flash->inverted[at] = ~flash->kept[at];
+
+  washchart_MutableBytes room = {flash->snapshot, sizeof flash->snapshot};
+  CHECK(washchart_Machine_save(&washer->machine, room) == washchart_Status_ok);
+  washer->has_unsaved_change = false;
+  washer->saved_at_ms = washer->clock_ms;
+}
+
+// Returns false if the flash holds nothing that can be restored.
+static bool restore(Washer *washer) {
+  const Flash *flash = &washer->flash;
+  for (size_t at = 0; at < sizeof flash->kept; at++) {
+    if ((flash->kept[at] ^ flash->inverted[at]) != 0xff) return false;
+  }
+
+  washchart_Bytes snapshot = {flash->snapshot, washchart_Machine_snapshot_size(&washer->machine)};
+  CHECK(snapshot.size <= sizeof flash->snapshot);
+  washer->is_held = true;
+  washchart_Status status = washchart_Machine_restore(&washer->machine, snapshot);
+  washer->is_held = washchart_Machine_is_active(&washer->machine, PAUSED);
+  if (status == washchart_Status_damaged || status == washchart_Status_other_tables) return false;
+  CHECK(status == washchart_Status_ok);
+
+  washer->is_done = flash->kept[KEPT_DONE];
+  washer->is_alarm_on = flash->kept[KEPT_ALARM];
+  washer->redistributions = flash->kept[KEPT_REDISTRIBUTIONS];
+  return true;
+}
+
 bool washer_switch_on(Washer *washer) {
   washchart_MachineOrFault made =
       washchart_Machine_new(WC_STATES(states), WC_TRANSITIONS(transitions), MAX_STEPS, washer);
@@ -167,7 +217,8 @@ bool washer_switch_on(Washer *washer) {
   }
 
   washer->machine = made.ok;
-  CHECK(washchart_Machine_start(&washer->machine) == washchart_Status_ok);
+  if (!restore(washer)) CHECK(washchart_Machine_start(&washer->machine) == washchart_Status_ok);
+  save_if_due(washer);
   return true;
 }
 
@@ -176,11 +227,25 @@ void washer_switch_off(Washer *washer) {
   washchart_drop_Machine(&washer->machine);
 }
 
+void washer_cut_power(Washer *washer) {
+  washchart_drop_Machine(&washer->machine);
+  *washer = (Washer){.hardware = washer->hardware, .flash = washer->flash};
+  washer->hardware.inlet_open = washer->hardware.pump_on = washer->hardware.heater_on = false;
+  washer->hardware.motor_rpm = 0;
+}
+
+washchart_Status washer_press(Washer *washer, int button) {
+  washchart_Status status = washchart_Machine_send(&washer->machine, button);
+  save_if_due(washer);
+  return status;
+}
+
 void washer_run(Washer *washer, int64_t ms) {
   for (; ms > 0; ms -= TICK_MS) {
     hardware_tick(&washer->hardware);
     washer->clock_ms += TICK_MS;
     CHECK(washchart_Machine_advance(&washer->machine, TICK_MS) == washchart_Status_ok);
+    save_if_due(washer);
   }
 }
 

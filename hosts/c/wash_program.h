@@ -29,23 +29,43 @@ enum {
 // The events. The attendant's buttons send all but the last.
 enum { START, PAUSE, RESUME, CANCEL, UNBALANCED };
 
+// Simulated flash memory, which outlasts a power cut. Erasing it sets every bit.
+typedef struct {
+  // What the program keeps besides its snapshot. The second copy is inverted, to show any damage.
+  uint8_t kept[3], inverted[3];
+  uint8_t snapshot[512];
+} Flash;
+
 typedef struct Washer {
   washchart_Machine machine;
   Hardware hardware;
+  Flash flash;
   int64_t clock_ms;
   int64_t heater_on_at_ms;
   double heater_on_at_celsius;
   int redistributions;
   bool is_done, is_alarm_on;
+  bool has_unsaved_change;
+  int64_t saved_at_ms;
+  // Whether a load has been restored, and is waiting for the attendant to resume or cancel it.
+  bool is_held;
   // If it's set, this hears of each entry and exit.
   void (*watch)(const struct Washer *washer, int64_t state, bool is_entry);
 } Washer;
 
-// Loads the program and starts it. If a table is faulty, it says why and returns false.
+// Loads the program, and restores it from the flash or else starts it. If a table is faulty, it says
+// why and returns false.
 bool washer_switch_on(Washer *washer);
 
 // Switches off every output but the door's lock, which stays as it is.
 void washer_switch_off(Washer *washer);
+
+// Loses all but the flash and the hardware, whose outputs go off but for the lock. No exit action
+// runs.
+void washer_cut_power(Washer *washer);
+
+// Sends a button's event, and saves what that changes.
+washchart_Status washer_press(Washer *washer, int button);
 
 // Runs the hardware and the program for a whole number of ticks.
 void washer_run(Washer *washer, int64_t ms);

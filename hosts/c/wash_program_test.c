@@ -1,5 +1,6 @@
 // Interrupts the sample program all through its cycle. The simulated hardware makes its own safety
 // checks on every tick.
+#include <string.h>
 #include "allocations.h"
 #include "check.h"
 #include "wash_program.h"
@@ -12,7 +13,7 @@ static bool is_in(const Washer *washer, int state) {
 }
 
 static void press(Washer *washer, int button) {
-  CHECK(washchart_Machine_send(&washer->machine, button) == washchart_Status_ok);
+  CHECK(washer_press(washer, button) == washchart_Status_ok);
 }
 
 static void begin(Washer *washer, Hardware hardware) {
@@ -119,8 +120,10 @@ static void test_a_cancel(int64_t at_ms, bool is_paused_first) {
   CHECK(!washer.is_done && spent_ms[CYCLE] == 0);
 }
 
+static void erase_flash(Washer *washer) { memset(&washer->flash, 0xff, sizeof washer->flash); }
+
 // The hardware goes on making its checks while the program is off. Once it's on again, the
-// attendant has to be able to get the load out.
+// attendant has to be able to get the load out, even with nothing to restore.
 static void test_switching_off(int64_t at_ms, bool is_paused_first) {
   Washer washer;
   int64_t spent_ms[STATE_COUNT] = {0};
@@ -131,6 +134,7 @@ static void test_switching_off(int64_t at_ms, bool is_paused_first) {
   CHECK(is_all_off(&washer.hardware));
   hardware_tick(&washer.hardware);
 
+  erase_flash(&washer);
   CHECK(washer_switch_on(&washer));
   finish(&washer, spent_ms);
   CHECK(spent_ms[CYCLE] == 0);
@@ -143,6 +147,126 @@ static void test_switching_off_leaves_hot_water_locked_in(void) {
   washer_switch_off(&washer);
   CHECK(washer.hardware.litres == FULL_LITRES && washer.hardware.celsius > 55);
   CHECK(is_all_off(&washer.hardware) && washer.hardware.door_locked);
+}
+
+static void expect_all_off(const Washer *washer, int64_t state, bool is_entry) {
+  (void)state, (void)is_entry;
+  CHECK(is_all_off(&washer->hardware) && washer->hardware.door_locked);
+}
+
+// Switches on, and expects the load to wait for the attendant with nothing on at any instant.
+static void come_back_paused(Washer *washer, int64_t wait_ms) {
+  washer->watch = expect_all_off;
+  CHECK(washer_switch_on(washer));
+  washer_run(washer, wait_ms);
+  CHECK(is_in(washer, PAUSED) && is_all_off(&washer->hardware) && washer->hardware.door_locked);
+  washer->watch = NULL;
+}
+
+// Begins a load, and cuts the power while it's tumbling and heating.
+static void cut_mid_wash(Washer *washer, int64_t spent_ms[STATE_COUNT]) {
+  begin(washer, (Hardware){.celsius = 15, .lumps = 1});
+  run_and_time(washer, 7 * MINUTE + 16 * SECOND, spent_ms);
+  CHECK(washer->hardware.heater_on && washer->hardware.motor_rpm != 0);
+  washer_cut_power(washer);
+}
+
+static void test_a_power_cut_mid_wash(void) {
+  Washer washer;
+  int64_t spent_ms[STATE_COUNT] = {0};
+  cut_mid_wash(&washer, spent_ms);
+  come_back_paused(&washer, 60 * MINUTE);
+  press(&washer, RESUME);
+  finish(&washer, spent_ms);
+  CHECK(washer.is_done && !washer.is_alarm_on);
+  CHECK(15 * MINUTE <= spent_ms[WASH] && spent_ms[WASH] <= 15 * MINUTE + 10 * SECOND);
+}
+
+// The power goes twice, the second time before the attendant has come back.
+static void test_losing_power(int64_t at_ms, void (*go_off)(Washer *), bool is_paused_first,
+                              int button, const int64_t usual_ms[STATE_COUNT]) {
+  Washer washer;
+  int64_t spent_ms[STATE_COUNT] = {0};
+  begin(&washer, (Hardware){.lumps = 1});
+  run_and_time(&washer, at_ms, spent_ms);
+  if (is_paused_first) press(&washer, PAUSE);
+  for (int time = 0; time < 2; time++) {
+    go_off(&washer);
+    hardware_tick(&washer.hardware);
+    come_back_paused(&washer, 15 * SECOND);
+  }
+
+  press(&washer, button);
+  finish(&washer, spent_ms);
+  CHECK(washer.is_done == (button == RESUME) && !washer.is_alarm_on);
+  if (button == CANCEL) return;
+
+  CHECK(washer.redistributions == 1);
+  int64_t repeated_ms = spent_ms[CYCLE] - usual_ms[CYCLE];
+  CHECK(0 <= repeated_ms && repeated_ms <= (is_paused_first ? 0 : 10 * SECOND));
+}
+
+// Whichever way the load ended, it goes on emptying, and still shows how it ended.
+static void test_a_power_cut_after_the_cycle(Hardware hardware, bool is_done, int redistributions) {
+  Washer washer;
+  begin(&washer, hardware);
+  while (!is_in(&washer, EMPTYING)) washer_run(&washer, TICK_MS);
+  washer_cut_power(&washer);
+  CHECK(washer_switch_on(&washer));
+  CHECK(is_in(&washer, EMPTYING) && washer.hardware.pump_on && washer.hardware.door_locked);
+
+  washer_run(&washer, 2 * MINUTE);
+  washer_cut_power(&washer);
+  CHECK(washer_switch_on(&washer));
+  CHECK(is_in(&washer, IDLE) && is_all_off(&washer.hardware) && !washer.hardware.door_locked);
+  CHECK(washer.is_done == is_done && washer.is_alarm_on == !is_done);
+  CHECK(washer.redistributions == redistributions);
+
+  // The next load isn't held.
+  press(&washer, START);
+  CHECK(is_in(&washer, FILL) && washer.hardware.inlet_open);
+  washer_switch_off(&washer);
+}
+
+// It erases the flash if `damaged_at` is negative, and otherwise alters that byte.
+static void test_a_power_cut_with_bad_flash(int damaged_at) {
+  Washer washer;
+  int64_t spent_ms[STATE_COUNT] = {0}, after_ms[STATE_COUNT] = {0};
+  cut_mid_wash(&washer, spent_ms);
+  if (damaged_at < 0) erase_flash(&washer);
+  else ((uint8_t *)&washer.flash)[damaged_at] ^= 1;
+
+  CHECK(washer_switch_on(&washer) && is_in(&washer, EMPTYING));
+  finish(&washer, after_ms);
+  CHECK(after_ms[CYCLE] == 0 && !washer.is_done && !washer.is_alarm_on && !washer.redistributions);
+}
+
+// Returns whether it has saved since it was last asked.
+static bool has_saved(Washer *washer) {
+  bool is_written = washer->flash.kept[0] != 0xff;
+  erase_flash(washer);
+  return is_written;
+}
+
+static void test_it_saves_on_a_change_and_every_ten_seconds_of_a_load(void) {
+  Washer washer = {0};
+  CHECK(washer_switch_on(&washer) && has_saved(&washer));
+  washer_run(&washer, MINUTE);
+  CHECK(!has_saved(&washer));
+  press(&washer, START);
+  CHECK(has_saved(&washer));
+
+  for (int64_t since_ms = TICK_MS; !is_in(&washer, IDLE); since_ms += TICK_MS) {
+    bool was_in[STATE_COUNT], is_due = since_ms == 10 * SECOND;
+    for (int state = 0; state < STATE_COUNT; state++) was_in[state] = is_in(&washer, state);
+    washer_run(&washer, TICK_MS);
+    for (int state = 0; state < STATE_COUNT; state++) {
+      if (was_in[state] != is_in(&washer, state)) is_due = true;
+    }
+    CHECK(has_saved(&washer) == is_due);
+    if (is_due) since_ms = 0;
+  }
+  washer_switch_off(&washer);
 }
 
 static void test_trouble_sounds_the_alarm(Hardware hardware, int state, int64_t expected_ms) {
@@ -173,12 +297,25 @@ int main(void) {
     }
     test_a_cancel(at_ms, false);
     test_a_cancel(at_ms, true);
+    test_losing_power(at_ms, washer_cut_power, false, RESUME, usual_ms);
+    test_losing_power(at_ms, washer_cut_power, true, RESUME, usual_ms);
+    test_losing_power(at_ms, washer_cut_power, false, CANCEL, usual_ms);
+    test_losing_power(at_ms, washer_switch_off, false, RESUME, usual_ms);
+    test_losing_power(at_ms, washer_switch_off, true, RESUME, usual_ms);
   }
 
   for (int64_t at_ms = 0; at_ms < usual_ms[LOCKED]; at_ms += STRIDE_MS) {
     test_switching_off(at_ms, false);
     test_switching_off(at_ms, true);
   }
+
+  test_a_power_cut_mid_wash();
+  test_a_power_cut_after_the_cycle((Hardware){.lumps = 2}, true, 2);
+  test_a_power_cut_after_the_cycle((Hardware){.heater_broken = true}, false, 0);
+  for (int damaged_at = -1; damaged_at < 64; damaged_at++) {
+    test_a_power_cut_with_bad_flash(damaged_at);
+  }
+  test_it_saves_on_a_change_and_every_ten_seconds_of_a_load();
 
   test_an_hours_pause_with_the_water_nearly_hot();
   test_switching_off_leaves_hot_water_locked_in();
