@@ -12,7 +12,7 @@ static const double LEAST_CELSIUS_A_MINUTE = 4.5;
 // Guards and actions begin at 1, since 0 means none.
 enum {
   IS_DOOR_SHUT = 1, IS_DOOR_LOCKED, IS_SAFE_TO_OPEN,
-  IS_FULL, IS_EMPTY, IS_HOT, HAS_COOLED, IS_WARMING_WELL, MAY_REDISTRIBUTE,
+  IS_FULL, IS_EMPTY, IS_HOT, HAS_COOLED, IS_WARMING_WELL, MAY_REDISTRIBUTE, HAS_LOST_WATER,
 };
 enum { NEW_LOAD = 1, REDISTRIBUTED, SHOW_DONE, SOUND_ALARM, UNLOCK_DOOR };
 
@@ -46,6 +46,7 @@ static const washchart_Transition transitions[] = {
   // The attendant's buttons.
   {WC_ON(IDLE, START), WC_TO(LOCKED), .guard = IS_DOOR_SHUT, .action = NEW_LOAD},
   {WC_ON(CYCLE, PAUSE), WC_TO(PAUSED)},
+  {WC_ON(PAUSED, RESUME), WC_TO(EMPTYING), .guard = HAS_LOST_WATER, .action = SOUND_ALARM},
   {WC_ON(PAUSED, RESUME), WC_TO_DEEP_HISTORY(CYCLE)},
   {WC_ON(LOCKED, CANCEL), WC_TO(EMPTYING)},
 
@@ -108,6 +109,8 @@ void washchart_Firmware_on_entry(washchart_Machine *machine, int64_t state) {
   // No exit action undoes this, since a stop or a runaway leaves LOCKED whatever is in the drum.
   if (state == LOCKED) washer->hardware.door_locked = true;
 
+  if (states[state].parent == CYCLE) washer->is_mid_wash = state == WASH;
+
   if (state == HEATING) {
     washer->heater_on_at_ms = washer->clock_ms;
     washer->heater_on_at_celsius = washer->hardware.celsius;
@@ -143,6 +146,8 @@ bool washchart_Firmware_check_guard(washchart_Machine *machine, int64_t guard) {
     case HAS_COOLED: return hardware->celsius < WASH_CELSIUS - 2;
     case IS_WARMING_WELL: return is_warming_well(washer);
     case MAY_REDISTRIBUTE: return washer->redistributions < MAX_REDISTRIBUTIONS;
+    case HAS_LOST_WATER:
+      return washer->is_held && washer->is_mid_wash && hardware->litres < FULL_LITRES;
     case IS_SAFE_TO_OPEN: return hardware->litres == 0 && hardware->drum_rpm == 0;
   }
   abort();  // The table has no other guards.
@@ -165,7 +170,7 @@ void washchart_Firmware_run_action(washchart_Machine *machine, int64_t action) {
   }
 }
 
-enum { KEPT_DONE, KEPT_ALARM, KEPT_REDISTRIBUTIONS };
+enum { KEPT_DONE, KEPT_ALARM, KEPT_REDISTRIBUTIONS, KEPT_MID_WASH };
 
 // A callback can't save, so this follows each call that could change the active states.
 static void save_if_due(Washer *washer) {
@@ -178,6 +183,7 @@ static void save_if_due(Washer *washer) {
   flash->kept[KEPT_DONE] = washer->is_done;
   flash->kept[KEPT_ALARM] = washer->is_alarm_on;
   flash->kept[KEPT_REDISTRIBUTIONS] = washer->redistributions;
+  flash->kept[KEPT_MID_WASH] = washer->is_mid_wash;
   for (size_t at = 0; at < sizeof flash->kept; at++) flash->inverted[at] = ~flash->kept[at];
 
   washchart_MutableBytes room = {flash->snapshot, sizeof flash->snapshot};
@@ -204,6 +210,7 @@ static bool restore(Washer *washer) {
   washer->is_done = flash->kept[KEPT_DONE];
   washer->is_alarm_on = flash->kept[KEPT_ALARM];
   washer->redistributions = flash->kept[KEPT_REDISTRIBUTIONS];
+  washer->is_mid_wash = flash->kept[KEPT_MID_WASH];
   return true;
 }
 

@@ -32,7 +32,7 @@ enum { START, PAUSE, RESUME, CANCEL, UNBALANCED };
 // Simulated flash memory, which outlasts a power cut. Erasing it sets every bit.
 typedef struct {
   // What the program keeps besides its snapshot. The second copy is inverted, to show any damage.
-  uint8_t kept[3], inverted[3];
+  uint8_t kept[4], inverted[4];
   uint8_t snapshot[512];
 } Flash;
 
@@ -45,6 +45,8 @@ typedef struct Washer {
   double heater_on_at_celsius;
   int redistributions;
   bool is_done, is_alarm_on;
+  // Whether the wash is the part of the cycle that's running, or that a resume would go back to.
+  bool is_mid_wash;
   bool has_unsaved_change;
   int64_t saved_at_ms;
   // Whether a load has been restored, and is waiting for the attendant to resume or cancel it.
