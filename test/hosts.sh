@@ -27,6 +27,7 @@ dist/wash_program_test
 
 compile demo hosts/c/demo.c hosts/c/wash_program.c hosts/c/hardware.c
 dist/demo > dist/demo.txt
+grep -q 'The power is back' dist/demo.txt
 grep -q 'The load is done' dist/demo.txt
 
 compile large_test hosts/c/large_test.c

@@ -1,8 +1,9 @@
-// Washes a load of sheets. An attendant pauses it while the drum tumbles and the water heats.
+// Washes a load of sheets. An attendant pauses it while the drum tumbles and the water heats,
+// and late in the wash the power is cut.
 #include <stdio.h>
 #include "wash_program.h"
 
-// The drum turns about every few seconds, so it's only shown around the pause.
+// The drum turns about every few seconds, so it's only shown around the pause and the cut.
 static bool is_drum_shown;
 
 static void print_line(const Washer *washer, const char *what, const char *name) {
@@ -21,6 +22,20 @@ static void press(Washer *washer, int button, const char *name) {
   washer_press(washer, button);
 }
 
+// The hardware goes on cooling and slowing while the power is off.
+static bool cut_power_for(Washer *washer, int64_t ms) {
+  print_line(washer, "The power", "is cut");
+  int64_t back_at_ms = washer->clock_ms + ms;
+  washer_cut_power(washer);
+  for (; ms > 0; ms -= TICK_MS) hardware_tick(&washer->hardware);
+
+  // These two are only for the demo's printing. The program just has its flash to go by.
+  washer->clock_ms = back_at_ms;
+  washer->watch = print_change;
+  print_line(washer, "The power", "is back");
+  return washer_switch_on(washer);
+}
+
 int main(void) {
   Washer washer = {.hardware = {.celsius = 15, .lumps = 1}, .watch = print_change};
   if (!washer_switch_on(&washer)) return 1;
@@ -34,6 +49,13 @@ int main(void) {
   washer_run(&washer, 2 * MINUTE);
   press(&washer, RESUME, "resume");
   washer_run(&washer, 15 * SECOND);
+  is_drum_shown = false;
+
+  washer_run(&washer, 7 * MINUTE);
+  is_drum_shown = true;
+  if (!cut_power_for(&washer, 5 * MINUTE)) return 1;
+  washer_run(&washer, MINUTE);
+  press(&washer, RESUME, "resume");
   is_drum_shown = false;
 
   while (!washchart_Machine_is_active(&washer.machine, IDLE)) washer_run(&washer, TICK_MS);
