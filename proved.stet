@@ -1,13 +1,16 @@
-// **A pause loses nothing,** however long it lasts and whatever else happens meanwhile.
+// **A pause loses nothing,** however long it lasts and whatever else happens meanwhile. Nor does a
+// power cut.
 
+import crc
 import ./chart/routes { Route }
-import ./chart/tree { Tree }
+import ./chart/tree { Tree, root }
 import ./run/contest { are_rightful }
 import ./run/engine { Engine }
 import ./run/log { Entry, follows, is_faithful }
 import ./run/outcome { Snapshot, is_after_step }
 import ./run/position { active_inside_active, choices_decide }
 import ./run/rules { are_alternatives, is_within, replaces, resets_choice, resets_time, steers }
+import ./run/saved { is_undamaged }
 
 // Say that `state` was left at one entry of an engine's log, and that deep history resumed it at a
 // later one, with no stop or start in between. Then all that's inside it is just as it was. The one
@@ -43,6 +46,59 @@ pub proof fn a_pause_loses_nothing(engine: Engine, state: Size, paused: Size, re
   } by {
     choices_decide(before.position, after.position, tree, state, inner)
   }
+}
+
+// **A restored machine carries on just as the saved one would have.** Say that `save` wrote these
+// bytes. Then any engine that has the same tables accepts them. And where its log has their
+// restore, it has the same active states, history and times, which are all that later entries go
+// by.
+pub proof fn a_restore_loses_nothing(saved: Engine, bytes: [u8], engine: Engine, restored: Size) {
+  require saved.is_saved_in(bytes), engine.tree == saved.tree, engine.routes == saved.routes
+  require 0 < restored < engine.log.size
+
+  spec was = saved.log[saved.log.size - 1].after
+  spec now = engine.log[restored].after
+
+  claim engine.accepts(bytes)
+  claim if engine.log[restored].happening is :restored and engine.is_described(restored, bytes) {
+    now.time_left == was.time_left and every state, node in engine.tree.nodes {
+      now.is_active(state) == was.is_active(state)
+        and if node.kind is :nested { now.position.choices[state] == was.position.choices[state] }
+    }
+  }
+
+  if engine.log[restored].happening is :restored and engine.is_described(restored, bytes) {
+    // This says that the chart is whole, and running.
+    unfold follows(engine.tree, engine.routes, engine.log[restored - 1].after, engine.log[restored])
+    prove every state in 0..engine.tree.nodes.size {
+      now.is_active(state) == was.is_active(state)
+    } by {
+      choices_decide(was.position, now.position, engine.tree, root, state)
+    }
+  }
+}
+
+// **A change to any one byte is always caught.**
+pub proof fn a_changed_byte_is_damage(bytes: [u8], at: Size, byte: u8) {
+  require is_undamaged(bytes), at < bytes.size, byte != bytes[at]
+
+  claim not is_undamaged(bytes.with_item_at(at, byte))
+
+  end = bytes.size - 4
+  changed = bytes.with_item_at(at, byte)
+  if at < end {
+    crc.crc32_shows_change(0, bytes[..end], at, byte)
+    prove changed[..end] == bytes[..end].with_item_at(at, byte)
+  } else {
+    prove changed[..end] == bytes[..end]
+  }
+}
+
+// So is a snapshot that's cut short, or that has anything added.
+pub proof fn another_size_is_damage(shorter: [u8], longer: [u8]) {
+  require shorter.is_prefix_of(longer), shorter.size < longer.size
+
+  claim not (is_undamaged(shorter) and is_undamaged(longer))
 }
 
 // Whether an entry is a step or a wait that ends with the state inactive.

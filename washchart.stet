@@ -13,6 +13,7 @@ import ./run/active { Active, actions_add_up }
 import ./run/contest { find_winners }
 import ./run/engine { Engine }
 import ./run/log { Entry, are_steps, events_in, ms_in, passes_time, settles }
+import ./run/saved { is_undamaged, size_of_snapshot }
 
 // Whatever the firmware wants to find again in its callbacks. The library only keeps it.
 pub foreign type Context
@@ -80,7 +81,7 @@ pub type Machine {
   is_intact: ProofOnly<Bool> = proof_only(true),
 }
   claim every pub method except [lend] {
-    if @is_intact { old @is_intact and @max_steps == old @max_steps }
+    if @is_intact { old @is_intact and @has_settings_of(old self) }
   }
   // `new` makes a machine that's in order, and every call leaves it so.
   claim every pub method except [lend, set_announced] {
@@ -107,27 +108,39 @@ spec fn Machine.actions_add_up_since(self, earlier: Machine) -> Bool {
   if earlier.engine is some(was) {
     @engine is some(now) and actions_add_up(was.flags(), now.flags())
   } else {
-    Firmware.on_entry never called
-      and Firmware.on_exit never called
-      and Firmware.check_guard never called
-      and Firmware.run_action never called
+    made_no_callbacks()
   }
 }
 
+spec fn made_no_callbacks() -> Bool {
+  Firmware.on_entry never called
+    and Firmware.on_exit never called
+    and Firmware.check_guard never called
+    and Firmware.run_action never called
+}
+
 // Between the firmware's calls, no event is waiting, a running machine takes events, and
-// `is_active` tells the truth. This can't be a claim on the type, since the machine passes through
-// C.
+// `is_active` and `snapshot_size` tell the truth. This can't be a claim on the type, since the
+// machine passes through C.
 spec fn Machine.is_in_order(self) -> Bool {
   if @is_intact and @engine is some(engine) {
-    @queue.is_empty() and @takes_events == engine.is_running() and @announced == engine.flags()
+    @queue.is_empty()
+      and @takes_events == engine.is_running()
+      and @announced == engine.flags()
+      and @bytes_in_snapshot == engine.format.size
   }
+}
+
+// These never change once it's made.
+spec fn Machine.has_settings_of(self, earlier: Machine) -> Bool {
+  @max_steps == earlier.max_steps and @bytes_in_snapshot == earlier.bytes_in_snapshot
 }
 
 // Whether the only difference to the queue is that some events have joined the back of it.
 spec fn Machine.was_only_sent_to(self, earlier: Machine) -> Bool {
   (@engine is none) == (earlier.engine is none)
     and @takes_events == earlier.takes_events
-    and @max_steps == earlier.max_steps
+    and @has_settings_of(earlier)
     and earlier.raised.is_prefix_of(@raised)
     and @queue.items() == earlier.queue.items() + @raised[earlier.raised.size..]
     and (@takes_events or @raised == earlier.raised)
@@ -379,7 +392,7 @@ export fn Machine.advance(edit self, elapsed_ms: Int) -> Status {
     invariant old @engine is some(was) and engine.continues(was)
     invariant old @engine is some(was) and @has_kept_up(old self, was.flags(), engine.flags())
     invariant @is_queueing()
-    invariant if @is_intact { old @is_intact and @max_steps == old @max_steps }
+    invariant if @is_intact { old @is_intact and @has_settings_of(old self) }
     invariant 0 <= remaining and ms_in(engine.log) + remaining == ms_in(old @log()) + elapsed_ms
     invariant if @is_intact and engine.log.size != old @log().size {
       passes_time(engine.log, old @log().size, @max_steps, false)
@@ -429,11 +442,36 @@ export fn Machine.stop(edit self) -> Status {
 }
 
 // Returns how many bytes a snapshot takes. That only depends on the tables.
-export fn Machine.snapshot_size(self) -> Int { @bytes_in_snapshot }
+export fn Machine.snapshot_size(self) -> Int {
+  claim if @is_intact and @is_in_order() and @engine is some(engine) {
+    result == size_of_snapshot(engine.tree, engine.routes)
+  }
+
+  @bytes_in_snapshot
+}
 
 // Writes a snapshot of the active states, all history and every timer's time left. It takes the
 // first `snapshot_size` bytes of the buffer.
 export fn Machine.save(self, edit buffer: [u8]) -> Status {
+  claim match @engine {
+    none => result is :in_callback
+    some(saved) if not saved.is_running() => result is :not_running
+    some(saved) => {
+      size = size_of_snapshot(saved.tree, saved.routes)
+      if buffer.size < size {
+        result is :buffer_too_small
+      } else {
+        result is :ok
+          and saved.is_saved_in(buffer[..size])
+          and buffer[size..] == (old buffer)[size..]
+      }
+    }
+  }
+
+  claim if result is not :ok { buffer == old buffer }
+  claim never uses Firmware
+  claim never allocates
+
   engine = @engine else return :in_callback
   if not engine.is_running() { return :not_running }
   if buffer.size < engine.format.size { return :buffer_too_small }
@@ -448,6 +486,30 @@ export fn Machine.save(self, edit buffer: [u8]) -> Status {
 // A change to any one byte is always caught. Wider damage or other tables may slip through by
 // chance, about once in four billion at worst.
 export fn Machine.restore(edit self, snapshot: [u8]) -> Status {
+  spec first = old @log().size
+
+  claim match old @engine {
+    none => result is :in_callback
+    some(was) if was.is_running() => result is :already_running
+    some(_) if not is_undamaged(snapshot) => result is :damaged
+    some(was) if not was.format.owns(snapshot) => result is :other_tables
+    some(was) if not was.accepts(snapshot) => result is :damaged
+    some(_) => result is :ok | :runaway
+      and @engine is some(now)
+      and now.is_described(first, snapshot)
+      and @log()[first].happening is :restored
+      and if @is_intact {
+        settles(@log(), first + 1, old @max_steps, result is :runaway)
+      }
+  }
+
+  // **No bytes can break a restore.** It changes nothing, or else enters states as a start does.
+  claim result is :ok | :runaway or (identical(self, old self) and made_no_callbacks())
+  claim if succeeds { @actions_add_up_since(old self) }
+  claim @continues(old self)
+  claim if result is :runaway { @has_left_everything() }
+  claim @has_handled_since(old self, [], result)
+
   stopped = @engine else return :in_callback
   if stopped.is_running() { return :already_running }
   match stopped.format.refusal(stopped.tree, stopped.routes, snapshot) {
@@ -472,7 +534,7 @@ fn Machine.settle(edit self, edit engine: Engine) -> Status {
     old @is_intact
       and @engine is none
       and @queue.is_empty()
-      and @max_steps == old @max_steps
+      and @has_settings_of(old self)
       and @takes_events == (result is :ok)
   }
 
@@ -501,7 +563,7 @@ fn Machine.settle(edit self, edit engine: Engine) -> Status {
     invariant actions_add_up(old engine.flags(), engine.flags()) and engine.continues(old engine)
     invariant @has_kept_up(old self, old engine.flags(), engine.flags())
     invariant @is_queueing() and engine.is_running() == old engine.is_running()
-    invariant if @is_intact { old @is_intact and @max_steps == old @max_steps }
+    invariant if @is_intact { old @is_intact and @has_settings_of(old self) }
     invariant if @is_intact {
       (old @raised).is_prefix_of(@raised)
         and events_in(engine.log) + @queue.items()

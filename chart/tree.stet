@@ -19,6 +19,7 @@ pub type Tree { pub readonly nodes: List<Node> }
     parent = @nodes[row].parent
     parent < row < @nodes[parent].end and @nodes[row].depth == @nodes[parent].depth + 1
   }
+  claim every row in 1..@nodes.size { @nodes[@nodes[row].parent].kind is not :simple }
   // A state's rows hold nothing but its children and their rows.
   claim every outer, node in @nodes {
     every inner in outer + 1..node.end {

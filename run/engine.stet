@@ -3,13 +3,14 @@
 import /chart/routes { Route, is_kept, is_ranked }
 import /chart/tree { Tree, root }
 import /washchart { Firmware, Machine }
-import ./active { actions_add_up, enters_in_order, exits_in_order }
+import ./active { Active, actions_add_up, enters_in_order, exits_in_order }
 import ./contest { Cause, are_answers, are_rightful, find_winners }
 import ./format { Format }
 import ./log { Entry, Happening, Step, events_in, is_faithful, ms_in }
 import ./outcome { Snapshot, is_after_step, is_after_wait, one_more_winner }
 import ./position { Position, active_inside_active }
-import ./rules { are_alternatives, replaces }
+import ./rules { are_alternatives, delay_of, replaces }
+import ./saved { describes, is_allowed }
 import ./timers { Timers }
 
 pub type Engine {
@@ -25,7 +26,9 @@ pub type Engine {
   // **Never half in a state.**
   claim @position.is_whole(@tree)
   claim is_ranked(@routes) and every route in @routes { route.fits(@tree) }
+  claim @format.fits(@tree, @routes)
   claim @timers.left.size == @routes.size
+  claim every at, route in @routes { 0 <= @timers.left[at] <= delay_of(route) }
   // **A time runs out once.** A row is never left due after an alternative to it has gone off.
   claim every a, one in @routes {
     every b, other in @routes {
@@ -53,7 +56,26 @@ spec fn entry(happening: Happening, position: Position, timers: Timers) -> Entry
 
 // Whether it still runs the same chart, and its log has only grown.
 pub spec fn Engine.continues(self, earlier: Engine) -> Bool {
-  @tree == earlier.tree and @routes == earlier.routes and earlier.log.is_prefix_of(@log)
+  @tree == earlier.tree
+    and @routes == earlier.routes
+    and @format == earlier.format
+    and earlier.log.is_prefix_of(@log)
+}
+
+// Whether it would restore these bytes.
+pub spec fn Engine.accepts(self, bytes: [u8]) -> Bool {
+  @format.owns(bytes) and is_allowed(@tree, @routes, bytes)
+}
+
+// Whether the bytes describe the chart as it was after an entry of the log.
+pub spec fn Engine.is_described(self, at: Int, bytes: [u8]) -> Bool {
+  0 <= at < @log.size
+    and describes(bytes, @tree, @log[at].after.position.choices, @log[at].after.time_left)
+}
+
+// Whether the bytes are a snapshot of it as it is now.
+pub spec fn Engine.is_saved_in(self, bytes: [u8]) -> Bool {
+  @is_running() and @accepts(bytes) and @is_described(@log.size - 1, bytes)
 }
 
 pub fn Engine.new(take tree: Tree, take routes: List<Route>) -> Engine {
@@ -88,14 +110,29 @@ pub fn Engine.start(edit self, edit machine: Machine) {
 }
 
 pub fn Engine.save(self, edit bytes: [u8]) {
-  proved require bytes.size == @format.size
+  proved require @is_running() and bytes.size == @format.size
+
+  claim @is_saved_in(bytes)
 
   @format.write(@tree, @position.choices, @timers.left, edit bytes)
 }
 
 pub fn Engine.restore(edit self, bytes: [u8], edit machine: Machine) {
-  // All of the bytes are read before any callback runs.
-  @timers.restore(@tree, bytes)
+  proved require not @is_running() and machine.is_queueing() and @accepts(bytes)
+
+  // **An event from a callback is always queued.**
+  claim before Machine.lend(lent) { lent.is_queueing() }
+
+  // Entry actions are its only callbacks. As they add up, each active state gets just one.
+  claim never uses Firmware except [Active.enter]
+  claim if succeeds { actions_add_up(old @flags(), @flags()) }
+
+  claim @is_saved_in(bytes)
+  claim machine.was_only_lent(old machine)
+  claim machine.has_kept_up(old machine, old @flags(), @flags())
+  claim @log == old @log + [entry(:restored, @position, @timers)]
+
+  @timers.restore(@tree, @routes, bytes)
   @position.restore(@tree, bytes, edit machine)
   @log = proof_only(@log + [entry(:restored, @position, @timers)])
 }

@@ -14,6 +14,11 @@ import crc
 import /chart/fingerprint { fingerprint_of }
 import /chart/routes { Route, Trigger }
 import /chart/tree { Tree }
+import ./rules { are_alternatives }
+import ./saved {
+  are_choices_allowed, are_times_allowed, describes, is_allowed, is_undamaged, size_of_snapshot,
+  word,
+}
 import ./timers { full_time }
 
 const fingerprint_at = 8
@@ -32,7 +37,34 @@ pub type Format {
 // Why a snapshot can't be restored.
 pub type Refusal = damaged | other_tables
 
+pub spec fn Format.fits(self, tree: Tree, routes: [Route]) -> Bool {
+  @size == size_of_snapshot(tree, routes)
+    and @fingerprint == fingerprint_of(tree, routes)
+    and are_leaders(routes, @leaders)
+}
+
+spec fn are_leaders(routes: [Route], leaders: [Size]) -> Bool {
+  opaque
+
+  leaders.size == routes.size
+    and (every at, leader in leaders {
+      leader < routes.size and are_alternatives(routes[at], routes[leader])
+    })
+    and every a, one in routes {
+      every b, other in routes {
+        if are_alternatives(one, other) { leaders[a] == leaders[b] }
+      }
+    }
+}
+
+// Whether the bytes are undamaged, and have these tables' fingerprint.
+pub spec fn Format.owns(self, bytes: [u8]) -> Bool {
+  is_undamaged(bytes) and bytes.load_le32(8) == @fingerprint
+}
+
 pub fn Format.new(tree: Tree, routes: [Route]) -> Format {
+  claim result.fits(tree, routes)
+
   Format {
     size: size_for(tree.nodes.size, routes.size),
     fingerprint: fingerprint_of(tree, routes),
@@ -41,8 +73,19 @@ pub fn Format.new(tree: Tree, routes: [Route]) -> Format {
 }
 
 fn find_leaders(routes: [Route]) -> List<Size> {
+  claim are_leaders(routes, result)
+
   var firsts = Map<(Size, Trigger), Size>(), leaders = List<Size>()
   for at, route in routes {
+    invariant leaders.size == at
+    invariant every key, first in firsts {
+      first < at and key == (routes[first].source, routes[first].trigger)
+    }
+
+    invariant every done, leader in leaders {
+      firsts.get((routes[done].source, routes[done].trigger)) == leader
+    }
+
     leaders.push(firsts.get_or_insert((route.source, route.trigger), at))
   }
 
@@ -57,14 +100,24 @@ pub fn Format.write(self, tree: Tree, choices: [Size], time_left: [Int], edit by
   proved require choices.size == tree.nodes.size and every left in time_left { left >= 0 }
   proved require bytes.size == size_for(choices.size, time_left.size)
 
+  claim @owns(bytes) and describes(bytes, tree, choices, time_left)
+
   bytes.store_le64(0, u64(bytes.size))
   bytes.store_le32(fingerprint_at, @fingerprint)
   for state, node in tree.nodes {
+    invariant Int(bytes.load_le64(0)) == bytes.size and bytes.load_le32(8) == @fingerprint
+    invariant every done in 0..state {
+      word(bytes, done) == if tree.nodes[done].kind is :nested { choices[done] } else { 0 }
+    }
+
     choice = if node.kind is :nested { choices[state] } else { 0 }
     bytes.store_le64(header_size + word_size * state, u64(choice))
   }
 
   for at, left in time_left {
+    invariant Int(bytes.load_le64(0)) == bytes.size and bytes.load_le32(8) == @fingerprint
+    invariant describes(bytes, tree, choices, time_left[..at])
+
     bytes.store_le64(header_size + word_size * (choices.size + at), u64(left))
   }
 
@@ -74,6 +127,18 @@ pub fn Format.write(self, tree: Tree, choices: [Size], time_left: [Int], edit by
 
 // Returns the first reason not to restore these bytes, if there is one.
 pub fn Format.refusal(self, tree: Tree, routes: [Route], bytes: [u8]) -> Refusal? {
+  proved require @fits(tree, routes)
+
+  claim if not is_undamaged(bytes) {
+    result == :damaged
+  } else if not @owns(bytes) {
+    result == :other_tables
+  } else if not is_allowed(tree, routes, bytes) {
+    result == :damaged
+  } else {
+    result is none
+  }
+
   if not is_sealed(bytes) { return :damaged }
   if bytes.load_le32(fingerprint_at) != @fingerprint { return :other_tables }
   if bytes.size != @size or not has_allowed_choices(tree, bytes) { return :damaged }
@@ -83,6 +148,8 @@ pub fn Format.refusal(self, tree: Tree, routes: [Route], bytes: [u8]) -> Refusal
 
 // Returns whether the bytes agree with their own size and checksum, whichever tables they're from.
 fn is_sealed(bytes: [u8]) -> Bool {
+  claim result == is_undamaged(bytes)
+
   end = bytes.size - checksum_size
   end >= header_size
     and bytes.load_le64(0) == u64(bytes.size)
@@ -90,6 +157,10 @@ fn is_sealed(bytes: [u8]) -> Bool {
 }
 
 fn has_allowed_choices(tree: Tree, bytes: [u8]) -> Bool {
+  proved require bytes.size >= 16 + 8 * tree.nodes.size
+
+  claim result == are_choices_allowed(tree, bytes)
+
   for state, node in tree.nodes {
     choice = choice_in(bytes, state)
     is_child = 0 < choice < tree.nodes.size and tree.nodes[choice].parent == state
@@ -101,6 +172,10 @@ fn has_allowed_choices(tree: Tree, bytes: [u8]) -> Bool {
 }
 
 fn Format.has_allowed_times(self, tree: Tree, routes: [Route], bytes: [u8]) -> Bool {
+  proved require bytes.size == size_of_snapshot(tree, routes) and are_leaders(routes, @leaders)
+
+  claim result == are_times_allowed(tree, routes, bytes)
+
   for at, route in routes {
     left = time_in(bytes, tree, at)
     if not 0 <= left <= full_time(route) { return false }
@@ -110,10 +185,27 @@ fn Format.has_allowed_times(self, tree: Tree, routes: [Route], bytes: [u8]) -> B
   true
 }
 
-pub fn choice_in(bytes: [u8], state: Size) -> Int { word_in(bytes, state) }
+pub fn choice_in(bytes: [u8], state: Size) -> Int {
+  proved require 20 + 8 * state <= bytes.size
 
-pub fn time_in(bytes: [u8], tree: Tree, at: Size) -> Int { word_in(bytes, tree.nodes.size + at) }
+  word_in(bytes, state)
+}
+
+pub fn time_in(bytes: [u8], tree: Tree, at: Size) -> Int {
+  proved require 20 + 8 * (tree.nodes.size + at) <= bytes.size
+
+  word_in(bytes, tree.nodes.size + at)
+}
 
 fn word_in(bytes: [u8], index: Int) -> Int {
-  bytes.le_i64(header_size + word_size * index) else panic("its size was checked")
+  proved require 0 <= index and 20 + 8 * index <= bytes.size
+
+  // A word that's too large for an Int reads as negative, which no table allows.
+  claim if word(bytes, index) <= Int.max_value() {
+    result == word(bytes, index)
+  } else {
+    result < 0
+  }
+
+  Int.wrap(bytes.load_le64(header_size + word_size * index))
 }

@@ -6,6 +6,7 @@ import /washchart { Firmware, Machine }
 import ./active { Active, actions_add_up, enters_in_order, exits_in_order }
 import ./format { choice_in }
 import ./rules { resets_choice, steers }
+import ./saved { are_choices_allowed, word }
 
 pub type Position {
   pub readonly active: Active,
@@ -66,7 +67,7 @@ pub proof fn choices_decide(
   require outer < tree.nodes.size, outer <= inner < tree.nodes[outer].end
   require before.active.flags[outer], after.active.flags[outer]
   require every state in outer..tree.nodes[outer].end {
-    before.choices[state] == after.choices[state]
+    if tree.nodes[state].kind is :nested { before.choices[state] == after.choices[state] }
   }
 
   decreases inner
@@ -114,6 +115,20 @@ pub fn Position.start(edit self, tree: Tree, edit machine: Machine) {
 }
 
 pub fn Position.restore(edit self, tree: Tree, bytes: [u8], edit machine: Machine) {
+  proved require @is_whole(tree) and not @active.flags[root]
+  proved require bytes.size >= 16 + 8 * tree.nodes.size and are_choices_allowed(tree, bytes)
+
+  claim @is_whole(tree) and @active.flags[root]
+  claim every state, choice in @choices { choice == word(bytes, state) }
+  claim before Firmware.on_entry(_, state) { enters_in_order(state, tree.nodes.size) }
+  claim machine.was_only_lent(old machine)
+  claim machine.has_kept_up(old machine, old @active.flags, @active.flags)
+  claim if succeeds { actions_add_up(old @active.flags, @active.flags) }
+
+  prove every state in 0..tree.nodes.size { not @active.flags[state] } by {
+    active_inside_active(self, tree, root, state)
+  }
+
   for state in 0..tree.nodes.size { @choices[state] = choice_in(bytes, state) }
 
   @enter_chosen(tree, edit machine)
@@ -121,6 +136,13 @@ pub fn Position.restore(edit self, tree: Tree, bytes: [u8], edit machine: Machin
 
 // Enters the root, and the states inside it that the choices lead to.
 fn Position.enter_chosen(edit self, tree: Tree, edit machine: Machine) {
+  proved require @fits(tree) and every flag in @active.flags { not flag }
+
+  claim @is_whole(tree) and @active.flags[root] and @choices == old @choices
+  claim machine.was_only_lent(old machine)
+  claim machine.has_kept_up(old machine, old @active.flags, @active.flags)
+  claim if succeeds { actions_add_up(old @active.flags, @active.flags) }
+
   @active.enter(proof_only(tree), root, edit machine)
   for state in 1..tree.nodes.size {
     invariant @has_gap(tree, state, tree.nodes.size) and @active.flags[root]

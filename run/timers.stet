@@ -6,6 +6,7 @@ import /chart/routes { Route }
 import /chart/tree { Tree }
 import ./format { time_in }
 import ./rules { are_alternatives, delay_of, resets_time }
+import ./saved { is_allowed, word }
 
 pub type Timers {
   // In milliseconds, at each route's position. It's always 0 for a route that waits for an event.
@@ -29,8 +30,13 @@ pub fn Timers.restart_all(edit self, routes: [Route]) {
   for at, route in routes { @left[at] = full_time(route) }
 }
 
-pub fn Timers.restore(edit self, tree: Tree, bytes: [u8]) {
-  for at in 0..@left.size { @left[at] = time_in(bytes, tree, at) }
+pub fn Timers.restore(edit self, tree: Tree, routes: [Route], bytes: [u8]) {
+  proved require @left.size == routes.size and is_allowed(tree, routes, bytes)
+
+  claim @left.size == routes.size
+  claim every at, left in @left { left == word(bytes, tree.nodes.size + at) }
+
+  for at in 0..routes.size { @left[at] = time_in(bytes, tree, at) }
 }
 
 // Call this once the route at `taken` has been followed. It restarts the timers of the states that
