@@ -85,13 +85,7 @@ pub proof fn a_changed_byte_is_damage(bytes: [u8], at: Size, byte: u8) {
   claim not is_undamaged(bytes.with_item_at(at, byte))
 
   end = bytes.size - 4
-  changed = bytes.with_item_at(at, byte)
-  if at < end {
-    crc.crc32_shows_change(0, bytes[..end], at, byte)
-    prove changed[..end] == bytes[..end].with_item_at(at, byte)
-  } else {
-    prove changed[..end] == bytes[..end]
-  }
+  if at < end { crc.crc32_shows_change(0, bytes[..end], at, byte) }
 }
 
 // So is a snapshot that's cut short, or that has anything added.
