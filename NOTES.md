@@ -75,8 +75,8 @@
 - The same rows in another order are other tables.
 
 ### The sample program
-- It saves whenever its active states have changed, and otherwise every ten seconds while the door is
-  locked, even if it's paused or emptying. A switch-off doesn't save, so like a power cut it can
+- It saves whenever its active states have changed, and otherwise every ten seconds while the door
+  is locked, even if it's paused or emptying. A switch-off doesn't save, so like a power cut it can
   repeat up to ten seconds of the cycle.
 - After a power cut or a switch-off, a load that was running or paused comes back paused and locked,
   and nothing comes on until resume or cancel. An emptying washer goes on, and an idle one is idle.

@@ -3,7 +3,8 @@
 A statechart library for washer firmware that's written in C. The firmware describes a wash program
 as two tables, of states and of transitions, and hands them over once. Then it sends events and
 elapsed time, and the library calls back to check guards and run actions. States can be nested or
-parallel. A paused cycle resumes in the states that it was in, with the time that each had left.
+parallel. A paused cycle resumes in the states that it was in, with the time that each had left. So
+does one that was saved to flash before a power cut.
 
 ## An example
 Save this as example.c. It pauses a wash after 4 of its 10 minutes, and resumes it an hour later.
@@ -73,8 +74,9 @@ cc -O2 example.c $library -o out/example && out/example
 cc -O2 hosts/c/demo.c hosts/c/wash_program.c hosts/c/hardware.c $library -o out/demo && out/demo
 ```
 
-The demo runs hosts/c/wash_program.c, a whole wash program for sheets, on simulated hardware.
-out/washchart.h documents every call and status, and test/hosts.sh runs the tests that are in C.
+The demo runs hosts/c/wash_program.c, a whole wash program for sheets, on simulated hardware. It
+has a pause and a power cut. out/washchart.h documents every call and status, and test/hosts.sh runs
+the tests that are in C.
 
 ## The tables
 **States.** A state's number is its row, and row 0 is the root. List them as an outline, with each
@@ -109,8 +111,9 @@ A faulty table is refused for one of its mistakes, with a `problem`, a `row` and
    run out do.
 
 A callback is lent the machine. With that pointer it can call `send`, which queues the event, and
-`is_active` and `context`. `start`, `stop` and `advance` refuse it. It mustn't drop or overwrite the
-machine. Use a machine from one thread at a time, and never from an interrupt.
+`is_active`, `context` and `snapshot_size`. `start`, `stop`, `advance`, `save` and `restore` refuse
+it. It mustn't drop or overwrite the machine. Use a machine from one thread at a time, and never
+from an interrupt.
 
 A machine that takes more than `max_steps` steps by itself, with no time passing, leaves every state
 and stops, and the call returns `washchart_Status_runaway`. That and `stop` run every exit action
@@ -118,6 +121,48 @@ with no guard asked, so unlock a door in a guarded transition's action, and neve
 
 After `new`, the library only allocates if more than 64 events are waiting at once. NOTES.md has the
 finer rules.
+
+## Power cuts
+`save` writes a snapshot of a running machine: its active states, all history, and every timer's
+time left. When the power returns, make a machine from the same tables and call `restore` in place
+of `start`.
+
+    size_t size = washchart_Machine_snapshot_size(machine);
+    washchart_Machine_save(machine, (washchart_MutableBytes){buffer, sizeof buffer});
+    ...
+    washchart_Status status = washchart_Machine_restore(machine, (washchart_Bytes){buffer, size});
+    if (status == washchart_Status_damaged || status == washchart_Status_other_tables) {
+      washchart_Machine_start(machine);
+    }
+
+A snapshot takes 16 bytes, and 8 more for each row of either table. Its bytes don't depend on
+addresses or the processor. Give `restore` just the bytes that were saved. If the tables may have
+changed since, keep the size with them, or a snapshot of another size will look damaged.
+
+A restore replaces the machine's history and timers, and runs each saved active state's entry
+action, first row first. Then it goes on as a start does, with the events that those actions sent
+and the timers that have run out, and it can run away. The time without power doesn't count.
+
+**Those entry actions will switch a heater back on,** unless the firmware holds them back. The
+sample does that, and sends itself a pause from one of them.
+
+A refusal makes no callbacks and changes nothing. Its status is the first of these that applies.
+
+| `save` | `restore` | Why |
+|-|-|-|
+| `in_callback` | `in_callback` | It was called from a callback |
+| `not_running` | `already_running` | Only a running machine is saved, and only a stopped one restored |
+| `buffer_too_small` | | The buffer is smaller than `snapshot_size` |
+| | `damaged` | The snapshot is cut short, too long or altered |
+| | `other_tables` | The tables differ in more than their states' names |
+| | `damaged` | It describes states, history or times that the tables don't allow |
+
+The step limit and the context may differ. A change to any one byte is always caught. **Wider damage
+or other tables may slip through by chance, about once in four billion at worst,** since each is
+checked by a CRC-32. That's no defense against a deliberate forgery.
+
+The sample has one place in its simulated flash, and a write there is never interrupted. On real
+flash, write to two places in turn, so that a cut during a save leaves the snapshot before it.
 
 ## What's proved
 These hold for every table and every series of calls, whatever the guards answer, as long as the
@@ -136,7 +181,7 @@ callbacks use the machine as described above.
   ends.
 - **The order never varies.** A step's winners happen innermost source first, and then in the order
   of their rows. Across regions too, a transition or a stop runs its exit actions last row first,
-  and a transition or a start runs its entry actions first row first.
+  and a transition, a start or a restore runs its entry actions first row first.
 - **The event that was sent is the one that's handled,** in the call's first step. Unless the
   machine then runs away, `send` returns `ignored` just if that step had no winner.
 - **An event from a callback waits.** Until the machine begins to stop, it's always queued, and that
@@ -149,20 +194,30 @@ callbacks use the machine as described above.
   entered, or the machine stopped, in between.
 - **What's entered afresh starts over,** with its full times, and in its initial child unless the
   target is inside it. So does all below the child that shallow history resumes. `start` forgets
-  everything. No other timer restarts unless it goes off.
+  everything, and `restore` replaces it. No other timer restarts unless it goes off.
 - **Timers keep time.** Unless it runs away, `advance` lets exactly its milliseconds pass, and only
   for active states. It stops at each timer's moment, and goes on, or returns, only once every timer
   that has run out has gone off, been left or had its guard fail. `start` and `send` pass no time.
   Rows that share a timer always have the same time left, so when one wins the others aren't due.
 - **A runaway is real.** It's only reported after `max_steps` + 1 steps of the machine's own, with
   no time passing. A call that's refused changes nothing, and its status gives the reason.
+- **A power cut loses nothing that was saved.** A machine that has the same tables, and isn't
+  running, accepts what `save` wrote. Once its entry actions have run, it has the same active
+  states, history and time left as the saved one had, and the rules above go on from there. A save
+  makes no callbacks, allocates nothing, and changes only the snapshot's bytes, or none if it's
+  refused.
+- **No bytes can break a restore.** It either refuses, for the first reason that applies, with no
+  callbacks and no change, or it enters whole states, each once, with no other callback in between.
+  Those get their exit actions like any others. A snapshot that's cut short, has bytes added or has
+  any one byte changed is always refused as damaged. One that has another fingerprint is refused as
+  from other tables, but what goes into the fingerprint is only tested.
 - **A faulty table never runs.** The tables are accepted exactly if they're well formed, and the
   machine runs the rows that it was given.
 - **Every call ends,** if the callbacks do, and no index or sum in the library can go out of range.
 
 Most of these go by a log of the machine's steps that only exists in proofs. run/log.stet says what
-each entry has to be, washchart.stet says which entries each call adds, and proved.stet has the
-pause.
+each entry has to be, washchart.stet says which entries each call adds, run/saved.stet says what a
+snapshot's bytes mean, and proved.stet has the pause and the power cut.
 
 **Where the proofs stop.** They can't see C. They assume that a callback only changes its machine by
 calling the library, and it's proved that those calls can do no more than queue an event. That
@@ -171,9 +226,9 @@ assumption also takes in the library's four one-line closures that make the call
 it answers both ways in one step, they don't say which row got which answer. They don't cover the
 generated C, the macros in include/ or the sample program.
 
-The generated header notes that the claims of `start`, `send`, `advance` and `stop` are weak, and
-would hold of a call that changed nothing. That note is mistaken: give any of the four the body that
-it names, and `stet prove` reports a false claim.
+The generated header notes that the claims of `start`, `send`, `advance`, `stop` and `restore` are
+weak, and would hold of a call that changed nothing. That note is mistaken: give any of the five the
+body that it names, and `stet prove` fails.
 
 ## What's only tested
 Random charts are run against a plain model in tests/, callback by callback. That and the example
@@ -181,9 +236,13 @@ tests check what `is_active` tells a callback, `context`, the order of the guard
 guard of a transition that has lost isn't asked. Which mistake a faulty table is refused for, its
 row and its message are tested too.
 
+The random runs include saves, power cuts, restores and forged snapshots. Examples check a
+snapshot's exact bytes, and that each kind of number in the tables counts toward the fingerprint
+while the names don't.
+
 The tests in C put every value in every byte of a table's numbers, check that nothing is allocated
-until more than 64 events are waiting, and run a queue of a million. They also pause, cancel and
-switch off the sample program all through its cycle, while the simulated hardware watches for a dry
-heater or an unlocked door.
+until more than 64 events are waiting, even by a restore, and run a queue of a million. They also
+pause, cancel and switch off the sample program all through its cycle, cut its power and let its
+water leak away, while the simulated hardware watches for a dry heater or an unlocked door.
 
 The process aborts if memory runs out.

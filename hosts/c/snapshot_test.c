@@ -1,4 +1,4 @@
-// Tests what only a caller in C can show of snapshots: their buffers, and that nothing is allocated.
+// Tests what only C can show of snapshots: their buffers, and that nothing is allocated.
 #include <string.h>
 #include "allocations.h"
 #include "check.h"

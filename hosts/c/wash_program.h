@@ -55,8 +55,8 @@ typedef struct Washer {
   void (*watch)(const struct Washer *washer, int64_t state, bool is_entry);
 } Washer;
 
-// Loads the program, and restores it from the flash or else starts it. If a table is faulty, it says
-// why and returns false.
+// Loads the program, and restores it from the flash or else starts it. If a table is faulty, it
+// says why and returns false.
 bool washer_switch_on(Washer *washer);
 
 // Switches off every output but the door's lock, which stays as it is.
