@@ -1,10 +1,7 @@
 # Notes
 
 ## Open questions about the spec
-- **Should the sample also look for lost water when there has been no power cut?** It doesn't, since
-  the ticket keeps everything else as it was. So a leak during an ordinary pause, or while the wash
-  runs, can still leave the heater on in a drum that isn't full. We'd check on every resume, and all
-  through the wash.
+None.
 
 ## Rules that must always hold
 1. **A heater is never forgotten.** Every state that's left gets its exit action exactly once, and
@@ -20,6 +17,8 @@
    same history and the same time left.
 8. **No bytes can break a restore.** It either refuses and changes nothing, or enters whole states,
    each once, that get their exit actions like any others.
+9. **Added time makes that one timer go off later by exactly that much,** and changes nothing else.
+10. **The sample's wash never goes on heating a drum that has lost water.**
 
 ## Other rules
 ### Settled by the owner
@@ -67,11 +66,17 @@
   time, or follows an unguarded row that has the same source and trigger.
 - Every state needs a name, since a row with none was probably left out. Names needn't be unique.
 
+### Extra time
+- It's part of the timer's time left. So it lasts through a pause and a power cut, and is gone once
+  the timer starts over.
+- The 24 hours are the most that a timer may have left after the call, and don't limit what's added
+  over its whole run. While a longer delay from the tables has more than that left, even 0 is refused.
+
 ### Snapshots
 - A save into a buffer that's larger than the snapshot leaves the rest of it alone.
 - The tables allow a snapshot if each nested state's history is one of its own children, each timer
-  has between none and all of its delay left, and rows that share a timer agree. A restore doesn't
-  ask whether any series of events could have led there.
+  has between none and 24 hours left, or up to its delay if that's longer, and rows that share a
+  timer agree. A restore doesn't ask whether any series of calls could have led there.
 - The same rows in another order are other tables.
 
 ### The sample program
@@ -80,8 +85,9 @@
   repeat up to ten seconds of the cycle.
 - After a power cut or a switch-off, a load that was running or paused comes back paused and locked,
   and nothing comes on until resume or cancel. An emptying washer goes on, and an idle one is idle.
-- If that load was in its wash and the drum is no longer full, resume sounds the alarm and empties
-  it, with no heating. Any other part of the cycle just carries on, even the rinse.
+- If the drum isn't full on any resume into the wash, or on any tick of the wash, even its last, it
+  sounds the alarm and empties, with no more heating. Any other part of the cycle just carries on
+  after a leak, even the rinse.
 - With no snapshot, or a refused one, it empties a locked drum, and takes nothing from the flash.
   Damage to the signals and the count that it keeps there is treated the same way.
 - It gives up on its heater after ten minutes of heating, unless the water has gained 4.5 C a minute
