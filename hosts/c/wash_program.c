@@ -101,7 +101,7 @@ void washchart_Firmware_on_entry(washchart_Machine *machine, int64_t state) {
 
   // A restore enters the states that the cycle was in, and only then handles this pause. So they
   // mustn't switch anything on.
-  bool is_passing_through = washer->is_held && washchart_Machine_is_active(machine, CYCLE);
+  bool is_passing_through = washer->is_restoring && washchart_Machine_is_active(machine, CYCLE);
   if (is_passing_through && state == CYCLE) washchart_Machine_send(machine, PAUSE);
   if (!is_passing_through) set_outputs(&washer->hardware, state, true);
   if (washer->watch) washer->watch(washer, state, true);
@@ -124,7 +124,6 @@ void washchart_Firmware_on_exit(washchart_Machine *machine, int64_t state) {
   Washer *washer = washchart_Machine_context(machine);
   set_outputs(&washer->hardware, state, false);
   if (washer->watch) washer->watch(washer, state, false);
-  if (state == PAUSED) washer->is_held = false;
 }
 
 // It goes by the time since the heater last came on, which it does again after a pause.
@@ -146,8 +145,7 @@ bool washchart_Firmware_check_guard(washchart_Machine *machine, int64_t guard) {
     case HAS_COOLED: return hardware->celsius < WASH_CELSIUS - 2;
     case IS_WARMING_WELL: return is_warming_well(washer);
     case MAY_REDISTRIBUTE: return washer->redistributions < MAX_REDISTRIBUTIONS;
-    case HAS_LOST_WATER:
-      return washer->is_held && washer->is_mid_wash && hardware->litres < FULL_LITRES;
+    case HAS_LOST_WATER: return washer->is_mid_wash && hardware->litres < FULL_LITRES;
     case IS_SAFE_TO_OPEN: return hardware->litres == 0 && hardware->drum_rpm == 0;
   }
   abort();  // The table has no other guards.
@@ -201,9 +199,9 @@ static bool restore(Washer *washer) {
 
   washchart_Bytes snapshot = {flash->snapshot, washchart_Machine_snapshot_size(&washer->machine)};
   CHECK(snapshot.size <= sizeof flash->snapshot);
-  washer->is_held = true;
+  washer->is_restoring = true;
   washchart_Status status = washchart_Machine_restore(&washer->machine, snapshot);
-  washer->is_held = washchart_Machine_is_active(&washer->machine, PAUSED);
+  washer->is_restoring = false;
   if (status == washchart_Status_damaged || status == washchart_Status_other_tables) return false;
   CHECK(status == washchart_Status_ok);
 

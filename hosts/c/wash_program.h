@@ -49,8 +49,7 @@ typedef struct Washer {
   bool is_mid_wash;
   bool has_unsaved_change;
   int64_t saved_at_ms;
-  // Whether a load has been restored, and is waiting for the attendant to resume or cancel it.
-  bool is_held;
+  bool is_restoring;
   // If it's set, this hears of each entry and exit.
   void (*watch)(const struct Washer *washer, int64_t state, bool is_entry);
 } Washer;

@@ -187,29 +187,51 @@ static void expect_no_heating(const Washer *washer, int64_t state, bool is_entry
   CHECK(!washer->hardware.heater_on);
 }
 
-// Water leaks away during a power cut. Only a wash gives up, whether or not it was heating.
+static void lose_water(Washer *washer, double litres) {
+  washer->hardware.litres = washer->hardware.litres > litres ? washer->hardware.litres - litres : 0;
+}
+
+// Only a wash gives up, whether or not it was heating.
+static void resume_after_a_leak(Washer *washer, bool was_washing) {
+  int64_t spent_ms[STATE_COUNT] = {0};
+  CHECK(!washer->is_alarm_on);
+  if (was_washing) washer->watch = expect_no_heating;
+  press(washer, RESUME);
+  CHECK(washer->is_alarm_on == was_washing);
+  CHECK(is_in(washer, !was_washing ? CYCLE : washer->hardware.litres > 0 ? EMPTYING : IDLE));
+  finish(washer, spent_ms);
+  CHECK(washer->is_alarm_on == was_washing && washer->is_done == !was_washing);
+}
+
+// Water leaks away during a power cut.
 static void test_a_leak(int64_t at_ms, bool is_paused_first, double litres) {
   Washer washer;
-  int64_t spent_ms[STATE_COUNT] = {0};
   begin(&washer, (Hardware){.celsius = 15, .lumps = 1});
   washer_run(&washer, at_ms);
   bool was_washing = is_in(&washer, WASH);
   if (is_paused_first) press(&washer, PAUSE);
   washer_cut_power(&washer);
-  washer.hardware.litres = washer.hardware.litres > litres ? washer.hardware.litres - litres : 0;
+  lose_water(&washer, litres);
   come_back_paused(&washer, 15 * SECOND);
   if (is_paused_first) {
     washer_cut_power(&washer);
     come_back_paused(&washer, 15 * SECOND);
   }
 
-  CHECK(!washer.is_alarm_on);
-  if (was_washing) washer.watch = expect_no_heating;
-  press(&washer, RESUME);
-  CHECK(washer.is_alarm_on == was_washing);
-  CHECK(is_in(&washer, !was_washing ? CYCLE : washer.hardware.litres > 0 ? EMPTYING : IDLE));
-  finish(&washer, spent_ms);
-  CHECK(washer.is_alarm_on == was_washing && washer.is_done == !was_washing);
+  resume_after_a_leak(&washer, was_washing);
+}
+
+// The power stays on throughout.
+static void test_a_leak_while_paused(int64_t at_ms, double litres) {
+  Washer washer;
+  begin(&washer, (Hardware){.celsius = 15, .lumps = 1});
+  washer_run(&washer, at_ms);
+  bool was_washing = is_in(&washer, WASH);
+  press(&washer, PAUSE);
+  lose_water(&washer, litres);
+  washer_run(&washer, 15 * SECOND);
+  CHECK(is_in(&washer, PAUSED));
+  resume_after_a_leak(&washer, was_washing);
 }
 
 // The power goes twice, the second time before the attendant has come back.
@@ -334,6 +356,8 @@ int main(void) {
     test_losing_power(at_ms, washer_switch_off, true, RESUME, usual_ms);
     test_a_leak(at_ms, false, 0.5);
     test_a_leak(at_ms, true, FULL_LITRES);
+    test_a_leak_while_paused(at_ms, 0.5);
+    test_a_leak_while_paused(at_ms, FULL_LITRES);
   }
 
   for (int64_t at_ms = 0; at_ms < usual_ms[LOCKED]; at_ms += STRIDE_MS) {
@@ -343,6 +367,7 @@ int main(void) {
 
   test_a_power_cut_mid_wash();
   test_a_leak(7 * MINUTE + 16 * SECOND, false, 20);
+  test_a_leak_while_paused(7 * MINUTE + 16 * SECOND, 20);
   test_a_power_cut_after_the_cycle((Hardware){.lumps = 2}, true, 2);
   test_a_power_cut_after_the_cycle((Hardware){.heater_broken = true}, false, 0);
   for (int damaged_at = -1; damaged_at < 64; damaged_at++) {
