@@ -11,6 +11,8 @@ void hardware_tick(Hardware *hardware) {
 
   if (hardware->inlet_open && !hardware->mains_dry) hardware->litres += 0.0625;
   if (hardware->pump_on) hardware->litres = hardware->litres > 0.125 ? hardware->litres - 0.125 : 0;
+  hardware->litres -= hardware->leak_litres_a_tick;
+  if (hardware->litres < 0) hardware->litres = 0;
 
   if (hardware->heater_on && !hardware->heater_broken) hardware->celsius += 0.011;
   hardware->celsius -= (hardware->celsius - MAINS_CELSIUS) / 40000;

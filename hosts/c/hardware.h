@@ -18,6 +18,7 @@ typedef struct {
   // Trouble that a test can arrange. Each redistribution of the load takes one lump away.
   bool heater_broken, mains_dry;
   int lumps;
+  double leak_litres_a_tick;
 } Hardware;
 
 // Lets TICK_MS pass. It ends the program if the firmware has done something dangerous.

@@ -72,6 +72,7 @@ static const washchart_Transition transitions[] = {
   {WC_AFTER(HOLDING, 0), WC_TO(HEATING), .guard = HAS_COOLED},
 
   // Trouble. The spin's own row wins while its guard passes, and after that the cycle's does.
+  // The cycle's also takes LOST_WATER.
   {WC_ON(CYCLE, UNBALANCED), WC_TO(EMPTYING), .action = SOUND_ALARM},
   {WC_ON(SPIN, UNBALANCED), WC_TO(REDISTRIBUTE), .guard = MAY_REDISTRIBUTE},
   {WC_AFTER(REDISTRIBUTE, 20 * SECOND), WC_TO(SPIN), .action = REDISTRIBUTED},
@@ -133,6 +134,10 @@ static bool is_warming_well(const Washer *washer) {
   return rise >= LEAST_CELSIUS_A_MINUTE * minutes;
 }
 
+static bool has_lost_water(const Washer *washer) {
+  return washer->is_mid_wash && washer->hardware.litres < FULL_LITRES;
+}
+
 bool washchart_Firmware_check_guard(washchart_Machine *machine, int64_t guard) {
   const Washer *washer = washchart_Machine_context(machine);
   const Hardware *hardware = &washer->hardware;
@@ -145,7 +150,7 @@ bool washchart_Firmware_check_guard(washchart_Machine *machine, int64_t guard) {
     case HAS_COOLED: return hardware->celsius < WASH_CELSIUS - 2;
     case IS_WARMING_WELL: return is_warming_well(washer);
     case MAY_REDISTRIBUTE: return washer->redistributions < MAX_REDISTRIBUTIONS;
-    case HAS_LOST_WATER: return washer->is_mid_wash && hardware->litres < FULL_LITRES;
+    case HAS_LOST_WATER: return has_lost_water(washer);
     case IS_SAFE_TO_OPEN: return hardware->litres == 0 && hardware->drum_rpm == 0;
   }
   abort();  // The table has no other guards.
@@ -249,6 +254,12 @@ void washer_run(Washer *washer, int64_t ms) {
   for (; ms > 0; ms -= TICK_MS) {
     hardware_tick(&washer->hardware);
     washer->clock_ms += TICK_MS;
+
+    // This comes before the timers, which could switch the heater on or end the wash.
+    if (washchart_Machine_is_active(&washer->machine, WASH) && has_lost_water(washer)) {
+      CHECK(washchart_Machine_send(&washer->machine, LOST_WATER) == washchart_Status_ok);
+    }
+
     CHECK(washchart_Machine_advance(&washer->machine, TICK_MS) == washchart_Status_ok);
     save_if_due(washer);
   }

@@ -26,8 +26,9 @@ enum {
   STATE_COUNT
 };
 
-// The events. The attendant's buttons send all but the last.
-enum { START, PAUSE, RESUME, CANCEL, UNBALANCED };
+// The events. The attendant's buttons send the first four. The other two share a number, and so the
+// row that gives up on a load, since a new row would make the snapshots already in flash unusable.
+enum { START, PAUSE, RESUME, CANCEL, UNBALANCED, LOST_WATER = UNBALANCED };
 
 // Simulated flash memory, which outlasts a power cut. Erasing it sets every bit.
 typedef struct {

@@ -8,6 +8,9 @@
 // It isn't a factor of any of the program's times, so the interruptions fall all over its states.
 enum { STRIDE_MS = 7300 };
 
+// In litres a tick.
+static const double SLOW_LEAK = 0.001;
+
 static bool is_in(const Washer *washer, int state) {
   return washchart_Machine_is_active(&washer->machine, state);
 }
@@ -234,6 +237,56 @@ static void test_a_leak_while_paused(int64_t at_ms, double litres) {
   resume_after_a_leak(&washer, was_washing);
 }
 
+// Begins a slow leak in a wash, and expects it to give up in the first tick that isn't full.
+static void expect_a_leak_to_end_the_wash(Washer *washer) {
+  int64_t spent_ms[STATE_COUNT] = {0};
+  washer->hardware.leak_litres_a_tick = SLOW_LEAK;
+  washer->watch = expect_no_heating;
+  while (washer->hardware.litres >= FULL_LITRES) {
+    CHECK(is_in(washer, WASH) && !washer->is_alarm_on);
+    washer_run(washer, TICK_MS);
+  }
+
+  CHECK(!washer->hardware.heater_on && washer->is_alarm_on);
+  CHECK(is_in(washer, EMPTYING) && washer->hardware.pump_on);
+  finish(washer, spent_ms);
+  CHECK(washer->is_alarm_on && !washer->is_done);
+}
+
+// `state` is one that it has to be in when the leak begins, which is after the fill.
+static void test_a_slow_leak(int64_t at_ms, int state) {
+  Washer washer;
+  int64_t spent_ms[STATE_COUNT] = {0};
+  begin(&washer, (Hardware){.celsius = 15, .lumps = 1});
+  washer_run(&washer, at_ms);
+  CHECK(is_in(&washer, state));
+  if (is_in(&washer, WASH)) {
+    expect_a_leak_to_end_the_wash(&washer);
+    return;
+  }
+
+  washer.hardware.leak_litres_a_tick = SLOW_LEAK;
+  finish(&washer, spent_ms);
+  CHECK(washer.is_done && !washer.is_alarm_on);
+}
+
+static void test_a_leak_just_as_the_heater_would_come_back_on(void) {
+  Washer washer;
+  begin(&washer, (Hardware){.celsius = 15});
+  while (!is_in(&washer, HOLDING)) washer_run(&washer, TICK_MS);
+  washer.hardware.celsius = 50;
+  expect_a_leak_to_end_the_wash(&washer);
+}
+
+// The fill makes up for the leak, and then the wash finds it.
+static void test_a_leak_from_the_start(void) {
+  Washer washer;
+  begin(&washer, (Hardware){.celsius = 15, .leak_litres_a_tick = SLOW_LEAK});
+  while (is_in(&washer, FILL)) washer_run(&washer, TICK_MS);
+  CHECK(is_in(&washer, HEATING));
+  expect_a_leak_to_end_the_wash(&washer);
+}
+
 // The power goes twice, the second time before the attendant has come back.
 static void test_losing_power(int64_t at_ms, void (*go_off)(Washer *), bool is_paused_first,
                               int button, const int64_t usual_ms[STATE_COUNT]) {
@@ -291,6 +344,14 @@ static void test_a_power_cut_with_bad_flash(int damaged_at) {
   CHECK(washer_switch_on(&washer) && is_in(&washer, EMPTYING));
   finish(&washer, after_ms);
   CHECK(after_ms[CYCLE] == 0 && !washer.is_done && !washer.is_alarm_on && !washer.redistributions);
+}
+
+// Washers have this in their flash, and would empty a saved load if an update changed it.
+static void test_the_tables_keep_their_fingerprint(void) {
+  Washer washer = {0};
+  CHECK(washer_switch_on(&washer));
+  CHECK(memcmp(washer.flash.snapshot + 8, "\x5e\xaf\x13\x43", 4) == 0);
+  washer_switch_off(&washer);
 }
 
 // Returns whether it has saved since it was last asked.
@@ -365,6 +426,17 @@ int main(void) {
     test_switching_off(at_ms, true);
   }
 
+  for (int64_t at_ms = usual_ms[FILL]; at_ms < usual_ms[CYCLE]; at_ms += STRIDE_MS) {
+    test_a_slow_leak(at_ms, CYCLE);
+  }
+
+  test_a_slow_leak(7 * MINUTE + 16 * SECOND, HEATING);
+  test_a_slow_leak(10 * MINUTE, HOLDING);
+  test_a_slow_leak(usual_ms[FILL] + usual_ms[WASH] - TICK_MS, WASH);
+  test_a_slow_leak(20 * MINUTE, RINSE_TUMBLE);
+  test_a_leak_just_as_the_heater_would_come_back_on();
+  test_a_leak_from_the_start();
+
   test_a_power_cut_mid_wash();
   test_a_leak(7 * MINUTE + 16 * SECOND, false, 20);
   test_a_leak_while_paused(7 * MINUTE + 16 * SECOND, 20);
@@ -373,6 +445,7 @@ int main(void) {
   for (int damaged_at = -1; damaged_at < 64; damaged_at++) {
     test_a_power_cut_with_bad_flash(damaged_at);
   }
+  test_the_tables_keep_their_fingerprint();
   test_it_saves_on_a_change_and_every_ten_seconds_of_a_load();
 
   test_an_hours_pause_with_the_water_nearly_hot();
