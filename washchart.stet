@@ -6,7 +6,7 @@ must only panic explicitly
 must terminate
 
 import ./chart/faults { Fault }
-import ./chart/routes { Transition, are_planned, are_sound, plan }
+import ./chart/routes { Transition, are_planned, are_sound, find_timed_row, plan }
 import ./chart/rows { read_states, read_transitions }
 import ./chart/tree { State, Tree }
 import ./run/active { Active, actions_add_up }
@@ -47,7 +47,7 @@ pub type Status =
   | already_running
   // A callback can't make this call. Nothing was done.
   | in_callback
-  // The elapsed time was negative. Nothing was done.
+  // The time was negative. Nothing was done.
   | negative_time
   // The machine took more than its max_steps, so it has left every state and stopped.
   | runaway
@@ -58,6 +58,12 @@ pub type Status =
   | damaged
   // The snapshot was saved from other tables. Nothing was done.
   | other_tables
+  // The table of transitions has no such row, or the row waits for an event. Nothing was done.
+  | not_timed
+  // The row's source isn't active. Nothing was done.
+  | not_active
+  // The timer would have more than 24 hours left. Nothing was done.
+  | too_long
 
 // A chart, and how far it has got.
 pub type Machine {
@@ -409,6 +415,20 @@ export fn Machine.advance(edit self, elapsed_ms: Int) -> Status {
 
   @engine = engine
   status
+}
+
+// Gives a timed row of the transition table, and every row that shares its timer, that many more
+// milliseconds. It may then have up to 24 hours left. Once it starts over, it has its delay again.
+export fn Machine.add_time(edit self, row: Int, extra_ms: Int) -> Status {
+  edit engine = @engine else return :in_callback
+  if not engine.is_running() { return :not_running }
+  if extra_ms < 0 { return :negative_time }
+  timed = find_timed_row(engine.routes, row) else return :not_timed
+  if not engine.is_active(engine.routes[timed].source) { return :not_active }
+  if not engine.has_room_for(timed, extra_ms) { return :too_long }
+
+  engine.extend(timed, extra_ms)
+  :ok
 }
 
 // Leaves every active state. Call this before dropping a machine, which runs no exit actions.

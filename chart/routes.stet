@@ -152,6 +152,11 @@ pub fn compete(tree: Tree, a: Route, b: Route) -> Bool {
   tree.covers(a.reach, b.reach) or tree.covers(b.reach, a.reach)
 }
 
+// Returns the position of a row's route, unless there's no such row or it waits for an event.
+pub fn find_timed_row(routes: [Route], row: Int) -> Size? {
+  routes.find_where(route => route.row == row and route.trigger is :after_ms(_))
+}
+
 // Returns whether a state that the route enters goes back to the child that it had before.
 pub fn Route.keeps_choice(self, tree: Tree, state: Size) -> Bool {
   require @target < tree.nodes.size

@@ -11,7 +11,7 @@ import ./outcome { Snapshot, is_after_step, is_after_wait, one_more_winner }
 import ./position { Position, active_inside_active }
 import ./rules { are_alternatives, delay_of, replaces }
 import ./saved { describes, is_allowed }
-import ./timers { Timers }
+import ./timers { Timers, max_extended_ms }
 
 pub type Engine {
   pub readonly tree: Tree,
@@ -91,6 +91,12 @@ pub fn Engine.new(take tree: Tree, take routes: List<Route>) -> Engine {
 }
 
 pub fn Engine.is_running(self) -> Bool { @position.active.flags[root] }
+
+pub fn Engine.is_active(self, state: Size) -> Bool {
+  proved require state < @tree.nodes.size
+
+  @position.active.flags[state]
+}
 
 pub fn Engine.start(edit self, edit machine: Machine) {
   proved require not @is_running() and machine.is_queueing()
@@ -243,6 +249,17 @@ pub fn Engine.wait(edit self, limit: Int) -> Int {
   passed = @timers.run(@routes, @position.active.flags, limit)
   @log = proof_only(@log + [entry(:waited(passed), @position, @timers)])
   passed
+}
+
+// Returns whether the timer of the route at `timed` may be given this much more time.
+pub fn Engine.has_room_for(self, timed: Size, extra_ms: Int) -> Bool {
+  proved require timed < @routes.size
+
+  extra_ms <= max_extended_ms - @timers.left[timed]
+}
+
+pub fn Engine.extend(edit self, timed: Size, extra_ms: Int) {
+  @timers.extend(@routes, timed, extra_ms)
 }
 
 // Takes the transition at one position in `routes`.

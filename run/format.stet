@@ -19,7 +19,7 @@ import ./saved {
   are_choices_allowed, are_times_allowed, describes, is_allowed, is_undamaged, size_of_snapshot,
   word,
 }
-import ./timers { full_time }
+import ./timers { most_time }
 
 const fingerprint_at = 8
 const header_size = 12
@@ -178,7 +178,7 @@ fn Format.has_allowed_times(self, tree: Tree, routes: [Route], bytes: [u8]) -> B
 
   for at, route in routes {
     left = time_in(bytes, tree, at)
-    if not 0 <= left <= full_time(route) { return false }
+    if not 0 <= left <= most_time(route) { return false }
     if left != time_in(bytes, tree, @leaders[at]) { return false }
   }
 

@@ -8,6 +8,9 @@ import ./format { time_in }
 import ./rules { are_alternatives, delay_of, resets_time }
 import ./saved { is_allowed, word }
 
+// The most that a timer may have left once it has been given extra time, which is 24 hours.
+pub const max_extended_ms = 24 * 60 * 60 * 1000
+
 pub type Timers {
   // In milliseconds, at each route's position. It's always 0 for a route that waits for an event.
   pub readonly left: List<Int>,
@@ -15,12 +18,22 @@ pub type Timers {
 
 pub fn Timers.new(routes: [Route]) -> Timers { Timers { left: routes.map(full_time) } }
 
-pub fn full_time(route: Route) -> Int {
+fn full_time(route: Route) -> Int {
   match route.trigger {
     :after_ms(delay) => delay
     :event(_) => 0
   }
 }
+
+// Returns the most time that a route can ever have left.
+pub fn most_time(route: Route) -> Int {
+  match route.trigger {
+    :after_ms(delay) => max(delay, max_extended_ms)
+    :event(_) => 0
+  }
+}
+
+fn share_timer(a: Route, b: Route) -> Bool { a.source == b.source and a.trigger == b.trigger }
 
 pub fn Timers.restart_all(edit self, routes: [Route]) {
   proved require @left.size == routes.size
@@ -54,10 +67,18 @@ pub fn Timers.restart_after(edit self, tree: Tree, routes: [Route], taken: Size,
   }
 
   for at, route in routes {
-    went_off = route.source == routes[taken].source and route.trigger == routes[taken].trigger
+    went_off = share_timer(route, routes[taken])
     if went_off or (active[route.source] and routes[taken].restarts(tree, route.source)) {
       @left[at] = full_time(route)
     }
+  }
+}
+
+// Adds time to the route at `timed`, and to those that share its timer.
+pub fn Timers.extend(edit self, routes: [Route], timed: Size, extra_ms: Int) {
+  extended = @left[timed] + extra_ms
+  for at, route in routes {
+    if share_timer(route, routes[timed]) { @left[at] = extended }
   }
 }
 

@@ -19,7 +19,11 @@ pub const is_hot = 2
 pub const beep = 1
 pub const dose = 2
 
+// The row that ends the wash.
+pub const wash_timer = 2
+
 pub const minute = 60_000
+pub const day = 24 * 60 * minute
 pub const max_steps = 16
 
 pub fn example_states() -> List<State> {
@@ -55,7 +59,7 @@ pub fn dosing() -> Transition {
   Transition { source: wash, trigger: :after_ms(minute), guard: is_hot, action: dose, move: :stay }
 }
 
-pub type Call = save | restore(List<u8>) | send(Int)
+pub type Call = save | restore(List<u8>) | send(Int) | add_time(Int, Int)
 
 // Firmware that writes down its callbacks, as "+wash" for an entry, "-wash" for an exit, "1?" for a
 // guard and "1!" for an action.
@@ -91,6 +95,7 @@ fn Recorder.note(edit self, note: Str, edit machine: Machine) {
       :save => save_is_refused(machine, machine.snapshot_size())
       :restore(bytes) => machine.restore(bytes)
       :send(event) => machine.send(event)
+      :add_time(row, ms) => machine.add_time(row, ms)
     }
 
     @notes.push("({status.name})")

@@ -6,9 +6,10 @@ import /chart/routes { Transition }
 import /chart/tree { State }
 import /washchart { Context, Firmware, Machine, Status }
 import ./example {
-  Recorder, beep, done, dose, dosing, entering_the_wash, example, example_states,
+  Recorder, beep, day, done, dose, dosing, entering_the_wash, example, example_states,
   example_transitions, expect_wash_to_end_after, heating, is_door_shut, is_hot, leaving_the_wash,
-  max_steps, minute, pause, paused, resume, save_is_refused, saved, wash, washer, washing,
+  max_steps, minute, pause, paused, resume, save_is_refused, saved, wash, wash_timer, washer,
+  washing,
 }
 
 // Returns a snapshot that has these words, and whose size, fingerprint and checksum are in order.
@@ -84,6 +85,25 @@ test "a paused wash keeps its time, whatever the machine had done before" (conte
   expect machine.restore(saved(original)) == :ok and Firmware.story() == "+washer +paused"
   expect machine.advance(60 * minute) == :ok and machine.send(resume) == :ok
   expect_wash_to_end_after(edit machine, 6 * minute)
+}
+
+test "extra time lasts through a power cut" (context: Context) {
+  (extra_ms, is_paused) = (each(1, 5 * minute, day - 6 * minute), each(false, true))
+  var original = washing(context), machine = example(context)
+  expect original.add_time(wash_timer, extra_ms) == :ok
+  if is_paused { expect original.send(pause) == :ok }
+
+  expect machine.restore(saved(original)) == :ok
+  if is_paused { expect machine.send(resume) == :ok }
+  expect_wash_to_end_after(edit machine, 6 * minute + extra_ms)
+}
+
+test "a delay of more than a day is restored, but no more than that delay" (context: Context) {
+  slow = [Transition { ..dosing(), trigger: :after_ms(2 * day) }]
+  original = washing(context, slow)
+  (left, status) = each((2 * day, Status.ok), (2 * day + 1, Status.damaged))
+  var machine = example(context, slow)
+  expect machine.restore(forged(original, [wash, 0, 0, 0, 0, 0, 0, 0, 6 * minute, left])) == status
 }
 
 test "an event from a restore's entries comes before a timer that has run out" (context: Context) {
@@ -200,7 +220,9 @@ test "a well-sealed snapshot is damaged if the tables don't allow it" (context: 
     (6, 1, Status.damaged),
     (8, 0, Status.ok),
     (8, 10 * minute, Status.ok),
-    (8, 10 * minute + 1, Status.damaged),
+    (8, 10 * minute + 1, Status.ok),
+    (8, day, Status.ok),
+    (8, day + 1, Status.damaged),
     (8, -1, Status.damaged),
     (9, 1, Status.damaged),
     (10, 1, Status.damaged),
