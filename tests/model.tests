@@ -20,6 +20,7 @@ pub type Model {
   // What was active just before each state was last left.
   snapshots: Map<Int, Set<Int>> = Map(),
   // How long each timer has run. A state has one for each delay, however many rows wait for it.
+  // Extra time winds it back, perhaps to before 0.
   waited: Map<(Int, Trigger), Int> = Map(),
   queue: List<Int> = [],
   // The callbacks so far.
@@ -91,6 +92,19 @@ pub fn Model.advance(edit self, ms: Int) -> Str {
     if is_moment and @settle() == "runaway" { return "runaway" }
   }
 
+  "ok"
+}
+
+pub fn Model.add_time(edit self, row: Int, ms: Int) -> Str {
+  if not @active.has(0) { return "not_running" }
+  if ms < 0 { return "negative_time" }
+  transition = @transitions.get(row) else return "not_timed"
+  :after_ms(delay) = transition.trigger else return "not_timed"
+  if not @active.has(transition.source) { return "not_active" }
+
+  waited = min(@waited[timer_of(transition)], delay)
+  if Duration.from_ms(delay - waited) + Duration.from_ms(ms) > 24h { return "too_long" }
+  @waited[timer_of(transition)] = waited - ms
   "ok"
 }
 

@@ -11,6 +11,7 @@ import ./model { Model, Saved, Script, rows_of }
 const event_count = 3
 const guard_count = 3
 const max_steps = 12
+const day = 86_400_000
 
 // Adds a state and all that's inside it.
 fn add_state(edit rng: Rng, edit states: List<State>, parent: Int, levels: Int) {
@@ -115,6 +116,7 @@ Player is Firmware {
 
 fn Player.note(edit self, note: Str, edit machine: Machine) {
   expect rows_of(@parents.size).all(state => machine.is_active(state) == @on.has(state))
+  expect machine.add_time(0, 1) == :in_callback
   @notes.push(note)
   if @script.sends.get(note) is some(events) {
     for event in events { _ = machine.send(event) }
@@ -161,6 +163,18 @@ test "the library agrees with the model" (seed: u64, context: Context) {
       }
 
       expect machine.restore(bytes).name == model.restore(was)
+    }
+
+    // Most rows aren't timed or aren't active, so it tries several.
+    for _ in 0..rng.below(4) {
+      row = rng.below(transitions.size + 2) - 1
+      extra_ms = match rng.below(20) {
+        0 => [Int.min_value(), -1, Int.max_value()][rng.below(3)]
+        1 => day - rng.below(15)
+        else => rng.below(10)
+      }
+
+      expect machine.add_time(row, extra_ms).name == model.add_time(row, extra_ms)
     }
 
     (event, ms) = (rng.below(event_count), rng.below(15))

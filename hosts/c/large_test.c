@@ -33,7 +33,9 @@ static void save_stop_and_restore(washchart_Machine *machine) {
 }
 
 // Runs a chart for a second, and then pauses and resumes it. Its last state should then be active.
-static void pause_and_resume(size_t state_count, size_t transition_count, int64_t active_inside) {
+// Its last row is given extra time first, which has this status.
+static void pause_and_resume(size_t state_count, size_t transition_count, int64_t active_inside,
+                             washchart_Status adding) {
   states[ROOT] = (washchart_State)WC_NESTED("root", ROOT, OUTER);
   states[PAUSED] = (washchart_State)WC_SIMPLE("paused", ROOT);
   washchart_StateSlice state_rows = {states, state_count};
@@ -45,6 +47,7 @@ static void pause_and_resume(size_t state_count, size_t transition_count, int64_
 
   CHECK(washchart_Machine_start(machine) == washchart_Status_ok);
   CHECK(washchart_Machine_advance(machine, 1000) == washchart_Status_ok);
+  CHECK(washchart_Machine_add_time(machine, transition_count - 1, 60000) == adding);
   CHECK(washchart_Machine_send(machine, PAUSE) == washchart_Status_ok && active_count == 2);
   save_stop_and_restore(machine);
   CHECK(washchart_Machine_send(machine, RESUME) == washchart_Status_ok);
@@ -61,13 +64,13 @@ static void test_deep(void) {
     states[state] = (washchart_State)WC_NESTED("level", parent, state + 1);
   }
   states[last] = (washchart_State)WC_SIMPLE("innermost", last - 1);
-  pause_and_resume(last + 1, 2, DEPTH);
+  pause_and_resume(last + 1, 2, DEPTH, washchart_Status_not_timed);
 
   // The same again, with a timer running at every level.
   for (int index = 0; index < DEPTH; index++) {
     transitions[2 + index] = (washchart_Transition){WC_AFTER(OUTER + index, 5000), WC_STAY};
   }
-  pause_and_resume(last + 1, 2 + DEPTH, DEPTH);
+  pause_and_resume(last + 1, 2 + DEPTH, DEPTH, washchart_Status_ok);
 }
 
 // Every region's timer goes off in the same step.
@@ -80,7 +83,8 @@ static void test_wide(void) {
     states[region + 2] = (washchart_State)WC_SIMPLE("after", region);
     transitions[2 + index] = (washchart_Transition){WC_AFTER(region + 1, 500), WC_TO(region + 2)};
   }
-  pause_and_resume(FIRST_INNER + 3 * REGIONS, 2 + REGIONS, 2 * REGIONS);
+  pause_and_resume(FIRST_INNER + 3 * REGIONS, 2 + REGIONS, 2 * REGIONS,
+                   washchart_Status_not_active);
 }
 
 int main(void) {

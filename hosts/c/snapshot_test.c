@@ -1,10 +1,11 @@
-// Tests what only C can show of snapshots: their buffers, and that nothing is allocated.
+// Tests what only C can show of snapshots and extra time: buffers, and that nothing is allocated.
 #include <string.h>
 #include "allocations.h"
 #include "check.h"
 #include "washchart_rows.h"
 
 enum { ROOT, WASH, RINSE, DONE };
+enum { WASH_TIMER, RINSE_TIMER };
 enum { MAX_STEPS = 4, SNAPSHOT_SIZE = 64 };
 
 static const washchart_State states[] = {
@@ -29,6 +30,7 @@ void washchart_Firmware_on_entry(washchart_Machine *machine, int64_t state) {
   CHECK(washchart_Machine_snapshot_size(machine) == SNAPSHOT_SIZE);
   CHECK(washchart_Machine_save(machine, buffer) == washchart_Status_in_callback);
   CHECK(washchart_Machine_restore(machine, snapshot) == washchart_Status_in_callback);
+  CHECK(washchart_Machine_add_time(machine, WASH_TIMER, 1) == washchart_Status_in_callback);
 }
 
 void washchart_Firmware_on_exit(washchart_Machine *machine, int64_t state) {}
@@ -60,6 +62,18 @@ int main(void) {
   CHECK(flash[0] == 0xff && flash[1 + SNAPSHOT_SIZE] == 0xff);
   CHECK(washchart_Machine_restore(&second, snapshot) == washchart_Status_ok);
   CHECK(washchart_Machine_advance(&second, 69) == washchart_Status_ok);
+  CHECK(washchart_Machine_is_active(&second, RINSE));
+  CHECK(washchart_Machine_advance(&second, 1) == washchart_Status_ok);
+  CHECK(washchart_Machine_is_active(&second, DONE));
+
+  CHECK(washchart_Machine_add_time(&first, 2, 1) == washchart_Status_not_timed);
+  CHECK(washchart_Machine_add_time(&first, WASH_TIMER, 1) == washchart_Status_not_active);
+  CHECK(washchart_Machine_add_time(&first, RINSE_TIMER, INT64_MAX) == washchart_Status_too_long);
+  CHECK(washchart_Machine_add_time(&first, RINSE_TIMER, 500) == washchart_Status_ok);
+  CHECK(washchart_Machine_save(&first, buffer) == washchart_Status_ok);
+  CHECK(washchart_Machine_stop(&second) == washchart_Status_ok);
+  CHECK(washchart_Machine_restore(&second, snapshot) == washchart_Status_ok);
+  CHECK(washchart_Machine_advance(&second, 569) == washchart_Status_ok);
   CHECK(washchart_Machine_is_active(&second, RINSE));
   CHECK(washchart_Machine_advance(&second, 1) == washchart_Status_ok);
   CHECK(washchart_Machine_is_active(&second, DONE));
