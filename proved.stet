@@ -1,10 +1,10 @@
 // **A pause loses nothing,** however long it lasts and whatever else happens meanwhile. Nor does a
-// power cut.
+// power cut. And extra time delays a timer by just that much.
 
 import crc
 import ./chart/routes { Route }
 import ./chart/tree { Tree, root }
-import ./run/contest { are_rightful }
+import ./run/contest { are_rightful, is_candidate }
 import ./run/engine { Engine }
 import ./run/log { Entry, follows, is_faithful }
 import ./run/outcome { Snapshot, is_after_step }
@@ -95,9 +95,84 @@ pub proof fn another_size_is_damage(shorter: [u8], longer: [u8]) {
   claim not (is_undamaged(shorter) and is_undamaged(longer))
 }
 
-// Whether an entry is a step or a wait that ends with the state inactive.
+// **Added time makes a timer go off later by exactly that much.** Say that a timer was given `ms`
+// at one entry of an engine's log, and that it was left to run up to a later one. Then it's due
+// just if its source has since been active for the time that it had left, and `ms` more.
+pub proof fn added_time_is_exact(engine: Engine, timer: Size, ms: Int, added: Size, last: Size) {
+  require 0 < added <= last < engine.log.size, timer < engine.routes.size
+  require engine.log[added].happening is :extended(timed, given)
+    and given == ms
+    and timed < engine.routes.size
+    and are_alternatives(engine.routes[timer], engine.routes[timed])
+  require every at in added + 1..last + 1 {
+    lets_run(engine.tree, engine.routes, engine.log[at], timer)
+  }
+
+  spec (route, now) = (engine.routes[timer], engine.log[last].after)
+  spec had_left = engine.log[added - 1].after.time_left[timer]
+
+  claim is_candidate(route, now.active(), now.time_left[timer], :timers)
+    == (now.is_active(route.source)
+      and ms_active(engine.log[added + 1..last + 1], route.source) >= had_left + ms)
+
+  // This says what the entry added.
+  unfold follows(engine.tree, engine.routes, engine.log[added - 1].after, engine.log[added])
+  runs_down(engine.tree, engine.routes, engine.log, timer, added, last)
+}
+
+// Whether an entry neither starts a timer over nor adds to it.
+spec fn lets_run(tree: Tree, routes: [Route], entry: Entry, timer: Size) -> Bool {
+  timer < routes.size and match entry.happening {
+    :waited(_) => true
+    :stepped(step) => every winner in step.winners {
+      winner < routes.size
+        and not are_alternatives(routes[timer], routes[winner])
+        and not resets_time(tree, routes[winner], entry.after.active(), routes[timer].source)
+    }
+    :extended(timed, _) =>
+      timed < routes.size and not are_alternatives(routes[timer], routes[timed])
+    :started | :restored | :stopped => false
+  }
+}
+
+// The milliseconds that passed while a state was active.
+spec fn ms_active(entries: [Entry], state: Int) -> Int {
+  entries.sum(entry => {
+    if entry.happening is :waited(ms) and entry.after.is_active(state) { ms } else { 0 }
+  })
+}
+
+proof fn runs_down(
+  tree: Tree,
+  routes: [Route],
+  log: [Entry],
+  timer: Size,
+  first: Size,
+  last: Size,
+) {
+  require is_faithful(tree, routes, log), 0 < first <= last < log.size, timer < routes.size
+  require log[first].after.time_left.size == routes.size, log[first].after.time_left[timer] >= 0
+  require every at in first + 1..last + 1 { lets_run(tree, routes, log[at], timer) }
+  decreases last
+
+  spec passed = ms_active(log[first + 1..last + 1], routes[timer].source)
+
+  claim log[last].after.time_left.size == routes.size
+  claim log[last].after.time_left[timer] == max(log[first].after.time_left[timer] - passed, 0)
+
+  if last > first {
+    runs_down(tree, routes, log, timer, first, last - 1)
+    unfold follows(tree, routes, log[last - 1].after, log[last])
+    prove log[first + 1..last + 1] == log[first + 1..last] + [log[last]]
+    if log[last].happening is :stepped(step) {
+      unfold is_after_step(tree, routes, step.winners, log[last - 1].after, log[last].after)
+    }
+  }
+}
+
+// Whether an entry is a step, a wait or an extension that ends with the state inactive.
 spec fn is_away(entry: Entry, state: Int) -> Bool {
-  entry.happening is :stepped(_) | :waited(_) and not entry.after.is_active(state)
+  entry.happening is :stepped(_) | :waited(_) | :extended(_, _) and not entry.after.is_active(state)
 }
 
 spec fn resumes(routes: [Route], entry: Entry, state: Int) -> Bool {

@@ -13,6 +13,8 @@ import ./run/active { Active, actions_add_up }
 import ./run/contest { find_winners }
 import ./run/engine { Engine }
 import ./run/log { Entry, are_steps, events_in, ms_in, passes_time, settles }
+import ./run/outcome { is_after_extension }
+import ./run/rules { is_over_a_day }
 import ./run/saved { is_undamaged, size_of_snapshot }
 
 // Whatever the firmware wants to find again in its callbacks. The library only keeps it.
@@ -420,6 +422,31 @@ export fn Machine.advance(edit self, elapsed_ms: Int) -> Status {
 // Gives a timed row of the transition table, and every row that shares its timer, that many more
 // milliseconds. It may then have up to 24 hours left. Once it starts over, it has its delay again.
 export fn Machine.add_time(edit self, row: Int, extra_ms: Int) -> Status {
+  claim match old @engine {
+    none => result is :in_callback
+    some(was) if not was.is_running() => result is :not_running
+    some(_) if extra_ms < 0 => result is :negative_time
+    some(was) => match find_timed_row(was.routes, row) {
+      none => result is :not_timed
+      some(at) if not was.flags()[was.routes[at].source] => result is :not_active
+      some(at) if is_over_a_day(was.now().time_left[at] + extra_ms) => result is :too_long
+      // **That one timer goes off later by exactly that much,** and nothing else changes.
+      some(at) => result is :ok
+        and @engine is some(now)
+        and is_after_extension(was.routes, at, extra_ms, was.now(), now.now())
+        and now.log.size == was.log.size + 1
+        and now.log[was.log.size].happening == :extended(at, extra_ms)
+    }
+  }
+
+  claim identical(
+    self,
+    if result is :ok { Machine { ..old self, engine: @engine } } else { old self },
+  )
+  claim @continues(old self)
+  claim never uses Firmware
+  claim never allocates
+
   edit engine = @engine else return :in_callback
   if not engine.is_running() { return :not_running }
   if extra_ms < 0 { return :negative_time }

@@ -154,7 +154,21 @@ pub fn compete(tree: Tree, a: Route, b: Route) -> Bool {
 
 // Returns the position of a row's route, unless there's no such row or it waits for an event.
 pub fn find_timed_row(routes: [Route], row: Int) -> Size? {
+  claim match result {
+    some(at) => at < routes.size and routes[at].row == row and routes[at].trigger is :after_ms(_)
+    none => every route in routes { route.row != row or route.trigger is :event(_) }
+  }
+
   routes.find_where(route => route.row == row and route.trigger is :after_ms(_))
+}
+
+// So the firmware's row is found just if it's timed, and the route has that row's timer.
+pub proof fn finds_the_row(tree: Tree, routes: [Route], transitions: [Transition], row: Int) {
+  require are_planned(tree, routes, transitions)
+
+  claim (find_timed_row(routes, row) is not none)
+    == (0 <= row < transitions.size and transitions[row].trigger is :after_ms(_))
+  claim if find_timed_row(routes, row) is some(at) { routes[at].stands_for(transitions[row]) }
 }
 
 // Returns whether a state that the route enters goes back to the child that it had before.

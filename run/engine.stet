@@ -7,9 +7,9 @@ import ./active { Active, actions_add_up, enters_in_order, exits_in_order }
 import ./contest { Cause, are_answers, are_rightful, find_winners }
 import ./format { Format }
 import ./log { Entry, Happening, Step, events_in, is_faithful, ms_in }
-import ./outcome { Snapshot, is_after_step, is_after_wait, one_more_winner }
+import ./outcome { Snapshot, is_after_extension, is_after_step, is_after_wait, one_more_winner }
 import ./position { Position, active_inside_active }
-import ./rules { are_alternatives, delay_of, replaces }
+import ./rules { are_alternatives, is_over_a_day, may_have_left, replaces }
 import ./saved { describes, is_allowed }
 import ./timers { Timers, max_extended_ms }
 
@@ -28,7 +28,7 @@ pub type Engine {
   claim is_ranked(@routes) and every route in @routes { route.fits(@tree) }
   claim @format.fits(@tree, @routes)
   claim @timers.left.size == @routes.size
-  claim every at, route in @routes { 0 <= @timers.left[at] <= delay_of(route) }
+  claim every at, route in @routes { may_have_left(route, @timers.left[at]) }
   // **A time runs out once.** A row is never left due after an alternative to it has gone off.
   claim every a, one in @routes {
     every b, other in @routes {
@@ -48,7 +48,7 @@ spec fn snapshot(position: Position, timers: Timers) -> Snapshot {
   Snapshot { position, time_left: timers.left }
 }
 
-spec fn Engine.now(self) -> Snapshot { snapshot(@position, @timers) }
+pub spec fn Engine.now(self) -> Snapshot { snapshot(@position, @timers) }
 
 spec fn entry(happening: Happening, position: Position, timers: Timers) -> Entry {
   Entry { happening, after: snapshot(position, timers) }
@@ -255,11 +255,21 @@ pub fn Engine.wait(edit self, limit: Int) -> Int {
 pub fn Engine.has_room_for(self, timed: Size, extra_ms: Int) -> Bool {
   proved require timed < @routes.size
 
+  claim result == not is_over_a_day(@now().time_left[timed] + extra_ms)
+
   extra_ms <= max_extended_ms - @timers.left[timed]
 }
 
 pub fn Engine.extend(edit self, timed: Size, extra_ms: Int) {
+  proved require timed < @routes.size and @routes[timed].trigger is :after_ms(_)
+  proved require @flags()[@routes[timed].source]
+  proved require extra_ms >= 0 and not is_over_a_day(@now().time_left[timed] + extra_ms)
+
+  claim is_after_extension(@routes, timed, extra_ms, old @now(), @now())
+  claim @log == old @log + [entry(:extended(timed, extra_ms), @position, @timers)]
+
   @timers.extend(@routes, timed, extra_ms)
+  @log = proof_only(@log + [entry(:extended(timed, extra_ms), @position, @timers)])
 }
 
 // Takes the transition at one position in `routes`.

@@ -4,14 +4,20 @@
 import /chart/routes { Route }
 import /chart/tree { Tree, root }
 import ./contest { Cause, are_rightful }
-import ./outcome { Snapshot, is_after_step, is_after_wait }
+import ./outcome { Snapshot, is_after_extension, is_after_step, is_after_wait }
 import ./rules { delay_of }
 
 // `winners` and `refused` are positions in the routes. The refused ones' guards failed.
 pub spec data Step { cause: Cause, winners: List<Size>, refused: List<Size> }
 
-// A wait has its milliseconds.
-pub spec type Happening = started | restored | stepped(Step) | waited(Int) | stopped
+// A wait has its milliseconds. An extension has a route's position, and the milliseconds it added.
+pub spec type Happening =
+  | started
+  | restored
+  | stepped(Step)
+  | waited(Int)
+  | extended(Size, Int)
+  | stopped
 
 pub spec data Entry { happening: Happening, after: Snapshot }
 
@@ -32,6 +38,7 @@ pub spec fn follows(tree: Tree, routes: [Route], was: Snapshot, entry: Entry) ->
     :stepped(step) => are_rightful(tree, routes, was, step.cause, step.winners, step.refused)
       and is_after_step(tree, routes, step.winners, was, now)
     :waited(ms) => is_after_wait(routes, ms, was, now)
+    :extended(timed, ms) => is_after_extension(routes, timed, ms, was, now)
     :stopped => every flag in now.active() { not flag }
   }
 }
@@ -89,7 +96,7 @@ pub spec fn passes_time(log: [Entry], first: Int, max_steps: Int, is_runaway: Bo
         match log[at].happening {
           :waited(_) => log[at - 1].is_quiet()
           :stepped(_) => true
-          :started | :restored | :stopped => false
+          :started | :restored | :extended(_, _) | :stopped => false
         }
       }
   }

@@ -1,4 +1,4 @@
-// What a whole step, or a wait, has to do to a chart. Only claims use these.
+// What a whole step, a wait or extra time has to do to a chart. Only claims use these.
 
 import /chart/routes { Route }
 import /chart/tree { Tree }
@@ -121,6 +121,27 @@ spec fn moves_timers(
 
     now.time_left[at] == if is_reset { delay_of(route) } else { was[at] }
   }
+}
+
+// Whether a running timer has `ms` more left, in every route that shares it, and nothing else has
+// changed.
+pub spec fn is_after_extension(
+  routes: [Route],
+  timed: Size,
+  ms: Int,
+  was: Snapshot,
+  now: Snapshot,
+) -> Bool {
+  ms >= 0
+    and timed < routes.size
+    and routes[timed].trigger is :after_ms(_)
+    and was.is_active(routes[timed].source)
+    and now.position == was.position
+    and was.time_left.size == now.time_left.size == routes.size
+    and every at, route in routes {
+      added = if are_alternatives(route, routes[timed]) { ms } else { 0 }
+      was.time_left[at] >= 0 and now.time_left[at] == was.time_left[at] + added
+    }
 }
 
 // Whether `ms` have passed for the active states, and none for the others. No timer is run past its

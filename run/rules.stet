@@ -44,6 +44,13 @@ pub spec fn are_alternatives(a: Route, b: Route) -> Bool {
   a.source == b.source and a.trigger == b.trigger
 }
 
+pub spec fn is_over_a_day(ms: Int) -> Bool { ms > 86_400_000 }
+
+// Whether a route can have this much time left. Only extra time takes it past its delay.
+pub spec fn may_have_left(route: Route, ms: Int) -> Bool {
+  0 <= ms and (ms <= delay_of(route) or (route.trigger is :after_ms(_) and not is_over_a_day(ms)))
+}
+
 pub spec fn delay_of(route: Route) -> Int {
   if route.trigger is :after_ms(delay) { delay } else { 0 }
 }

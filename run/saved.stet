@@ -3,7 +3,7 @@
 import crc
 import /chart/routes { Route }
 import /chart/tree { Tree }
-import ./rules { are_alternatives, delay_of }
+import ./rules { are_alternatives, may_have_left }
 
 pub spec fn size_of_snapshot(tree: Tree, routes: [Route]) -> Int {
   16 + 8 * (tree.nodes.size + routes.size)
@@ -38,7 +38,7 @@ pub spec fn are_choices_allowed(tree: Tree, bytes: [u8]) -> Bool {
 
 pub spec fn are_times_allowed(tree: Tree, routes: [Route], bytes: [u8]) -> Bool {
   first = tree.nodes.size
-  (every at, route in routes { 0 <= word(bytes, first + at) <= delay_of(route) })
+  (every at, route in routes { may_have_left(route, word(bytes, first + at)) })
     and every a, one in routes {
       every b, other in routes {
         if are_alternatives(one, other) { word(bytes, first + a) == word(bytes, first + b) }

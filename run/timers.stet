@@ -76,6 +76,19 @@ pub fn Timers.restart_after(edit self, tree: Tree, routes: [Route], taken: Size,
 
 // Adds time to the route at `timed`, and to those that share its timer.
 pub fn Timers.extend(edit self, routes: [Route], timed: Size, extra_ms: Int) {
+  proved require timed < routes.size == @left.size
+  proved require 0 <= @left[timed] + extra_ms <= max_extended_ms
+
+  claim @left.size == routes.size
+  claim every at, route in routes {
+    @left[at]
+      == if are_alternatives(route, routes[timed]) {
+        (old @left)[timed] + extra_ms
+      } else {
+        (old @left)[at]
+      }
+  }
+
   extended = @left[timed] + extra_ms
   for at, route in routes {
     if share_timer(route, routes[timed]) { @left[at] = extended }
