@@ -160,14 +160,7 @@ proof fn runs_down(
   claim log[last].after.time_left.size == routes.size
   claim log[last].after.time_left[timer] == max(log[first].after.time_left[timer] - passed, 0)
 
-  if last > first {
-    runs_down(tree, routes, log, timer, first, last - 1)
-    unfold follows(tree, routes, log[last - 1].after, log[last])
-    prove log[first + 1..last + 1] == log[first + 1..last] + [log[last]]
-    if log[last].happening is :stepped(step) {
-      unfold is_after_step(tree, routes, step.winners, log[last - 1].after, log[last].after)
-    }
-  }
+  if last > first { runs_down(tree, routes, log, timer, first, last - 1) }
 }
 
 // Whether an entry is a step, a wait or an extension that ends with the state inactive.
