@@ -70,7 +70,8 @@ None.
 - It's part of the timer's time left. So it lasts through a pause and a power cut, and is gone once
   the timer starts over.
 - The 24 hours are the most that a timer may have left after the call, and don't limit what's added
-  over its whole run. While a longer delay from the tables has more than that left, even 0 is refused.
+  over its whole run. While a longer delay from the tables has more than that left, even 0 is
+  refused.
 
 ### Snapshots
 - A save into a buffer that's larger than the snapshot leaves the rest of it alone.

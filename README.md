@@ -4,7 +4,7 @@ A statechart library for washer firmware that's written in C. The firmware descr
 as two tables, of states and of transitions, and hands them over once. Then it sends events and
 elapsed time, and the library calls back to check guards and run actions. States can be nested or
 parallel. A paused cycle resumes in the states that it was in, with the time that each had left. So
-does one that was saved to flash before a power cut.
+does one that was saved to flash before a power cut. A timer that's running can be given more time.
 
 ## An example
 Save this as example.c. It pauses a wash after 4 of its 10 minutes, and resumes it an hour later.
@@ -111,9 +111,9 @@ A faulty table is refused for one of its mistakes, with a `problem`, a `row` and
    run out do.
 
 A callback is lent the machine. With that pointer it can call `send`, which queues the event, and
-`is_active`, `context` and `snapshot_size`. `start`, `stop`, `advance`, `save` and `restore` refuse
-it. It mustn't drop or overwrite the machine. Use a machine from one thread at a time, and never
-from an interrupt.
+`is_active`, `context` and `snapshot_size`. `start`, `stop`, `advance`, `add_time`, `save` and
+`restore` refuse it. It mustn't drop or overwrite the machine. Use a machine from one thread at a
+time, and never from an interrupt.
 
 A machine that takes more than `max_steps` steps by itself, with no time passing, leaves every state
 and stops, and the call returns `washchart_Status_runaway`. That and `stop` run every exit action
@@ -121,6 +121,28 @@ with no guard asked, so unlock a door in a guarded transition's action, and neve
 
 After `new`, the library only allocates if more than 64 events are waiting at once. NOTES.md has the
 finer rules.
+
+## Extra time
+`add_time` names a timed row of the transition table, counting from 0, and some milliseconds. In the
+example, this makes the wash five minutes longer:
+
+    washchart_Status status = washchart_Machine_add_time(machine, 2, 5 * MINUTE);
+
+That row's timer, with every row that shares it, then has that much more time left. One that has run
+out, and is waiting for its guard, counts as having none. Time can be added more than once, and 0 is
+allowed. It lasts through a pause and a power cut, but is only used once: whenever the timer starts
+over, it has the table's delay again.
+
+The call makes no callbacks. A refusal changes nothing, and its status is the first that applies.
+
+| Status | Why |
+|-|-|
+| `in_callback` | It was called from a callback |
+| `not_running` | The machine isn't running |
+| `negative_time` | The time is negative |
+| `not_timed` | There's no such row, or the row waits for an event |
+| `not_active` | The row's source isn't active, as during a pause |
+| `too_long` | The timer would then have more than 24 hours left |
 
 ## Power cuts
 `save` writes a snapshot of a running machine: its active states, all history, and every timer's
@@ -199,6 +221,11 @@ callbacks use the machine as described above.
   for active states. It stops at each timer's moment, and goes on, or returns, only once every timer
   that has run out has gone off, been left or had its guard fail. `start` and `send` pass no time.
   Rows that share a timer always have the same time left, so when one wins the others aren't due.
+- **Added time delays that one timer by exactly that much.** The rows that share it gain that time,
+  and no other timer, state or history changes. Unless it starts over or is given more, it's then
+  due just when its source has been active for what it had left and the extra, through any pauses.
+  The call makes no callbacks and allocates nothing. It's only refused for the reasons above, and
+  gives the first.
 - **A runaway is real.** It's only reported after `max_steps` + 1 steps of the machine's own, with
   no time passing. A call that's refused changes nothing, and its status gives the reason.
 - **A power cut loses nothing that was saved.** A machine that has the same tables, and isn't
@@ -217,7 +244,7 @@ callbacks use the machine as described above.
 
 Most of these go by a log of the machine's steps that only exists in proofs. run/log.stet says what
 each entry has to be, washchart.stet says which entries each call adds, run/saved.stet says what a
-snapshot's bytes mean, and proved.stet has the pause and the power cut.
+snapshot's bytes mean, and proved.stet has the pause, the power cut and extra time.
 
 **Where the proofs stop.** They can't see C. They assume that a callback only changes its machine by
 calling the library, and it's proved that those calls can do no more than queue an event. That
@@ -236,13 +263,15 @@ tests check what `is_active` tells a callback, `context`, the order of the guard
 guard of a transition that has lost isn't asked. Which mistake a faulty table is refused for, its
 row and its message are tested too.
 
-The random runs include saves, power cuts, restores and forged snapshots. Examples check a
-snapshot's exact bytes, and that each kind of number in the tables counts toward the fingerprint
+The random runs include extra time, saves, power cuts, restores and forged snapshots. Examples check
+a snapshot's exact bytes, and that each kind of number in the tables counts toward the fingerprint
 while the names don't.
 
 The tests in C put every value in every byte of a table's numbers, check that nothing is allocated
 until more than 64 events are waiting, even by a restore, and run a queue of a million. They also
 pause, cancel and switch off the sample program all through its cycle, cut its power and let its
-water leak away, while the simulated hardware watches for a dry heater or an unlocked door.
+water leak away, while the simulated hardware watches for a dry heater or an unlocked door. So it's
+only tested that the sample's wash never goes on heating a drum that has lost water, whether that
+was while it ran, in a pause or in a power cut.
 
 The process aborts if memory runs out.
