@@ -188,16 +188,17 @@ flash, write to two places in turn, so that a cut during a save leaves the snaps
 
 ## What's proved
 These hold for every table and every series of calls, whatever the guards answer, as long as the
-callbacks use the machine as described above.
+callbacks use the machine as described above. They're about calls that return: **it's only tested
+that a call doesn't abort the process instead.**
 - **Each state that's left gets its exit action exactly once,** after every state inside it, even if
   the same transition enters it again. Each one that's entered gets its entry action once, after its
   parent. A stop or a runaway leaves them all.
 - **No state is half active.** Between steps, an active nested state has exactly one active child,
   an active parallel state has all of them, and an inactive state has none. Between the firmware's
   calls, `is_active` is true of just the active states.
-- **The innermost transition wins,** in every step. One that the event or the time sets off can only
-  lose to its own guard, or to a competing winner whose source is deeper, or as deep and in an
-  earlier row. Every winner was set off and its guard passed, and no two winners compete.
+- **The innermost transition wins,** in every step. A transition that the event or the time sets off
+  only loses if its guard fails, or if it competes with a winner whose source is deeper. A tie goes
+  to the earlier row. Every winner was set off and passed its guard, and no two winners compete.
 - **Each winner happens once,** after the step's last guard has been asked. It leaves no more than
   it must, runs its action between its exits and its entries, and its target is active when the step
   ends.
@@ -208,26 +209,24 @@ callbacks use the machine as described above.
   machine then runs away, `send` returns `ignored` just if that step had no winner.
 - **An event from a callback waits.** Until the machine begins to stop, it's always queued, and that
   `send` makes no callbacks. Before the firmware's call returns, each waiting event gets one step,
-  oldest first and ahead of any timer, however many there are. Only a runaway drops any, and those
-  that it did handle were the oldest.
-- **A pause loses nothing.** If a state is left, and any number of calls later a transition to its
-  deep history resumes it, the same states are active inside it and their timers have the same time
-  left. Only a timer that itself went off to leave it starts over. That's unless the state was
-  entered, or the machine stopped, in between.
+  oldest first and ahead of any timer. Only a runaway drops any, and just those still waiting.
+- **A pause loses nothing.** When deep history resumes a state, the same states are active inside it
+  as when it was last left, and their timers have the same time left. That holds however many calls
+  came between, unless the machine was stopped. If a timer ended the state, that one starts over.
 - **What's entered afresh starts over,** with its full times, and in its initial child unless the
   target is inside it. So does all below the child that shallow history resumes. `start` forgets
-  everything, and `restore` replaces it. No other timer restarts unless it goes off.
+  all history and timers, and `restore` replaces them. No other timer restarts unless it goes off.
 - **Timers keep time.** Unless it runs away, `advance` lets exactly its milliseconds pass, and only
-  for active states. It stops at each timer's moment, and goes on, or returns, only once every timer
-  that has run out has gone off, been left or had its guard fail. `start` and `send` pass no time.
-  Rows that share a timer always have the same time left, so when one wins the others aren't due.
-- **Added time delays that one timer by exactly that much.** The rows that share it gain that time,
-  and no other timer, state or history changes. Unless it starts over or is given more, it's then
-  due just when its source has been active for what it had left and the extra, through any pauses.
-  The call makes no callbacks and allocates nothing. It's only refused for the reasons above, and
-  gives the first.
-- **A runaway is real.** It's only reported after `max_steps` + 1 steps of the machine's own, with
-  no time passing. A call that's refused changes nothing, and its status gives the reason.
+  for active states. It stops at each timer's moment, and no more time passes until every timer that
+  has run out has gone off, been left or had its guard fail. `start` and `send` pass no time. Rows
+  that share a timer always have the same time left, so when one wins the others aren't due.
+- **Added time delays that one timer by exactly that much,** for every row that shares it, and
+  through any pauses. It's gone once the timer starts over. No other timer, state or history
+  changes. The call makes no callbacks and allocates nothing. It's only refused for the reasons in
+  its table above, and gives the first.
+- **A runaway is never reported early.** It takes more than `max_steps` steps of the machine's own,
+  with no time passing. That needn't be an endless loop, since each waiting event is a step.
+- **A refused call changes nothing,** and its status gives the reason.
 - **A power cut loses nothing that was saved.** A machine that has the same tables, and isn't
   running, accepts what `save` wrote. Once its entry actions have run, it has the same active
   states, history and time left as the saved one had, and the rules above go on from there. A save
@@ -236,26 +235,32 @@ callbacks use the machine as described above.
 - **No bytes can break a restore.** It either refuses, for the first reason that applies, with no
   callbacks and no change, or it enters whole states, each once, with no other callback in between.
   Those get their exit actions like any others. A snapshot that's cut short, has bytes added or has
-  any one byte changed is always refused as damaged. One that has another fingerprint is refused as
-  from other tables, but what goes into the fingerprint is only tested.
+  any one byte changed is always refused as damaged. Each holds a checksum of its tables, and is
+  refused as from other tables if that differs. What goes into that checksum is only tested.
 - **A faulty table never runs.** The tables are accepted exactly if they're well formed, and the
   machine runs the rows that it was given.
-- **Every call ends,** if the callbacks do, and no index or sum in the library can go out of range.
+- **No call runs forever,** if the callbacks return, and no index or sum in the library can go out
+  of range.
 
 Most of these go by a log of the machine's steps that only exists in proofs. run/log.stet says what
 each entry has to be, washchart.stet says which entries each call adds, run/saved.stet says what a
 snapshot's bytes mean, and proved.stet has the pause, the power cut and extra time.
 
-**Where the proofs stop.** They can't see C. They assume that a callback only changes its machine by
-calling the library, and it's proved that those calls can do no more than queue an event. That
-assumption also takes in the library's four one-line closures that make the callbacks, though not
-`Machine.lend`, which runs them. The proofs know a guard by its number, so if two rows share one and
-it answers both ways in one step, they don't say which row got which answer. They don't cover the
-generated C, the macros in include/ or the sample program.
+**Where the proofs stop.**
+- An abort runs no exit actions. The process aborts if memory runs out, and `new` can abort if the
+  system's `getentropy` fails. The library also has two checks of its own that abort, and it isn't
+  proved that a correct caller never trips them.
+- The proofs can't see C, so they don't cover the generated C, the macros in include/ or the sample.
+- They assume that a callback only changes its machine by calling the library. It's proved that such
+  calls can only queue an event. The library's four lines that make the callbacks are trusted too.
+- They're about one version of the library, and don't say that another can restore its snapshots.
+- If two rows share a guard, and it answers both ways in one step, they don't say which row got
+  which answer.
 
-The generated header notes that the claims of `start`, `send`, `advance`, `stop` and `restore` are
-weak, and would hold of a call that changed nothing. That note is mistaken: give any of the five the
-body that it names, and `stet prove` fails.
+Two notes in the generated header are mistaken. One says that the claims of `start`, `send`,
+`advance`, `stop` and `restore` would hold of a call that changed nothing, but `stet prove` fails on
+such a call. The other says that three claims on `Machine` aren't proved, but each of the calls that
+they cover is proved to keep them.
 
 ## What's only tested
 Random charts are run against a plain model in tests/, callback by callback. That and the example
@@ -264,7 +269,7 @@ guard of a transition that has lost isn't asked. Which mistake a faulty table is
 row and its message are tested too.
 
 The random runs include extra time, saves, power cuts, restores and forged snapshots. Examples check
-a snapshot's exact bytes, and that each kind of number in the tables counts toward the fingerprint
+a snapshot's exact bytes, and that each kind of number in the tables counts toward their checksum
 while the names don't.
 
 The tests in C put every value in every byte of a table's numbers, check that nothing is allocated
@@ -273,5 +278,3 @@ pause, cancel and switch off the sample program all through its cycle, cut its p
 water leak away, while the simulated hardware watches for a dry heater or an unlocked door. So it's
 only tested that the sample's wash never goes on heating a drum that has lost water, whether that
 was while it ran, in a pause or in a power cut.
-
-The process aborts if memory runs out.
