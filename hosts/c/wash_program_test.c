@@ -397,6 +397,75 @@ static void test_it_wont_start_with_the_door_open(void) {
   washer_switch_off(&washer);
 }
 
+static void test_a_door_thats_opened_during_a_power_cut(void) {
+  Washer washer;
+  int64_t spent_ms[STATE_COUNT] = {0};
+  begin(&washer, (Hardware){.celsius = 15});
+  washer_run(&washer, 24 * MINUTE);
+  CHECK(is_in(&washer, SPIN));
+  washer_cut_power(&washer);
+  while (washer.hardware.drum_rpm != 0) hardware_tick(&washer.hardware);
+  washer.hardware.door_locked = false;
+  washer.hardware.door_open = true;
+
+  CHECK(washer_switch_on(&washer));
+  washer.watch = expect_all_off;
+  CHECK(washer_press(&washer, RESUME) == washchart_Status_ignored);
+  washer_run(&washer, MINUTE);
+  CHECK(is_in(&washer, PAUSED));
+  washer.hardware.door_open = false;
+  washer_run(&washer, MINUTE);
+  CHECK(is_in(&washer, PAUSED));
+
+  // The spin began at 22:48, so its last save was 70 seconds in.
+  washer.watch = NULL;
+  press(&washer, RESUME);
+  finish(&washer, spent_ms);
+  CHECK(spent_ms[SPIN] == 4 * MINUTE - 70 * SECOND && washer.is_done && !washer.is_alarm_on);
+}
+
+static void test_a_door_that_opens(int64_t at_ms, int button) {
+  Washer washer;
+  int64_t spent_ms[STATE_COUNT] = {0};
+  begin(&washer, (Hardware){.lumps = 1});
+  washer_run(&washer, at_ms);
+  washer.hardware.door_open = true;
+  washer_run(&washer, TICK_MS);
+  CHECK(is_in(&washer, PAUSED) && is_all_off(&washer.hardware) && !washer.is_alarm_on);
+
+  if (button == RESUME) washer.hardware.door_open = false;
+  press(&washer, button);
+  finish(&washer, spent_ms);
+  CHECK(washer.is_done == (button == RESUME) && !washer.is_alarm_on);
+}
+
+static void test_a_leak_with_the_door_open(bool is_paused_first) {
+  Washer washer;
+  begin(&washer, (Hardware){.celsius = 15});
+  washer_run(&washer, 7 * MINUTE + 16 * SECOND);
+  washer.hardware.door_open = true;
+  if (is_paused_first) {
+    washer_run(&washer, TICK_MS);
+    lose_water(&washer, 20);
+    resume_after_a_leak(&washer, true);
+  } else {
+    expect_a_leak_to_end_the_wash(&washer);
+  }
+}
+
+static void test_a_lock_thats_released_during_a_pause(void) {
+  Washer washer;
+  int64_t spent_ms[STATE_COUNT] = {0};
+  begin(&washer, (Hardware){.celsius = 15});
+  washer_run(&washer, 24 * MINUTE);
+  press(&washer, PAUSE);
+  washer_run(&washer, MINUTE);
+  washer.hardware.door_locked = false;
+  press(&washer, RESUME);
+  CHECK(is_in(&washer, SPIN) && washer.hardware.door_locked);
+  finish(&washer, spent_ms);
+}
+
 int main(void) {
   count_allocations();
 
@@ -419,6 +488,8 @@ int main(void) {
     test_a_leak(at_ms, true, FULL_LITRES);
     test_a_leak_while_paused(at_ms, 0.5);
     test_a_leak_while_paused(at_ms, FULL_LITRES);
+    test_a_door_that_opens(at_ms, RESUME);
+    test_a_door_that_opens(at_ms, CANCEL);
   }
 
   for (int64_t at_ms = 0; at_ms < usual_ms[LOCKED]; at_ms += STRIDE_MS) {
@@ -453,5 +524,13 @@ int main(void) {
   test_trouble_sounds_the_alarm((Hardware){.heater_broken = true}, HEATING, 10 * MINUTE);
   test_trouble_sounds_the_alarm((Hardware){.mains_dry = true}, FILL, 5 * MINUTE);
   test_trouble_sounds_the_alarm((Hardware){.lumps = 9}, REDISTRIBUTE, 3 * 20 * SECOND);
+
   test_it_wont_start_with_the_door_open();
+  test_a_door_thats_opened_during_a_power_cut();
+  test_a_door_that_opens(7 * MINUTE + 16 * SECOND, RESUME);
+  test_a_door_that_opens(7 * MINUTE + 16 * SECOND, CANCEL);
+  test_a_door_that_opens(usual_ms[CYCLE] - TICK_MS, RESUME);
+  test_a_leak_with_the_door_open(false);
+  test_a_leak_with_the_door_open(true);
+  test_a_lock_thats_released_during_a_pause();
 }
