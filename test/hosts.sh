@@ -25,6 +25,9 @@ dist/snapshot_test
 compile wash_program_test hosts/c/wash_program_test.c hosts/c/wash_program.c hosts/c/hardware.c
 dist/wash_program_test
 
+compile random_days_test hosts/c/random_days_test.c hosts/c/wash_program.c hosts/c/hardware.c
+dist/random_days_test
+
 compile demo hosts/c/demo.c hosts/c/wash_program.c hosts/c/hardware.c
 dist/demo > dist/demo.txt
 grep -q 'The power is back' dist/demo.txt
