@@ -19,6 +19,7 @@ None.
    each once, that get their exit actions like any others.
 9. **Added time makes that one timer go off later by exactly that much,** and changes nothing else.
 10. **The sample's wash never goes on heating a drum that has lost water.**
+11. **The sample never goes on turning, heating or filling with its door open.**
 
 ## Other rules
 ### Settled by the owner
@@ -89,6 +90,10 @@ None.
 - If the drum isn't full on any resume into the wash, or on any tick of the wash, even its last, it
   sounds the alarm and empties, with no more heating. Any other part of the cycle just carries on
   after a leak, even the rinse.
+- A door that reads open on any tick of the cycle, even its last, pauses it, and that tick counts as
+  part of the pause. Resume leaves it paused while the door reads open, and shutting the door
+  resumes nothing. Whatever the door reads, cancel empties, and the rule above on lost water holds.
+- Resume locks the door again, in case the lock was released by hand during the pause.
 - With no snapshot, or a refused one, it empties a locked drum, and takes nothing from the flash.
   Damage to the signals and the count that it keeps there is treated the same way.
 - It gives up on its heater after ten minutes of heating, unless the water has gained 4.5 C a minute

@@ -14,7 +14,7 @@ enum {
   IS_DOOR_SHUT = 1, IS_DOOR_LOCKED, IS_SAFE_TO_OPEN,
   IS_FULL, IS_EMPTY, IS_HOT, HAS_COOLED, IS_WARMING_WELL, MAY_REDISTRIBUTE, HAS_LOST_WATER,
 };
-enum { NEW_LOAD = 1, REDISTRIBUTED, SHOW_DONE, SOUND_ALARM, UNLOCK_DOOR };
+enum { NEW_LOAD = 1, REDISTRIBUTED, SHOW_DONE, SOUND_ALARM, LOCK_DOOR, UNLOCK_DOOR };
 
 static const washchart_State states[STATE_COUNT] = {
   [WASHER]       = WC_NESTED("washer", WASHER, IDLE),
@@ -47,7 +47,7 @@ static const washchart_Transition transitions[] = {
   {WC_ON(IDLE, START), WC_TO(LOCKED), .guard = IS_DOOR_SHUT, .action = NEW_LOAD},
   {WC_ON(CYCLE, PAUSE), WC_TO(PAUSED)},
   {WC_ON(PAUSED, RESUME), WC_TO(EMPTYING), .guard = HAS_LOST_WATER, .action = SOUND_ALARM},
-  {WC_ON(PAUSED, RESUME), WC_TO_DEEP_HISTORY(CYCLE)},
+  {WC_ON(PAUSED, RESUME), WC_TO_DEEP_HISTORY(CYCLE), .guard = IS_DOOR_SHUT, .action = LOCK_DOOR},
   {WC_ON(LOCKED, CANCEL), WC_TO(EMPTYING)},
 
   // The cycle. A guard after 0 ms means "as soon as".
@@ -71,11 +71,16 @@ static const washchart_Transition transitions[] = {
   {WC_AFTER(HEATING, 0), WC_TO(HOLDING), .guard = IS_HOT},
   {WC_AFTER(HOLDING, 0), WC_TO(HEATING), .guard = HAS_COOLED},
 
-  // Trouble. The spin's own row wins while its guard passes, and after that the cycle's does.
-  // The cycle's also takes LOST_WATER.
+  // Trouble that washer_run looks for on every tick.
+  {WC_ON(WASH, LOST_WATER), WC_TO(EMPTYING), .action = SOUND_ALARM},
+  {WC_ON(CYCLE, DOOR_OPENED), WC_TO(PAUSED)},
+
+  // A lumpy load. The spin's own row wins while its guard passes, and after that the cycle's does.
   {WC_ON(CYCLE, UNBALANCED), WC_TO(EMPTYING), .action = SOUND_ALARM},
   {WC_ON(SPIN, UNBALANCED), WC_TO(REDISTRIBUTE), .guard = MAY_REDISTRIBUTE},
   {WC_AFTER(REDISTRIBUTE, 20 * SECOND), WC_TO(SPIN), .action = REDISTRIBUTED},
+
+  // Each fill has five minutes.
   {WC_AFTER(FILL, 5 * MINUTE), WC_TO(EMPTYING), .action = SOUND_ALARM},
   {WC_AFTER(RINSE_FILL, 5 * MINUTE), WC_TO(EMPTYING), .action = SOUND_ALARM},
 
@@ -169,6 +174,7 @@ void washchart_Firmware_run_action(washchart_Machine *machine, int64_t action) {
       break;
     case SHOW_DONE: washer->is_done = true; break;
     case SOUND_ALARM: washer->is_alarm_on = true; break;
+    case LOCK_DOOR: washer->hardware.door_locked = true; break;
     case UNLOCK_DOOR: washer->hardware.door_locked = false; break;
   }
 }
@@ -250,16 +256,23 @@ washchart_Status washer_press(Washer *washer, int button) {
   return status;
 }
 
+// Lost water comes first, so that an open door can't keep the alarm from sounding.
+static void look_for_trouble(Washer *washer) {
+  washchart_Machine *machine = &washer->machine;
+  if (washchart_Machine_is_active(machine, WASH) && has_lost_water(washer)) {
+    CHECK(washchart_Machine_send(machine, LOST_WATER) == washchart_Status_ok);
+  } else if (washchart_Machine_is_active(machine, CYCLE) && washer->hardware.door_open) {
+    CHECK(washchart_Machine_send(machine, DOOR_OPENED) == washchart_Status_ok);
+  }
+}
+
 void washer_run(Washer *washer, int64_t ms) {
   for (; ms > 0; ms -= TICK_MS) {
     hardware_tick(&washer->hardware);
     washer->clock_ms += TICK_MS;
 
-    // This comes before the timers, which could switch the heater on or end the wash.
-    if (washchart_Machine_is_active(&washer->machine, WASH) && has_lost_water(washer)) {
-      CHECK(washchart_Machine_send(&washer->machine, LOST_WATER) == washchart_Status_ok);
-    }
-
+    // This comes before the timers, which could switch something on, or end the wash or the cycle.
+    look_for_trouble(washer);
     CHECK(washchart_Machine_advance(&washer->machine, TICK_MS) == washchart_Status_ok);
     save_if_due(washer);
   }

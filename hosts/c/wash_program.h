@@ -26,9 +26,8 @@ enum {
   STATE_COUNT
 };
 
-// The events. The attendant's buttons send the first four. The other two share a number, and so the
-// row that gives up on a load, since a new row would make the snapshots already in flash unusable.
-enum { START, PAUSE, RESUME, CANCEL, UNBALANCED, LOST_WATER = UNBALANCED };
+// The events. The attendant's buttons send the first four. The rest come from the sensors.
+enum { START, PAUSE, RESUME, CANCEL, UNBALANCED, LOST_WATER, DOOR_OPENED };
 
 // Simulated flash memory, which outlasts a power cut. Erasing it sets every bit.
 typedef struct {

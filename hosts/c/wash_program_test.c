@@ -350,7 +350,7 @@ static void test_a_power_cut_with_bad_flash(int damaged_at) {
 static void test_the_tables_keep_their_fingerprint(void) {
   Washer washer = {0};
   CHECK(washer_switch_on(&washer));
-  CHECK(memcmp(washer.flash.snapshot + 8, "\x5e\xaf\x13\x43", 4) == 0);
+  CHECK(memcmp(washer.flash.snapshot + 8, "\x71\x04\x8e\x24", 4) == 0);
   washer_switch_off(&washer);
 }
 
