@@ -33,7 +33,10 @@ dist/demo > dist/demo.txt
 grep -q 'The power is back' dist/demo.txt
 grep -q 'The load is done' dist/demo.txt
 
-compile large_test hosts/c/large_test.c
+compile demo hosts/c/demo.c hosts/c/wash_program.c hosts/c/hardware.c hosts/c/no_random_bytes.c
+dist/demo | cmp - dist/demo.txt
+
+compile large_test hosts/c/large_test.c hosts/c/no_random_bytes.c
 dist/large_test
 
 compile queue_test hosts/c/queue_test.c
@@ -42,4 +45,18 @@ dist/queue_test
 # The README's example has to do what its comments say.
 sed -n '/^```c$/,/^```$/p' README.md | grep -v '^```' > dist/example.c
 compile example -Wno-unused-parameter dist/example.c
-test "$(dist/example | tr '\n' ,)" = 'heater on,heater off,heater on,heater off,beep,'
+usual_output='heater on,heater off,heater on,heater off,beep,'
+test "$(dist/example | tr '\n' ,)" = "$usual_output"
+
+# Usage: example_with ROWS
+# Adds rows to the example's transitions, and prints what it then says, with no random bytes.
+example_with() {
+  sed "s/action = BEEP},/& $1/" dist/example.c > dist/longer.c
+  compile longer -Wno-unused-parameter dist/longer.c hosts/c/no_random_bytes.c &&
+    dist/longer 2>&1 | tr '\n' ,
+}
+
+six_rows=$(printf '{WC_ON(DONE, %s), WC_TO(WASH)}, ' 10 11 12 13 14 15)
+test "$(example_with "$six_rows")" = "$usual_output"
+example_with "$six_rows {WC_ON(DONE, 15), WC_TO(WASH)}" |
+  grep -q '^transition 9 from state 5 "done" is hidden by transition 8,'

@@ -1,4 +1,5 @@
 // Runs charts far larger than any washer's, since the tables have no limit on their size.
+#include <time.h>
 #include "check.h"
 #include "washchart_rows.h"
 
@@ -87,7 +88,23 @@ static void test_wide(void) {
                    washchart_Status_not_active);
 }
 
+// Each row has its own event, which is `stride` further round than the last.
+static void test_many_events_load_quickly(int64_t stride) {
+  states[OUTER] = (washchart_State)WC_SIMPLE("outer", ROOT);
+  for (int index = 0; index < DEPTH; index++) {
+    int64_t event = RESUME + 1 + index * stride % DEPTH;
+    transitions[2 + index] = (washchart_Transition){WC_ON(OUTER, event), WC_TO(PAUSED)};
+  }
+
+  clock_t began = clock();
+  pause_and_resume(OUTER + 1, 2 + DEPTH, 0, washchart_Status_not_timed);
+  CHECK(clock() - began < CLOCKS_PER_SEC / 2);
+}
+
 int main(void) {
   test_deep();
   test_wide();
+  test_many_events_load_quickly(1);
+  test_many_events_load_quickly(DEPTH - 1);
+  test_many_events_load_quickly(61803);
 }
