@@ -5,11 +5,21 @@ set -eu
 stet build --lib c washchart.stet -o dist/c
 cc -O2 -c dist/c/washchart_rt.c -o dist/washchart_rt.o
 
+# No call may ask for random bytes, as a Map or a Set does for its seed. This covers the code that no
+# test below reaches.
+nm -u dist/c/libwashchart.a > dist/imports.txt
+if grep washchart_stet_seed dist/imports.txt; then
+  echo 'The library needs random bytes. Does it use a Map or a Set?' >&2
+  exit 1
+fi
+
 # Usage: compile PROGRAM SOURCE...
+# The program gets no random bytes, unless `system` has been emptied.
+system=hosts/c/no_random_bytes.c
 compile() {
   program=$1
   shift
-  cc -O2 -Wall -Wextra -Werror -Iinclude -isystem dist/c "$@" \
+  cc -O2 -Wall -Wextra -Werror -Iinclude -isystem dist/c "$@" $system \
     dist/washchart_rt.o dist/c/libwashchart.a -pthread -o "dist/$program"
 }
 
@@ -33,10 +43,11 @@ dist/demo > dist/demo.txt
 grep -q 'The power is back' dist/demo.txt
 grep -q 'The load is done' dist/demo.txt
 
-compile demo hosts/c/demo.c hosts/c/wash_program.c hosts/c/hardware.c hosts/c/no_random_bytes.c
+# It prints just the same on a system that does have random bytes.
+(system= && compile demo hosts/c/demo.c hosts/c/wash_program.c hosts/c/hardware.c)
 dist/demo | cmp - dist/demo.txt
 
-compile large_test hosts/c/large_test.c hosts/c/no_random_bytes.c
+compile large_test hosts/c/large_test.c
 dist/large_test
 
 compile queue_test hosts/c/queue_test.c
@@ -49,11 +60,10 @@ usual_output='heater on,heater off,heater on,heater off,beep,'
 test "$(dist/example | tr '\n' ,)" = "$usual_output"
 
 # Usage: example_with ROWS
-# Adds rows to the example's transitions, and prints what it then says, with no random bytes.
+# Adds rows to the example's transitions, and prints what it then says.
 example_with() {
   sed "s/action = BEEP},/& $1/" dist/example.c > dist/longer.c
-  compile longer -Wno-unused-parameter dist/longer.c hosts/c/no_random_bytes.c &&
-    dist/longer 2>&1 | tr '\n' ,
+  compile longer -Wno-unused-parameter dist/longer.c && dist/longer 2>&1 | tr '\n' ,
 }
 
 six_rows=$(printf '{WC_ON(DONE, %s), WC_TO(WASH)}, ' 10 11 12 13 14 15)
