@@ -20,6 +20,7 @@ None.
 9. **Added time makes that one timer go off later by exactly that much,** and changes nothing else.
 10. **The sample's wash never goes on heating a drum that has lost water.**
 11. **The sample never goes on turning, heating or filling with its door open.**
+12. **No answer depends on the system having random bytes.**
 
 ## Other rules
 ### Settled by the owner

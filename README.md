@@ -247,9 +247,8 @@ each entry has to be, washchart.stet says which entries each call adds, run/save
 snapshot's bytes mean, and proved.stet has the pause, the power cut and extra time.
 
 **Where the proofs stop.**
-- An abort runs no exit actions. The process aborts if memory runs out, and `new` can abort if the
-  system's `getentropy` fails. The library also has two checks of its own that abort, and it isn't
-  proved that a correct caller never trips them.
+- An abort runs no exit actions. The process aborts if memory runs out. The library also has two
+  checks of its own that abort, and it isn't proved that a correct caller never trips them.
 - The proofs can't see C, so they don't cover the generated C, the macros in include/ or the sample.
 - They assume that a callback only changes its machine by calling the library. It's proved that such
   calls can only queue an event. The library's four lines that make the callbacks are trusted too.

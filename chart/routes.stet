@@ -1,5 +1,6 @@
 // Checks the firmware's table of transitions, and works out what each one leaves and enters.
 
+import ./alternatives { key_of, leaders_of }
 import ./faults { Fault, Problem }
 import ./tree { State, Tree, label, missing_row, root }
 
@@ -348,25 +349,28 @@ fn check_none_hidden(states: [State], transitions: [Transition]) fails Fault {
 
   claim succeeds == none_is_hidden(transitions)
 
-  var unguarded_rows = Map<(Int, Trigger), Size>()
+  leaders = leaders_of(transitions.map(transition => key_of(transition.source, transition.trigger)))
+
+  // At each leader's position, the row with its source and trigger that has no guard.
+  var unguarded_rows: List<Size?> = List.filled(transitions.size, none)
   for row, transition in transitions {
-    invariant every done in transitions[..row] {
-      if done.guard == 0 { unguarded_rows.has((done.source, done.trigger)) }
+    invariant unguarded_rows.size == transitions.size
+    invariant every done in 0..row {
+      if transitions[done].guard == 0 { unguarded_rows[leaders[done]] is not none }
     }
 
-    invariant every seen, earlier in unguarded_rows {
-      earlier < row
-        and transitions[earlier].guard == 0
-        and seen == (transitions[earlier].source, transitions[earlier].trigger)
+    invariant every leader, unguarded in unguarded_rows {
+      if unguarded is some(earlier) {
+        earlier < row and transitions[earlier].guard == 0 and leaders[earlier] == leader
+      }
     }
 
-    key = (transition.source, transition.trigger)
-    if unguarded_rows.get(key) is some(earlier) {
+    if unguarded_rows[leaders[row]] is some(earlier) {
       why = "is hidden by transition {earlier}, which has the same source and trigger and no guard"
       fail fault(states, row, transition, :hidden_transition, why)
     }
 
-    if transition.guard == 0 { unguarded_rows[key] = row }
+    if transition.guard == 0 { unguarded_rows[leaders[row]] = row }
   }
 }
 

@@ -11,8 +11,9 @@
 // the routes, the fingerprint has to change too.
 
 import crc
+import /chart/alternatives { key_of, leaders_of }
 import /chart/fingerprint { fingerprint_of }
-import /chart/routes { Route, Trigger }
+import /chart/routes { Route }
 import /chart/tree { Tree }
 import ./rules { are_alternatives }
 import ./saved {
@@ -30,7 +31,7 @@ const checksum_size = 4
 pub type Format {
   pub readonly size: Int,
   fingerprint: u32,
-  // For each route, the position of the first one that has its source and trigger.
+  // For each route, the position of one that stands for all that have its source and trigger.
   leaders: List<Size>,
 }
 
@@ -75,21 +76,7 @@ pub fn Format.new(tree: Tree, routes: [Route]) -> Format {
 fn find_leaders(routes: [Route]) -> List<Size> {
   claim are_leaders(routes, result)
 
-  var firsts = Map<(Size, Trigger), Size>(), leaders = List<Size>()
-  for at, route in routes {
-    invariant leaders.size == at
-    invariant every key, first in firsts {
-      first < at and key == (routes[first].source, routes[first].trigger)
-    }
-
-    invariant every done, leader in leaders {
-      firsts.get((routes[done].source, routes[done].trigger)) == leader
-    }
-
-    leaders.push(firsts.get_or_insert((route.source, route.trigger), at))
-  }
-
-  leaders
+  leaders_of(routes.map(route => key_of(route.source, route.trigger)))
 }
 
 fn size_for(state_count: Size, route_count: Size) -> Int {
