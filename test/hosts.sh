@@ -59,6 +59,9 @@ compile example -Wno-unused-parameter dist/example.c
 usual_output='heater on,heater off,heater on,heater off,beep,'
 test "$(dist/example | tr '\n' ,)" = "$usual_output"
 
+compile example_test -Wno-unused-parameter -Idist hosts/c/example_test.c
+dist/example_test > /dev/null
+
 # Usage: example_with ROWS
 # Adds rows to the example's transitions, and prints what it then says.
 example_with() {
@@ -70,3 +73,7 @@ six_rows=$(printf '{WC_ON(DONE, %s), WC_TO(WASH)}, ' 10 11 12 13 14 15)
 test "$(example_with "$six_rows")" = "$usual_output"
 example_with "$six_rows {WC_ON(DONE, 15), WC_TO(WASH)}" |
   grep -q '^transition 9 from state 5 "done" is hidden by transition 8,'
+
+example_with '{WC_TO(DONE)}' | grep -q '^transition 3 has no trigger'
+example_with '{.source = WASH, WC_TO(DONE)}' | grep -q '^transition 3 has no trigger'
+test "$(example_with '{WC_ON(WASHER, PAUSE), WC_TO(DONE)}')" = "$usual_output"
