@@ -249,6 +249,12 @@ export fn Machine.new(
     result.is_new(read_states(states), read_transitions(transitions), max_steps)
   }
 
+  // C leaves 0 in whatever a row doesn't mention. No row runs unless it says what sets it off, and
+  // where it goes.
+  claim if succeeds {
+    every row in transitions { row.trigger.kind != 0 and (row.target != 0 or row.move != 0) }
+  }
+
   Machine.of(read_states(states), read_transitions(transitions), max_steps, context)
 }
 
