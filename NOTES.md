@@ -64,8 +64,9 @@ None.
 - An event that no transition takes is dropped, and `send` returns `ignored`. Any number is an event.
 - Events that are waiting when a machine runs away are dropped, and exit actions can't send any while
   it stops. The rest of that `advance`'s time is dropped too.
-- A transition is refused if it goes from one region to another, targets the root, waits a negative
-  time, or follows an unguarded row that has the same source and trigger.
+- A transition is refused if it has no trigger, goes from one region to another, targets the root,
+  waits a negative time, or follows an unguarded row that has the same source and trigger. Event 0
+  is a trigger, and the root may be a source.
 - Every state needs a name, since a row with none was probably left out. Names needn't be unique.
 
 ### Extra time

@@ -17,6 +17,8 @@ pub type Problem =
   | hidden_transition
   // This may be in either table.
   | unknown_constant
+  // This is in the table of transitions. New ones go last, so the others keep their numbers.
+  | no_trigger
 
 // The first mistake that was found. `row` counts from 0, in the table that the message names.
 pub data Fault { problem: Problem, row: Int, message: Text }

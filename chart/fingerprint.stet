@@ -12,6 +12,7 @@ pub fn fingerprint_of(tree: Tree, routes: [Route]) -> u32 {
   }
 
   for route in routes {
+    // Snapshots in flash depend on these two numbers, which aren't the trigger_ constants.
     (kind, number) = match route.trigger {
       :event(event) => (0, event)
       :after_ms(delay) => (1, delay)

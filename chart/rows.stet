@@ -28,14 +28,15 @@ pub data State {
 }
 
 // The firmware sends the event that has the trigger's number.
-export const trigger_event: u8 = 0
+export const trigger_event: u8 = 1
 
 // The source has been active for that number of milliseconds. If the guard fails then, it's asked
 // again after each step and whenever time passes. Rows that have the same source and delay share
 // one timer, which starts over when any of them wins.
-export const trigger_after_ms: u8 = 1
+export const trigger_after_ms: u8 = 2
 
-// What sets a transition off. Its kind is one of the trigger_ constants.
+// What sets a transition off. Its kind is one of the trigger_ constants. Neither is 0, since that's
+// what C leaves in a row whose trigger was forgotten.
 pub data Trigger { kind: u8, number: Int }
 
 // It enters its target, and the initial states inside that.
@@ -115,7 +116,7 @@ pub fn read_states(rows: [State]) -> List<tree.State> fails Fault {
 
 pub fn read_transitions(rows: [Transition]) -> List<routes.Transition> fails Fault {
   claim succeeds == every transition in rows {
-    transition.trigger.kind <= trigger_after_ms and transition.move <= move_stay
+    trigger_event <= transition.trigger.kind <= trigger_after_ms and transition.move <= move_stay
   }
 
   claim if succeeds {
@@ -135,6 +136,9 @@ fn read_transition(row: Size, transition: Transition) -> routes.Transition fails
     :event(number)
   } else if kind == trigger_after_ms {
     :after_ms(number)
+  } else if kind == 0 {
+    message = "transition {row} has no trigger. Give it an event or a delay"
+    fail Fault { problem: :no_trigger, row, message }
   } else {
     fail unknown(row, "has a trigger of kind {kind}, which isn't event or after_ms")
   }
