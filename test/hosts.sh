@@ -77,3 +77,5 @@ example_with "$six_rows {WC_ON(DONE, 15), WC_TO(WASH)}" |
 example_with '{WC_TO(DONE)}' | grep -q '^transition 3 has no trigger'
 example_with '{.source = WASH, WC_TO(DONE)}' | grep -q '^transition 3 has no trigger'
 test "$(example_with '{WC_ON(WASHER, PAUSE), WC_TO(DONE)}')" = "$usual_output"
+
+sh hosts/c/shorthand_test.sh
