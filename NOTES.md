@@ -13,6 +13,7 @@ None.
    are handled in the order in which they were raised.
 5. **A resumed cycle picks up where it left off,** in every region, with the time that it had left.
 6. **A faulty table never runs.** It's refused with a message that names the row and the mistake.
+   That includes a forgotten trigger. A table whose rows the shorthand can't count doesn't compile.
 7. **A restored machine carries on just as the saved one would have,** in every region, with the
    same history and the same time left.
 8. **No bytes can break a restore.** It either refuses and changes nothing, or enters whole states,

@@ -97,6 +97,10 @@ children. While a *parallel* state is, so are all of them, and they're called it
 Rows that have the same source and trigger are alternatives, so put the guarded ones first and their
 fallback last. Timed ones share one timer, which starts over when any of them wins.
 
+`WC_STATES` and `WC_TRANSITIONS` count an array's rows, so they don't compile with a pointer, or with
+a table that arrived as a parameter. Hand one of those over with its count, as in
+`(washchart_TransitionSlice){rows, count}`.
+
 A faulty table is refused for one of its mistakes, with a `problem`, a `row` and a message such as:
 
     state 6 "rest" is cut off from its parent, state 3 "drum", by state 5 "heater". Move it above that

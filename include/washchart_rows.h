@@ -25,8 +25,24 @@
 #define WC_TO_DEEP_HISTORY(state) .target = (state), .move = washchart_move_deep_history
 #define WC_STAY .move = washchart_move_stay
 
-// A whole table, as washchart_Machine_new takes it. Pass the array itself, and not a pointer.
-#define WC_STATES(array) ((washchart_StateSlice){array, sizeof(array) / sizeof *(array)})
-#define WC_TRANSITIONS(array) ((washchart_TransitionSlice){array, sizeof(array) / sizeof *(array)})
+// A whole table, as washchart_Machine_new takes it. These only compile with the array itself. Give
+// a pointer its count instead, as in (washchart_TransitionSlice){rows, count}.
+#define WC_STATES(array) ((washchart_StateSlice){array, WC_COUNT_(washchart_State, array)})
+#define WC_TRANSITIONS(array) \
+  ((washchart_TransitionSlice){array, WC_COUNT_(washchart_Transition, array)})
+
+#define WC_COUNT_(Row, array) \
+  (sizeof(array) / sizeof(Row) * WC_MUST_BE_AN_ARRAY_OF_ROWS_AND_NOT_A_POINTER_(Row, array))
+
+// This is 1, or else an error that shows its name, whichever warnings are on.
+#ifdef __cplusplus
+extern "C++" {
+template <typename Row, size_t count> char wc_array_of_(const Row (&)[count]);
+}
+#define WC_MUST_BE_AN_ARRAY_OF_ROWS_AND_NOT_A_POINTER_(Row, array) sizeof(wc_array_of_<Row>(array))
+#else
+#define WC_MUST_BE_AN_ARRAY_OF_ROWS_AND_NOT_A_POINTER_(Row, array) \
+  sizeof(char[__builtin_types_compatible_p(__typeof__(array), Row[]) ? 1 : -1])
+#endif
 
 #endif

@@ -28,7 +28,7 @@ const Row const_rows[3] = {$a_row, $a_row, $a_row}, *pointer_to_const = const_ro
 extern Row unsized[];
 $other_row other_table[3];
 void *untyped = rows;
-struct Holder { Row rows[3], *pointer; } holder;
+static struct { Row rows[3], *pointer; } holder;
 
 #pragma GCC diagnostic ignored "-Wunused-parameter"
 void washchart_Firmware_on_entry(washchart_Machine *machine, int64_t state) {}
@@ -37,6 +37,7 @@ bool washchart_Firmware_check_guard(washchart_Machine *machine, int64_t guard) {
 void washchart_Firmware_run_action(washchart_Machine *machine, int64_t action) {}
 
 size_t count(Row parameter[], const Row sized_parameter[3], Row (*whole)[3]) {
+  (void)holder;
   return $shorthand($1).size;
 }
 
