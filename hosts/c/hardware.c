@@ -10,7 +10,9 @@ void hardware_tick(Hardware *hardware) {
   CHECK(hardware->litres < FULL_LITRES + 1 && hardware->celsius < 65);
 
   if (hardware->inlet_open && !hardware->mains_dry) hardware->litres += 0.0625;
-  if (hardware->pump_on) hardware->litres = hardware->litres > 0.125 ? hardware->litres - 0.125 : 0;
+  if (hardware->pump_on && !hardware->drain_blocked) {
+    hardware->litres = hardware->litres > 0.125 ? hardware->litres - 0.125 : 0;
+  }
   hardware->litres -= hardware->leak_litres_a_tick;
   if (hardware->litres < 0) hardware->litres = 0;
 

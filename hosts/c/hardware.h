@@ -16,7 +16,7 @@ typedef struct {
   bool door_open;
 
   // Trouble that a test can arrange. Each redistribution of the load takes one lump away.
-  bool heater_broken, mains_dry;
+  bool heater_broken, mains_dry, drain_blocked;
   int lumps;
   double leak_litres_a_tick;
 } Hardware;
