@@ -30,14 +30,51 @@ static void watch(const Washer *washer, int64_t state, bool is_entry) {
   if (is_entry) check_the_door(&washer->hardware);
 }
 
+// The test's own account of the latest try at draining the drum.
+static struct Draining {
+  int state;
+  int64_t pumped_ms;
+  // Each loss of power can repeat what came after the last save.
+  int64_t may_repeat_ms;
+  bool is_given_up;
+} draining;
+
+static void count_a_tick_of_pumping(const Washer *washer) {
+  int state = is_in(washer, DRAIN) ? DRAIN : is_in(washer, RINSE_DRAIN) ? RINSE_DRAIN : EMPTYING;
+  if (state != draining.state) draining = (struct Draining){.state = state};
+  CHECK(draining.pumped_ms < 5 * MINUTE + draining.may_repeat_ms);
+
+  bool is_pausing = washer->hardware.door_open && state != EMPTYING;
+  if (!is_pausing) draining.pumped_ms += TICK_MS;
+}
+
+// It only gives up on a drain that has had its time, and then it stays that way.
+static void check_giving_up(const Washer *washer) {
+  const Hardware *hardware = &washer->hardware;
+  bool is_under_way = is_in(washer, CYCLE) || is_in(washer, PAUSED) || hardware->pump_on;
+  if (hardware->door_locked && !is_under_way) draining.is_given_up = true;
+  if (draining.is_given_up) {
+    CHECK(draining.pumped_ms >= 5 * MINUTE && washer->is_alarm_on && !washer->is_done);
+    CHECK(!is_under_way && is_all_off(hardware) && hardware->door_locked);
+  }
+  if (!hardware->door_locked) draining = (struct Draining){0};
+}
+
 static void run(Washer *washer, int64_t ms) {
   for (; ms > 0; ms -= TICK_MS) {
     bool was_paused = is_in(washer, PAUSED);
+    if (washer->hardware.pump_on) count_a_tick_of_pumping(washer);
     washer_run(washer, TICK_MS);
+    check_giving_up(washer);
     check_the_door(&washer->hardware);
     if (washer->hardware.door_open) CHECK(!is_in(washer, CYCLE));
     if (was_paused) CHECK(is_in(washer, PAUSED));
   }
+}
+
+static void press(Washer *washer, int button) {
+  if (button == CANCEL && draining.is_given_up) draining = (struct Draining){0};
+  washer_press(washer, button);
 }
 
 static void switch_on(Washer *washer) {
@@ -51,22 +88,27 @@ static void lose_power(Washer *washer) {
 
   for (int ticks = random_below(600); ticks > 0; ticks--) hardware_tick(&washer->hardware);
   washer->hardware.door_open = one_in(3);
-  if (one_in(20)) memset(&washer->flash, 0xff, sizeof washer->flash);
+  draining.may_repeat_ms += 10 * SECOND;
+  if (one_in(20)) {
+    memset(&washer->flash, 0xff, sizeof washer->flash);
+    draining = (struct Draining){0};
+  }
   switch_on(washer);
 }
 
 static void break_or_mend_parts(Hardware *hardware) {
   hardware->heater_broken = one_in(10);
   hardware->mains_dry = one_in(10);
+  hardware->drain_blocked = one_in(3);
   hardware->leak_litres_a_tick = one_in(10) ? 0.001 : 0;
   hardware->lumps = random_below(5);
 }
 
 static void let_something_happen(Washer *washer) {
   switch (random_below(10)) {
-    case 0: washer_press(washer, START); break;
-    case 1: washer_press(washer, one_in(3) ? CANCEL : PAUSE); break;
-    case 2: case 3: washer_press(washer, RESUME); break;
+    case 0: press(washer, START); break;
+    case 1: press(washer, one_in(3) ? CANCEL : PAUSE); break;
+    case 2: case 3: press(washer, RESUME); break;
     case 4: lose_power(washer); break;
     case 5: break_or_mend_parts(&washer->hardware); break;
     case 6:
@@ -82,10 +124,12 @@ int main(void) {
   int times_in[STATE_COUNT] = {0};
   for (int day = 0; day < DAYS; day++) {
     Washer washer = {.hardware = {.celsius = 15}};
+    draining = (struct Draining){0};
     switch_on(&washer);
     for (int count = 0; count < HAPPENINGS_A_DAY; count++) {
       for (int state = 0; state < STATE_COUNT; state++) times_in[state] += is_in(&washer, state);
       let_something_happen(&washer);
+      check_giving_up(&washer);
     }
     washer_switch_off(&washer);
   }
