@@ -20,7 +20,8 @@ None.
    each once, that get their exit actions like any others.
 9. **Added time makes that one timer go off later by exactly that much,** and changes nothing else.
 10. **The sample's wash never goes on heating a drum that has lost water.**
-11. **The sample never goes on turning, heating or filling with its door open.**
+11. **The sample never goes on turning, heating or filling with its door open, nor pumping a drain
+    that has had its five minutes.**
 12. **No answer depends on the system having random bytes.**
 
 ## Other rules
@@ -86,8 +87,8 @@ None.
 
 ### The sample program
 - It saves whenever its active states have changed, and otherwise every ten seconds while the door
-  is locked, even if it's paused or emptying. A switch-off doesn't save, so like a power cut it can
-  repeat up to ten seconds of the cycle.
+  is locked, even if it's paused, emptying or blocked. A switch-off doesn't save, so like a power
+  cut it can repeat up to ten seconds of the cycle, or of a drain's five minutes.
 - After a power cut or a switch-off, a load that was running or paused comes back paused and locked,
   and nothing comes on until resume or cancel. An emptying washer goes on, and an idle one is idle.
 - If the drum isn't full on any resume into the wash, or on any tick of the wash, even its last, it
@@ -97,6 +98,13 @@ None.
   part of the pause. Resume leaves it paused while the door reads open, and shutting the door
   resumes nothing. Whatever the door reads, cancel empties, and the rule above on lost water holds.
 - Resume locks the door again, in case the lock was released by hand during the pause.
+- The wash's drain, the rinse's drain and emptying get five minutes each, not counting pauses or
+  time without power. If water is left then, the washer is blocked: the alarm is on, everything is
+  off, the door is locked and the load isn't shown as done, even if its spin had ended. It stays so
+  through a power cut or a switch-off, and ignores start, pause and resume. Emptying ends the same
+  way if the drum still reads as turning after its five minutes.
+- Cancel has a blocked washer try emptying for five more minutes, and the alarm stays on until the
+  next load starts. A cancel while it's already emptying adds no time.
 - With no snapshot, or a refused one, it empties a locked drum, and takes nothing from the flash.
   Damage to the signals and the count that it keeps there is treated the same way.
 - It gives up on its heater after ten minutes of heating, unless the water has gained 4.5 C a minute

@@ -40,6 +40,7 @@ static const washchart_State states[STATE_COUNT] = {
   [REDISTRIBUTE] = WC_SIMPLE("redistribute", CYCLE),
   [PAUSED]       = WC_SIMPLE("paused", LOCKED),
   [EMPTYING]     = WC_SIMPLE("emptying", LOCKED),
+  [BLOCKED]      = WC_SIMPLE("blocked", LOCKED),
 };
 
 static const washchart_Transition transitions[] = {
@@ -49,6 +50,7 @@ static const washchart_Transition transitions[] = {
   {WC_ON(PAUSED, RESUME), WC_TO(EMPTYING), .guard = HAS_LOST_WATER, .action = SOUND_ALARM},
   {WC_ON(PAUSED, RESUME), WC_TO_DEEP_HISTORY(CYCLE), .guard = IS_DOOR_SHUT, .action = LOCK_DOOR},
   {WC_ON(LOCKED, CANCEL), WC_TO(EMPTYING)},
+  {WC_ON(EMPTYING, CANCEL), WC_STAY},  // Otherwise its five minutes would start over.
 
   // The cycle. A guard after 0 ms means "as soon as".
   {WC_AFTER(FILL, 0), WC_TO(WASH), .guard = IS_FULL},
@@ -83,6 +85,11 @@ static const washchart_Transition transitions[] = {
   // Each fill has five minutes.
   {WC_AFTER(FILL, 5 * MINUTE), WC_TO(EMPTYING), .action = SOUND_ALARM},
   {WC_AFTER(RINSE_FILL, 5 * MINUTE), WC_TO(EMPTYING), .action = SOUND_ALARM},
+
+  // So does each drain. A blocked washer keeps everything off and its door locked, until cancel.
+  {WC_AFTER(DRAIN, 5 * MINUTE), WC_TO(BLOCKED), .action = SOUND_ALARM},
+  {WC_AFTER(RINSE_DRAIN, 5 * MINUTE), WC_TO(BLOCKED), .action = SOUND_ALARM},
+  {WC_AFTER(EMPTYING, 5 * MINUTE), WC_TO(BLOCKED), .action = SOUND_ALARM},
 
   // Water that cooled during a pause can take a sound heater more than ten minutes in all.
   {WC_AFTER(HEATING, 10 * MINUTE), WC_STAY, .guard = IS_WARMING_WELL},
@@ -173,7 +180,10 @@ void washchart_Firmware_run_action(washchart_Machine *machine, int64_t action) {
       washer->hardware.lumps--;
       break;
     case SHOW_DONE: washer->is_done = true; break;
-    case SOUND_ALARM: washer->is_alarm_on = true; break;
+    case SOUND_ALARM:
+      washer->is_alarm_on = true;
+      washer->is_done = false;  // The drain can still block once the spin has ended.
+      break;
     case LOCK_DOOR: washer->hardware.door_locked = true; break;
     case UNLOCK_DOOR: washer->hardware.door_locked = false; break;
   }
@@ -256,13 +266,17 @@ washchart_Status washer_press(Washer *washer, int button) {
   return status;
 }
 
-// Lost water comes first, so that an open door can't keep the alarm from sounding.
-static void look_for_trouble(Washer *washer) {
+// Trouble is sent in place of the tick's time. Before it, a timer could switch something on or end
+// the wash, and after it, the tick would come out of emptying's five minutes. Lost water comes
+// first, so that an open door can't keep the alarm from sounding.
+static void report_tick(Washer *washer) {
   washchart_Machine *machine = &washer->machine;
   if (washchart_Machine_is_active(machine, WASH) && has_lost_water(washer)) {
     CHECK(washchart_Machine_send(machine, LOST_WATER) == washchart_Status_ok);
   } else if (washchart_Machine_is_active(machine, CYCLE) && washer->hardware.door_open) {
     CHECK(washchart_Machine_send(machine, DOOR_OPENED) == washchart_Status_ok);
+  } else {
+    CHECK(washchart_Machine_advance(machine, TICK_MS) == washchart_Status_ok);
   }
 }
 
@@ -270,10 +284,7 @@ void washer_run(Washer *washer, int64_t ms) {
   for (; ms > 0; ms -= TICK_MS) {
     hardware_tick(&washer->hardware);
     washer->clock_ms += TICK_MS;
-
-    // This comes before the timers, which could switch something on, or end the wash or the cycle.
-    look_for_trouble(washer);
-    CHECK(washchart_Machine_advance(&washer->machine, TICK_MS) == washchart_Status_ok);
+    report_tick(washer);
     save_if_due(washer);
   }
 }

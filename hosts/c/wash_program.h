@@ -23,6 +23,7 @@ enum {
         REDISTRIBUTE,
       PAUSED,
       EMPTYING,
+      BLOCKED,
   STATE_COUNT
 };
 

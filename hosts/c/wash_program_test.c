@@ -350,7 +350,7 @@ static void test_a_power_cut_with_bad_flash(int damaged_at) {
 static void test_the_tables_keep_their_fingerprint(void) {
   Washer washer = {0};
   CHECK(washer_switch_on(&washer));
-  CHECK(memcmp(washer.flash.snapshot + 8, "\x71\x04\x8e\x24", 4) == 0);
+  CHECK(memcmp(washer.flash.snapshot + 8, "\xc9\xd7\xbd\x6f", 4) == 0);
   washer_switch_off(&washer);
 }
 
@@ -546,6 +546,15 @@ static void test_a_blocked_drain_after_a_cancel(void) {
   clear_the_drain_and_cancel(&washer);
 }
 
+static void test_a_blocked_drain_after_a_leak(void) {
+  Washer washer;
+  block_the_drain(&washer, 10 * MINUTE);
+  lose_water(&washer, 1);
+  washer_run(&washer, TICK_MS);
+  expect_to_give_up_after(&washer, 5 * MINUTE);
+  clear_the_drain_and_cancel(&washer);
+}
+
 // The spin has wrung some water out of the sheets.
 static void test_a_blocked_drain_after_the_spin(void) {
   Washer washer;
@@ -642,6 +651,7 @@ int main(void) {
   test_a_blocked_drain_after_the_rinse(false);
   test_a_blocked_drain_after_the_rinse(true);
   test_a_blocked_drain_after_a_cancel();
+  test_a_blocked_drain_after_a_leak();
   test_a_blocked_drain_after_the_spin();
   test_a_drain_that_empties_on_its_last_tick(DRAIN);
   test_a_drain_that_empties_on_its_last_tick(RINSE_DRAIN);
