@@ -97,8 +97,11 @@ children. While a *parallel* state is, so are all of them, and they're called it
 Rows that have the same source and trigger are alternatives, so put the guarded ones first and their
 fallback last. Timed ones share one timer, which starts over when any of them wins.
 
-`WC_STATES` and `WC_TRANSITIONS` count an array's rows, so they don't compile with a pointer, or with
-a table that arrived as a parameter. Hand one of those over with its count, as in
+Begin a new load afresh, and never through history, which would give it the last load's states and
+time left, including any extra time.
+
+`WC_STATES` and `WC_TRANSITIONS` count an array's rows, so they don't compile with a pointer, or
+with a table that arrived as a parameter. Hand one of those over with its count, as in
 `(washchart_TransitionSlice){rows, count}`.
 
 A faulty table is refused for one of its mistakes, with a `problem`, a `row` and a message such as:
@@ -122,6 +125,7 @@ time, and never from an interrupt.
 A machine that takes more than `max_steps` steps by itself, with no time passing, leaves every state
 and stops, and the call returns `washchart_Status_runaway`. That and `stop` run every exit action
 with no guard asked, so unlock a door in a guarded transition's action, and never in an exit action.
+`max_steps` has to cover all the timers that can fall together, and the events that they send.
 
 After `new`, the library only allocates if more than 64 events are waiting at once. NOTES.md has the
 finer rules.
@@ -163,7 +167,9 @@ of `start`.
 
 A snapshot takes 16 bytes, and 8 more for each row of either table. Its bytes don't depend on
 addresses or the processor. Give `restore` just the bytes that were saved. If the tables may have
-changed since, keep the size with them, or a snapshot of another size will look damaged.
+changed since, keep the size with them, or a snapshot of another size will look damaged. Check a
+size that's kept in flash against the buffer before a restore. The library trusts it, so an erased
+or damaged one can abort the process, or read past the buffer.
 
 A restore replaces the machine's history and timers, and runs each saved active state's entry
 action, first row first. Then it goes on as a start does, with the events that those actions sent
@@ -187,8 +193,15 @@ The step limit and the context may differ. A change to any one byte is always ca
 or other tables may slip through by chance, about once in four billion at worst,** since each is
 checked by a CRC-32. That's no defense against a deliberate forgery.
 
-The sample has one place in its simulated flash, and a write there is never interrupted. On real
-flash, write to two places in turn, so that a cut during a save leaves the snapshot before it.
+## Before you copy the sample
+It pauses if its door reads open, and won't resume until it's shut. It gives each drain five
+minutes, and then sounds the alarm and waits for cancel, with everything off and the door locked.
+NOTES.md has the rest of its rules. These are its limits.
+- It can show done after a wash that ended cold, or a rinse that lost its water.
+- It gives each fill five minutes, and then sounds the alarm and empties.
+- It saves every ten seconds even during a pause, which would wear real flash.
+- It has one place in its simulated flash, and a write there is never interrupted. On real flash,
+  write to two places in turn, so that a cut during a save leaves the snapshot before it.
 
 ## What's proved
 These hold for every table and every series of calls, whatever the guards answer, as long as the
@@ -242,7 +255,7 @@ that a call doesn't abort the process instead.**
   any one byte changed is always refused as damaged. Each holds a checksum of its tables, and is
   refused as from other tables if that differs. What goes into that checksum is only tested.
 - **A faulty table never runs.** The tables are accepted exactly if they're well formed, and the
-  machine runs the rows that it was given.
+  machine runs the rows that it was given. A row that has no trigger is always refused.
 - **No call runs forever,** if the callbacks return, and no index or sum in the library can go out
   of range.
 
@@ -281,3 +294,12 @@ pause, cancel and switch off the sample program all through its cycle, cut its p
 water leak away, while the simulated hardware watches for a dry heater or an unlocked door. So it's
 only tested that the sample's wash never goes on heating a drum that has lost water, whether that
 was while it ran, in a pause or in a power cut.
+
+It's also only tested that the sample never goes on turning, heating or filling with its door open,
+nor pumping a drain that has had its five minutes. Those are checked on every tick of 2,000 random
+runs, with buttons, doors, power cuts and broken parts.
+
+That no answer depends on the system having random bytes is only tested too. The library's tests in
+C run with none, and test/hosts.sh checks that its code never asks for a seed. The whole-table
+shorthand is tried on arrays and pointers of many kinds, from C and C++, though so far only with
+gcc.

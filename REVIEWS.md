@@ -88,3 +88,7 @@ All of it called a release build from C, and kept to what the review above didn'
    rinse's tumble, the load is tumbled dry and shown as done. A leak of 0.045 litres a tick from 17
    minutes sounds the alarm, since the rinse takes over five minutes to fill. NOTES.md only says that
    the rinse carries on after a leak, and doesn't give that limit. Are both wanted?
+
+## What became of those questions
+The owner has settled them all. The open door, the random bytes, the forgotten trigger and the
+blocked drain are mended. The rest stay as built, and README.md gives their limits.

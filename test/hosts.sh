@@ -5,8 +5,8 @@ set -eu
 stet build --lib c washchart.stet -o dist/c
 cc -O2 -c dist/c/washchart_rt.c -o dist/washchart_rt.o
 
-# No call may ask for random bytes, as a Map or a Set does for its seed. This covers the code that no
-# test below reaches.
+# No call may ask for random bytes, as a Map or a Set does for its seed. This covers the code that
+# no test below reaches.
 nm -u dist/c/libwashchart.a > dist/imports.txt
 if grep washchart_stet_seed dist/imports.txt; then
   echo 'The library needs random bytes. Does it use a Map or a Set?' >&2
