@@ -26,7 +26,6 @@ pub fn leaders_of(keys: [RowKey]) -> List<Size> {
   order = sorted_positions(keys)
   var leaders: List<Size> = List.filled(keys.size, 0)
   for rank, at in order {
-    invariant leaders.size == keys.size
     invariant every done in order[..rank] {
       leaders[done] < keys.size and keys[leaders[done]] == keys[done]
     }

@@ -354,7 +354,6 @@ fn check_none_hidden(states: [State], transitions: [Transition]) fails Fault {
   // At each leader's position, the row with its source and trigger that has no guard.
   var unguarded_rows: List<Size?> = List.filled(transitions.size, none)
   for row, transition in transitions {
-    invariant unguarded_rows.size == transitions.size
     invariant every done in 0..row {
       if transitions[done].guard == 0 { unguarded_rows[leaders[done]] is not none }
     }
