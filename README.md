@@ -71,10 +71,10 @@ Build the library, and then the example and the demo. It needs a 64-bit processo
 stet release washchart.stet --lib c -o out
 library="-Iinclude -Iout out/washchart_rt.c out/libwashchart.a -pthread"
 cc -O2 example.c $library -o out/example && out/example
-cc -O2 hosts/c/demo.c hosts/c/wash_program.c hosts/c/hardware.c $library -o out/demo && out/demo
+cc -O2 sample/*.c $library -o out/demo && out/demo
 ```
 
-The demo runs hosts/c/wash_program.c, a whole wash program for sheets, on simulated hardware. It
+The demo runs sample/wash_program.c, a whole wash program for sheets, on simulated hardware. It
 has a pause and a power cut. out/washchart.h documents every call and status, and test/hosts.sh runs
 the tests that are in C.
 

@@ -15,42 +15,42 @@ fi
 
 # Usage: compile PROGRAM SOURCE...
 # The program gets no random bytes, unless `system` has been emptied.
-system=hosts/c/no_random_bytes.c
+system=test/support/no_random_bytes.c
 compile() {
   program=$1
   shift
-  cc -O2 -Wall -Wextra -Werror -Iinclude -isystem dist/c "$@" $system \
+  cc -O2 -Wall -Wextra -Werror -Iinclude -Isample -Itest/support -isystem dist/c "$@" $system \
     dist/washchart_rt.o dist/c/libwashchart.a -pthread -o "dist/$program"
 }
 
-compile interface_test hosts/c/interface_test.c
+compile interface_test test/library/interface_test.c
 dist/interface_test
 
-compile damage_test hosts/c/damage_test.c
+compile damage_test test/library/damage_test.c
 dist/damage_test
 
-compile snapshot_test hosts/c/snapshot_test.c
+compile snapshot_test test/library/snapshot_test.c
 dist/snapshot_test
 
-compile wash_program_test hosts/c/wash_program_test.c hosts/c/wash_program.c hosts/c/hardware.c
+compile wash_program_test test/sample/wash_program_test.c sample/wash_program.c sample/hardware.c
 dist/wash_program_test
 
-compile random_days_test hosts/c/random_days_test.c hosts/c/wash_program.c hosts/c/hardware.c
+compile random_days_test test/sample/random_days_test.c sample/wash_program.c sample/hardware.c
 dist/random_days_test
 
-compile demo hosts/c/demo.c hosts/c/wash_program.c hosts/c/hardware.c
+compile demo sample/demo.c sample/wash_program.c sample/hardware.c
 dist/demo > dist/demo.txt
 grep -q 'The power is back' dist/demo.txt
 grep -q 'The load is done' dist/demo.txt
 
 # It prints just the same on a system that does have random bytes.
-(system= && compile demo hosts/c/demo.c hosts/c/wash_program.c hosts/c/hardware.c)
+(system= && compile demo sample/demo.c sample/wash_program.c sample/hardware.c)
 dist/demo | cmp - dist/demo.txt
 
-compile large_test hosts/c/large_test.c
+compile large_test test/library/large_test.c
 dist/large_test
 
-compile queue_test hosts/c/queue_test.c
+compile queue_test test/library/queue_test.c
 dist/queue_test
 
 # The README's example has to do what its comments say.
@@ -59,7 +59,7 @@ compile example -Wno-unused-parameter dist/example.c
 usual_output='heater on,heater off,heater on,heater off,beep,'
 test "$(dist/example | tr '\n' ,)" = "$usual_output"
 
-compile example_test -Wno-unused-parameter -Idist hosts/c/example_test.c
+compile example_test -Wno-unused-parameter -Idist test/library/example_test.c
 dist/example_test > /dev/null
 
 # Usage: example_with ROWS
@@ -78,4 +78,4 @@ example_with '{WC_TO(DONE)}' | grep -q '^transition 3 has no trigger'
 example_with '{.source = WASH, WC_TO(DONE)}' | grep -q '^transition 3 has no trigger'
 test "$(example_with '{WC_ON(WASHER, PAUSE), WC_TO(DONE)}')" = "$usual_output"
 
-sh hosts/c/shorthand_test.sh
+sh test/library/shorthand_test.sh

@@ -1,7 +1,7 @@
 #include "wash_program.h"
 #include <stdio.h>
+#include <stdlib.h>
 #include <string.h>
-#include "check.h"
 
 enum { MAX_STEPS = 16, MAX_REDISTRIBUTIONS = 3, SAVE_EVERY_MS = 10 * SECOND };
 enum { WASH_CELSIUS = 60, TUMBLE_RPM = 45, SPIN_RPM = 1000 };
@@ -189,6 +189,12 @@ void washchart_Firmware_run_action(washchart_Machine *machine, int64_t action) {
   }
 }
 
+// Only a bug in this program can lead here. Real firmware would call its own fault handler.
+static void halt(const char *why) {
+  fprintf(stderr, "the wash program has halted: %s\n", why);
+  exit(1);
+}
+
 enum { KEPT_DONE, KEPT_ALARM, KEPT_REDISTRIBUTIONS, KEPT_MID_WASH };
 
 // A callback can't save, so this follows each call that could change the active states.
@@ -206,7 +212,8 @@ static void save_if_due(Washer *washer) {
   for (size_t at = 0; at < sizeof flash->kept; at++) flash->inverted[at] = ~flash->kept[at];
 
   washchart_MutableBytes room = {flash->snapshot, sizeof flash->snapshot};
-  CHECK(washchart_Machine_save(&washer->machine, room) == washchart_Status_ok);
+  washchart_Status status = washchart_Machine_save(&washer->machine, room);
+  if (status != washchart_Status_ok) halt("a save failed");
   washer->has_unsaved_change = false;
   washer->saved_at_ms = washer->clock_ms;
 }
@@ -219,12 +226,12 @@ static bool restore(Washer *washer) {
   }
 
   washchart_Bytes snapshot = {flash->snapshot, washchart_Machine_snapshot_size(&washer->machine)};
-  CHECK(snapshot.size <= sizeof flash->snapshot);
+  if (snapshot.size > sizeof flash->snapshot) halt("its flash has no room for a snapshot");
   washer->is_restoring = true;
   washchart_Status status = washchart_Machine_restore(&washer->machine, snapshot);
   washer->is_restoring = false;
   if (status == washchart_Status_damaged || status == washchart_Status_other_tables) return false;
-  CHECK(status == washchart_Status_ok);
+  if (status != washchart_Status_ok) halt("a restore failed");
 
   washer->is_done = flash->kept[KEPT_DONE];
   washer->is_alarm_on = flash->kept[KEPT_ALARM];
@@ -243,7 +250,10 @@ bool washer_switch_on(Washer *washer) {
   }
 
   washer->machine = made.ok;
-  if (!restore(washer)) CHECK(washchart_Machine_start(&washer->machine) == washchart_Status_ok);
+  if (!restore(washer)) {
+    washchart_Status status = washchart_Machine_start(&washer->machine);
+    if (status != washchart_Status_ok) halt("a start failed");
+  }
   save_if_due(washer);
   return true;
 }
@@ -271,13 +281,15 @@ washchart_Status washer_press(Washer *washer, int button) {
 // first, so that an open door can't keep the alarm from sounding.
 static void report_tick(Washer *washer) {
   washchart_Machine *machine = &washer->machine;
+  washchart_Status status;
   if (washchart_Machine_is_active(machine, WASH) && has_lost_water(washer)) {
-    CHECK(washchart_Machine_send(machine, LOST_WATER) == washchart_Status_ok);
+    status = washchart_Machine_send(machine, LOST_WATER);
   } else if (washchart_Machine_is_active(machine, CYCLE) && washer->hardware.door_open) {
-    CHECK(washchart_Machine_send(machine, DOOR_OPENED) == washchart_Status_ok);
+    status = washchart_Machine_send(machine, DOOR_OPENED);
   } else {
-    CHECK(washchart_Machine_advance(machine, TICK_MS) == washchart_Status_ok);
+    status = washchart_Machine_advance(machine, TICK_MS);
   }
+  if (status != washchart_Status_ok) halt("a tick failed");
 }
 
 void washer_run(Washer *washer, int64_t ms) {
