@@ -300,6 +300,6 @@ nor pumping a drain that has had its five minutes. Those are checked on every ti
 runs, with buttons, doors, power cuts and broken parts.
 
 That no answer depends on the system having random bytes is only tested too. The library's tests in
-C run with none, and test/hosts.sh checks that its code never asks for a seed. The whole-table
+C run with none, and a script checks that its code never asks for a seed. The whole-table
 shorthand is tried on arrays and pointers of many kinds, from C and C++, though so far only with
 gcc.

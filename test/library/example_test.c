@@ -1,11 +1,72 @@
-// Tests the tables of README.md's first example as C writes them. test/hosts.sh extracts example.c.
+// Runs README.md's first example, with rows added to its table. test/hosts.sh extracts example.c.
+#include <stdarg.h>
+#include <string.h>
 #include "check.h"
+#include "washchart_rows.h"
 
-// Only a real main may end with no return.
-#pragma GCC diagnostic ignored "-Wreturn-type"
-#define main unused_main
+static char printed[200];
+static washchart_TransitionSlice rows_for_main;
+
+static void print(const char *format, ...) {
+  size_t size = strlen(printed);
+  va_list arguments;
+  va_start(arguments, format);
+  vsnprintf(printed + size, sizeof printed - size, format, arguments);
+  va_end(arguments);
+}
+
+// The example writes to `printed`, and its main loads `rows_for_main` in place of its own table.
+#define main example_main
+#define puts(line) print("%s\n", line)
+#define fprintf(stream, ...) print(__VA_ARGS__)
+#define washchart_Machine_new(states, transitions, ...) \
+  washchart_Machine_new(states, rows_for_main, __VA_ARGS__)
+#pragma GCC diagnostic push
+#pragma GCC diagnostic ignored "-Wreturn-type"  // Only a real main may end with no return.
+#pragma GCC diagnostic ignored "-Wunused-parameter"
 #include "example.c"
+#pragma GCC diagnostic pop
 #undef main
+#undef puts
+#undef fprintf
+#undef washchart_Machine_new
+
+// The example's three transitions, and then these.
+#define WITH_ROWS(...) \
+  WC_TRANSITIONS(      \
+      ((washchart_Transition[]){transitions[0], transitions[1], transitions[2], __VA_ARGS__}))
+
+#define WASH_AGAIN_ON(event) {WC_ON(DONE, event), WC_TO(WASH)}
+
+static const char *run_the_example(washchart_TransitionSlice rows) {
+  printed[0] = '\0';
+  rows_for_main = rows;
+  example_main();
+  return printed;
+}
+
+static bool runs_as_usual(washchart_TransitionSlice rows) {
+  return strcmp(run_the_example(rows), "heater on\nheater off\nheater on\nheater off\nbeep\n") == 0;
+}
+
+static bool is_refused(washchart_TransitionSlice rows, const char *start_of_message) {
+  return strncmp(run_the_example(rows), start_of_message, strlen(start_of_message)) == 0;
+}
+
+// A Map would only ask for random bytes once it had more than eight entries.
+static void test_a_longer_table_needs_no_random_bytes(void) {
+  CHECK(runs_as_usual(WITH_ROWS(WASH_AGAIN_ON(10), WASH_AGAIN_ON(11), WASH_AGAIN_ON(12),
+                                WASH_AGAIN_ON(13), WASH_AGAIN_ON(14), WASH_AGAIN_ON(15))));
+  CHECK(is_refused(WITH_ROWS(WASH_AGAIN_ON(10), WASH_AGAIN_ON(11), WASH_AGAIN_ON(12),
+                             WASH_AGAIN_ON(13), WASH_AGAIN_ON(14), WASH_AGAIN_ON(15),
+                             WASH_AGAIN_ON(15)),
+                   "transition 9 from state 5 \"done\" is hidden by transition 8,"));
+}
+
+static void test_a_row_with_no_trigger_is_refused(void) {
+  CHECK(is_refused(WITH_ROWS({WC_TO(DONE)}), "transition 3 has no trigger"));
+  CHECK(is_refused(WITH_ROWS({.source = WASH, WC_TO(DONE)}), "transition 3 has no trigger"));
+}
 
 static washchart_Machine new_machine(washchart_TransitionSlice rows) {
   washchart_MachineOrFault made = washchart_Machine_new(WC_STATES(states), rows, MAX_STEPS, NULL);
@@ -14,10 +75,10 @@ static washchart_Machine new_machine(washchart_TransitionSlice rows) {
 }
 
 static void test_event_0_on_the_root_is_a_trigger(void) {
-  washchart_Transition longer[] = {
-    transitions[0], transitions[1], transitions[2], {WC_ON(WASHER, PAUSE), WC_TO(DONE)},
-  };
-  washchart_Machine machine = new_machine(WC_TRANSITIONS(longer));
+  washchart_TransitionSlice rows = WITH_ROWS({WC_ON(WASHER, PAUSE), WC_TO(DONE)});
+  CHECK(runs_as_usual(rows));
+
+  washchart_Machine machine = new_machine(rows);
   washchart_Machine_start(&machine);
   washchart_Machine_send(&machine, PAUSE);
   CHECK(washchart_Machine_is_active(&machine, PAUSED));
@@ -42,6 +103,8 @@ static void test_an_old_snapshot_is_restored(void) {
 }
 
 int main(void) {
+  test_a_longer_table_needs_no_random_bytes();
+  test_a_row_with_no_trigger_is_refused();
   test_event_0_on_the_root_is_a_trigger();
   test_an_old_snapshot_is_restored();
 }
