@@ -2,7 +2,7 @@
 #include <stdarg.h>
 #include <string.h>
 #include "check.h"
-#include "washchart_rows.h"
+#include "machines.h"
 
 static char printed[200];
 static washchart_TransitionSlice rows_for_main;
@@ -68,17 +68,11 @@ static void test_a_row_with_no_trigger_is_refused(void) {
   CHECK(is_refused(WITH_ROWS({.source = WASH, WC_TO(DONE)}), "transition 3 has no trigger"));
 }
 
-static washchart_Machine new_machine(washchart_TransitionSlice rows) {
-  washchart_MachineOrFault made = washchart_Machine_new(WC_STATES(states), rows, MAX_STEPS, NULL);
-  CHECK(made.kind == washchart_MachineOrFault_ok);
-  return made.ok;
-}
-
 static void test_event_0_on_the_root_is_a_trigger(void) {
   washchart_TransitionSlice rows = WITH_ROWS({WC_ON(WASHER, PAUSE), WC_TO(DONE)});
   CHECK(runs_as_usual(rows));
 
-  washchart_Machine machine = new_machine(rows);
+  washchart_Machine machine = new_machine(WC_STATES(states), rows, MAX_STEPS, NULL);
   washchart_Machine_start(&machine);
   washchart_Machine_send(&machine, PAUSE);
   CHECK(washchart_Machine_is_active(&machine, PAUSED));
@@ -92,7 +86,8 @@ static void test_an_old_snapshot_is_restored(void) {
   static const uint8_t old[88] = {
     88, [8] = 0xe5, 0x13, 0x37, 0xa3, 1, [76] = 0x40, 0x7e, 0x05, [84] = 0xa1, 0x53, 0x97, 0xa2,
   };
-  washchart_Machine machine = new_machine(WC_TRANSITIONS(transitions));
+  washchart_Machine machine =
+      new_machine(WC_STATES(states), WC_TRANSITIONS(transitions), MAX_STEPS, NULL);
   washchart_Bytes snapshot = {old, sizeof old};
   CHECK(washchart_Machine_restore(&machine, snapshot) == washchart_Status_ok);
   washchart_Machine_advance(&machine, 6 * MINUTE - 1);

@@ -1,7 +1,7 @@
 // Tests what only a caller in C can show: that tables, callbacks and faults cross the boundary.
 #include <string.h>
 #include "check.h"
-#include "washchart_rows.h"
+#include "machines.h"
 
 enum { ROOT, WASH, DRUM, HEATER, DRAIN };
 enum { NEXT = 1, AGAIN };
@@ -68,16 +68,14 @@ void washchart_Firmware_run_action(washchart_Machine *machine, int64_t action) {
   }
 }
 
-static washchart_Machine new_machine(Recorder *recorder) {
-  washchart_MachineOrFault made =
-      washchart_Machine_new(WC_STATES(states), WC_TRANSITIONS(transitions), MAX_STEPS, recorder);
-  CHECK(made.kind == washchart_MachineOrFault_ok);
-  return made.ok;
+static washchart_Machine recorded_machine(Recorder *recorder) {
+  return new_machine(WC_STATES(states), WC_TRANSITIONS(transitions), MAX_STEPS, recorder);
 }
 
 static void test_two_machines_keep_apart(void) {
   Recorder first_recorder = {0}, second_recorder = {0};
-  washchart_Machine first = new_machine(&first_recorder), second = new_machine(&second_recorder);
+  washchart_Machine first = recorded_machine(&first_recorder);
+  washchart_Machine second = recorded_machine(&second_recorder);
 
   CHECK(washchart_Machine_start(&first) == washchart_Status_ok);
   CHECK(saw(&first_recorder, "+0+1+2+3") && saw(&second_recorder, ""));
@@ -93,7 +91,7 @@ static void test_two_machines_keep_apart(void) {
 
 static void test_a_guard_decides(void) {
   Recorder recorder = {0};
-  washchart_Machine machine = new_machine(&recorder);
+  washchart_Machine machine = recorded_machine(&recorder);
   washchart_Machine_start(&machine);
 
   CHECK(washchart_Machine_send(&machine, NEXT) == washchart_Status_ignored);
@@ -106,7 +104,7 @@ static void test_a_guard_decides(void) {
 
 static void test_an_event_from_a_callback_waits(void) {
   Recorder recorder = {.is_clean = true, .action_sends_again = true};
-  washchart_Machine machine = new_machine(&recorder);
+  washchart_Machine machine = recorded_machine(&recorder);
   washchart_Machine_start(&machine);
   CHECK(saw(&recorder, "+0+1+2+3"));
 
@@ -117,7 +115,7 @@ static void test_an_event_from_a_callback_waits(void) {
 
 static void test_time_passes(void) {
   Recorder recorder = {0};
-  washchart_Machine machine = new_machine(&recorder);
+  washchart_Machine machine = recorded_machine(&recorder);
   washchart_Machine_start(&machine);
 
   CHECK(washchart_Machine_advance(&machine, -1) == washchart_Status_negative_time);

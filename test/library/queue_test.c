@@ -1,7 +1,7 @@
 // Fills the queue from a callback, up to the room that it starts with and far beyond.
 #include "allocations.h"
 #include "check.h"
-#include "washchart_rows.h"
+#include "machines.h"
 
 enum { RESERVED = 64, MAX_STEPS = 1000000, EVENT_COUNT = 7 };
 
@@ -42,22 +42,20 @@ int main(void) {
     transitions[event] = (washchart_Transition){WC_ON(0, event), WC_STAY, .action = event + 1};
   }
 
-  washchart_MachineOrFault made =
-      washchart_Machine_new(WC_STATES(states), WC_TRANSITIONS(transitions), MAX_STEPS, NULL);
-  CHECK(made.kind == washchart_MachineOrFault_ok);
-  washchart_Machine *machine = &made.ok;
+  washchart_Machine machine =
+      new_machine(WC_STATES(states), WC_TRANSITIONS(transitions), MAX_STEPS, NULL);
 
   // Stopping mustn't give up the room that was reserved.
   size_t allocations_to_load = allocations;
-  for (int size = 0; size <= RESERVED; size++) run_burst(machine, size);
+  for (int size = 0; size <= RESERVED; size++) run_burst(&machine, size);
   CHECK(allocations == allocations_to_load);
 
-  run_burst(machine, RESERVED + 1);
-  run_burst(machine, MAX_STEPS);
+  run_burst(&machine, RESERVED + 1);
+  run_burst(&machine, MAX_STEPS);
 
   // A runaway drops the events that are still waiting, so the next start doesn't see them.
   burst = 2 * MAX_STEPS;
-  CHECK(washchart_Machine_start(machine) == washchart_Status_runaway && handled == MAX_STEPS + 1);
-  run_burst(machine, 1);
-  washchart_drop_Machine(machine);
+  CHECK(washchart_Machine_start(&machine) == washchart_Status_runaway && handled == MAX_STEPS + 1);
+  run_burst(&machine, 1);
+  washchart_drop_Machine(&machine);
 }

@@ -2,7 +2,7 @@
 #include <string.h>
 #include "allocations.h"
 #include "check.h"
-#include "washchart_rows.h"
+#include "machines.h"
 
 enum { ROOT, WASH, RINSE, DONE };
 enum { WASH_TIMER, RINSE_TIMER };
@@ -37,16 +37,12 @@ void washchart_Firmware_on_exit(washchart_Machine *machine, int64_t state) {}
 bool washchart_Firmware_check_guard(washchart_Machine *machine, int64_t guard) { abort(); }
 void washchart_Firmware_run_action(washchart_Machine *machine, int64_t action) { abort(); }
 
-static washchart_Machine new_machine(void) {
-  washchart_MachineOrFault made =
-      washchart_Machine_new(WC_STATES(states), WC_TRANSITIONS(transitions), MAX_STEPS, NULL);
-  CHECK(made.kind == washchart_MachineOrFault_ok);
-  return made.ok;
-}
-
 int main(void) {
   count_allocations();
-  washchart_Machine first = new_machine(), second = new_machine();
+  washchart_Machine first =
+      new_machine(WC_STATES(states), WC_TRANSITIONS(transitions), MAX_STEPS, NULL);
+  washchart_Machine second =
+      new_machine(WC_STATES(states), WC_TRANSITIONS(transitions), MAX_STEPS, NULL);
   size_t allocations_to_load = allocations;
   memset(flash, 0xff, sizeof flash);
 
