@@ -23,7 +23,7 @@ for test in test/library/*_test.c; do
 done
 
 for test in test/sample/*_test.c; do
-  run_c_test "$test" sample/wash_program.c sample/hardware.c
+  run_c_test "$test" test/sample/loads.c sample/wash_program.c sample/hardware.c
 done
 
 for test in test/library/*_test.sh test/sample/*_test.sh; do

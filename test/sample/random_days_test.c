@@ -1,8 +1,6 @@
 // Puts the sample through days of random buttons, doors, power cuts and broken parts. Whatever
 // their order, it must never do harm.
-#include <string.h>
-#include "check.h"
-#include "wash_program.h"
+#include "loads.h"
 
 enum { DAYS = 2000, HAPPENINGS_A_DAY = 80 };
 
@@ -14,10 +12,6 @@ static int random_below(int limit) {
 }
 
 static bool one_in(int count) { return random_below(count) == 0; }
-
-static bool is_in(const Washer *washer, int state) {
-  return washchart_Machine_is_active(&washer->machine, state);
-}
 
 static void check_the_door(const Hardware *hardware) {
   bool is_working = hardware->motor_rpm != 0 || hardware->heater_on || hardware->inlet_open;
@@ -72,7 +66,7 @@ static void run(Washer *washer, int64_t ms) {
   }
 }
 
-static void press(Washer *washer, int button) {
+static void try_button(Washer *washer, int button) {
   if (button == CANCEL && draining.is_given_up) draining = (struct Draining){0};
   washer_press(washer, button);
 }
@@ -90,7 +84,7 @@ static void lose_power(Washer *washer) {
   washer->hardware.door_open = one_in(3);
   draining.may_repeat_ms += 10 * SECOND;
   if (one_in(20)) {
-    memset(&washer->flash, 0xff, sizeof washer->flash);
+    erase_flash(washer);
     draining = (struct Draining){0};
   }
   switch_on(washer);
@@ -106,9 +100,9 @@ static void break_or_mend_parts(Hardware *hardware) {
 
 static void let_something_happen(Washer *washer) {
   switch (random_below(10)) {
-    case 0: press(washer, START); break;
-    case 1: press(washer, one_in(3) ? CANCEL : PAUSE); break;
-    case 2: case 3: press(washer, RESUME); break;
+    case 0: try_button(washer, START); break;
+    case 1: try_button(washer, one_in(3) ? CANCEL : PAUSE); break;
+    case 2: case 3: try_button(washer, RESUME); break;
     case 4: lose_power(washer); break;
     case 5: break_or_mend_parts(&washer->hardware); break;
     case 6:

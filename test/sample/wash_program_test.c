@@ -2,52 +2,17 @@
 // checks on every tick.
 #include <string.h>
 #include "allocations.h"
-#include "check.h"
-#include "wash_program.h"
-
-// It isn't a factor of any of the program's times, so the interruptions fall all over its states.
-enum { STRIDE_MS = 7300 };
+#include "loads.h"
 
 // In litres a tick.
 static const double SLOW_LEAK = 0.001;
 
-static bool is_in(const Washer *washer, int state) {
-  return washchart_Machine_is_active(&washer->machine, state);
-}
-
-static void press(Washer *washer, int button) {
-  CHECK(washer_press(washer, button) == washchart_Status_ok);
-}
-
-static void begin(Washer *washer, Hardware hardware) {
-  *washer = (Washer){.hardware = hardware};
-  CHECK(washer_switch_on(washer));
-  press(washer, START);
-}
-
-// Runs until the door unlocks or some time is up, and adds to the time spent in each state.
-static void run_and_time(Washer *washer, int64_t limit_ms, int64_t spent_ms[STATE_COUNT]) {
-  for (; limit_ms > 0 && !is_in(washer, IDLE); limit_ms -= TICK_MS) {
-    for (int state = 0; state < STATE_COUNT; state++) {
-      if (is_in(washer, state)) spent_ms[state] += TICK_MS;
-    }
-    washer_run(washer, TICK_MS);
-  }
-}
-
-// Runs to the end of the cycle, and expects that to leave the washer safe to open.
-static void finish(Washer *washer, int64_t spent_ms[STATE_COUNT]) {
-  run_and_time(washer, 60 * MINUTE, spent_ms);
-  CHECK(is_in(washer, IDLE) && is_all_off(&washer->hardware) && !washer->hardware.door_locked);
-  washer_run(washer, TICK_MS);
-  washer_switch_off(washer);
-}
-
-static void test_an_undisturbed_cycle(int64_t spent_ms[STATE_COUNT]) {
+static void test_an_undisturbed_cycle(void) {
   Washer washer;
+  int64_t spent_ms[STATE_COUNT] = {0};
   begin(&washer, (Hardware){.lumps = 1});
   size_t allocations_to_load = allocations;
-  finish(&washer, spent_ms);
+  finish_and_time(&washer, spent_ms);
 
   CHECK(washer.is_done && !washer.is_alarm_on && washer.redistributions == 1);
   CHECK(spent_ms[WASH] == 15 * MINUTE && spent_ms[LEFT] == 15 * 25 * SECOND);
@@ -55,7 +20,7 @@ static void test_an_undisturbed_cycle(int64_t spent_ms[STATE_COUNT]) {
   CHECK(allocations_to_load > 0 && allocations == allocations_to_load);
 }
 
-static void test_a_pause(int64_t at_ms, const int64_t usual_ms[STATE_COUNT]) {
+static void test_a_pause(int64_t at_ms) {
   Washer washer;
   int64_t spent_ms[STATE_COUNT] = {0};
   begin(&washer, (Hardware){.lumps = 1});
@@ -75,9 +40,9 @@ static void test_a_pause(int64_t at_ms, const int64_t usual_ms[STATE_COUNT]) {
   CHECK(washer.hardware.heater_on == before.heater_on);
   CHECK(washer.hardware.motor_rpm == before.motor_rpm);
 
-  finish(&washer, spent_ms);
+  finish_and_time(&washer, spent_ms);
   CHECK(washer.is_done);
-  for (int state = CYCLE; state < PAUSED; state++) CHECK(spent_ms[state] == usual_ms[state]);
+  for (int state = CYCLE; state < PAUSED; state++) CHECK(spent_ms[state] == usual_ms(state));
 }
 
 // The water is left to cool here. However long the pause, the alarm has to tell the truth.
@@ -92,20 +57,19 @@ static void test_a_long_pause(int64_t at_ms, int64_t pause_ms, bool heater_broke
     press(&washer, RESUME);
   }
 
-  finish(&washer, spent_ms);
+  finish_and_time(&washer, spent_ms);
   CHECK(washer.is_alarm_on == heater_broken && washer.is_done == !heater_broken);
   CHECK(spent_ms[WASH] == (heater_broken ? 10 : 15) * MINUTE);
 }
 
 static void test_an_hours_pause_with_the_water_nearly_hot(void) {
   Washer washer;
-  int64_t spent_ms[STATE_COUNT] = {0};
   begin(&washer, (Hardware){.celsius = 15});
   while (washer.hardware.celsius < 59) washer_run(&washer, TICK_MS);
   press(&washer, PAUSE);
   washer_run(&washer, 60 * MINUTE);
   press(&washer, RESUME);
-  finish(&washer, spent_ms);
+  finish(&washer);
   CHECK(washer.is_done && !washer.is_alarm_on);
 }
 
@@ -119,11 +83,9 @@ static void test_a_cancel(int64_t at_ms, bool is_paused_first) {
 
   CHECK(!washer.hardware.heater_on && !washer.hardware.inlet_open && !washer.hardware.motor_rpm);
   CHECK(washchart_Machine_send(&washer.machine, RESUME) == washchart_Status_ignored);
-  finish(&washer, spent_ms);
+  finish_and_time(&washer, spent_ms);
   CHECK(!washer.is_done && spent_ms[CYCLE] == 0);
 }
-
-static void erase_flash(Washer *washer) { memset(&washer->flash, 0xff, sizeof washer->flash); }
 
 // The hardware goes on making its checks while the program is off. Once it's on again, the
 // attendant has to be able to get the load out, even with nothing to restore.
@@ -139,7 +101,7 @@ static void test_switching_off(int64_t at_ms, bool is_paused_first) {
 
   erase_flash(&washer);
   CHECK(washer_switch_on(&washer));
-  finish(&washer, spent_ms);
+  finish_and_time(&washer, spent_ms);
   CHECK(spent_ms[CYCLE] == 0);
 }
 
@@ -152,35 +114,16 @@ static void test_switching_off_leaves_hot_water_locked_in(void) {
   CHECK(is_all_off(&washer.hardware) && washer.hardware.door_locked);
 }
 
-static void expect_all_off(const Washer *washer, int64_t state, bool is_entry) {
-  (void)state, (void)is_entry;
-  CHECK(is_all_off(&washer->hardware) && washer->hardware.door_locked);
-}
-
-// Switches on, and expects the load to wait for the attendant with nothing on at any instant.
-static void come_back_paused(Washer *washer, int64_t wait_ms) {
-  washer->watch = expect_all_off;
-  CHECK(washer_switch_on(washer));
-  washer_run(washer, wait_ms);
-  CHECK(is_in(washer, PAUSED) && is_all_off(&washer->hardware) && washer->hardware.door_locked);
-  washer->watch = NULL;
-}
-
-// Begins a load, and cuts the power while it's tumbling and heating.
-static void cut_mid_wash(Washer *washer, int64_t spent_ms[STATE_COUNT]) {
-  begin(washer, (Hardware){.celsius = 15, .lumps = 1});
-  run_and_time(washer, 7 * MINUTE + 16 * SECOND, spent_ms);
-  CHECK(washer->hardware.heater_on && washer->hardware.motor_rpm != 0);
-  washer_cut_power(washer);
-}
-
 static void test_a_power_cut_mid_wash(void) {
   Washer washer;
   int64_t spent_ms[STATE_COUNT] = {0};
-  cut_mid_wash(&washer, spent_ms);
+  begin(&washer, (Hardware){.celsius = 15, .lumps = 1});
+  run_and_time(&washer, MID_WASH_MS, spent_ms);
+  CHECK(washer.hardware.heater_on && washer.hardware.motor_rpm != 0);
+  washer_cut_power(&washer);
   come_back_paused(&washer, 60 * MINUTE);
   press(&washer, RESUME);
-  finish(&washer, spent_ms);
+  finish_and_time(&washer, spent_ms);
   CHECK(washer.is_done && !washer.is_alarm_on);
   CHECK(15 * MINUTE <= spent_ms[WASH] && spent_ms[WASH] <= 15 * MINUTE + 10 * SECOND);
 }
@@ -196,13 +139,12 @@ static void lose_water(Washer *washer, double litres) {
 
 // Only a wash gives up, whether or not it was heating.
 static void resume_after_a_leak(Washer *washer, bool was_washing) {
-  int64_t spent_ms[STATE_COUNT] = {0};
   CHECK(!washer->is_alarm_on);
   if (was_washing) washer->watch = expect_no_heating;
   press(washer, RESUME);
   CHECK(washer->is_alarm_on == was_washing);
   CHECK(is_in(washer, !was_washing ? CYCLE : washer->hardware.litres > 0 ? EMPTYING : IDLE));
-  finish(washer, spent_ms);
+  finish(washer);
   CHECK(washer->is_alarm_on == was_washing && washer->is_done == !was_washing);
 }
 
@@ -239,7 +181,6 @@ static void test_a_leak_while_paused(int64_t at_ms, double litres) {
 
 // Begins a slow leak in a wash, and expects it to give up in the first tick that isn't full.
 static void expect_a_leak_to_end_the_wash(Washer *washer) {
-  int64_t spent_ms[STATE_COUNT] = {0};
   washer->hardware.leak_litres_a_tick = SLOW_LEAK;
   washer->watch = expect_no_heating;
   while (washer->hardware.litres >= FULL_LITRES) {
@@ -249,14 +190,13 @@ static void expect_a_leak_to_end_the_wash(Washer *washer) {
 
   CHECK(!washer->hardware.heater_on && washer->is_alarm_on);
   CHECK(is_in(washer, EMPTYING) && washer->hardware.pump_on);
-  finish(washer, spent_ms);
+  finish(washer);
   CHECK(washer->is_alarm_on && !washer->is_done);
 }
 
 // `state` is one that it has to be in when the leak begins, which is after the fill.
 static void test_a_slow_leak(int64_t at_ms, int state) {
   Washer washer;
-  int64_t spent_ms[STATE_COUNT] = {0};
   begin(&washer, (Hardware){.celsius = 15, .lumps = 1});
   washer_run(&washer, at_ms);
   CHECK(is_in(&washer, state));
@@ -266,7 +206,7 @@ static void test_a_slow_leak(int64_t at_ms, int state) {
   }
 
   washer.hardware.leak_litres_a_tick = SLOW_LEAK;
-  finish(&washer, spent_ms);
+  finish(&washer);
   CHECK(washer.is_done && !washer.is_alarm_on);
 }
 
@@ -289,7 +229,7 @@ static void test_a_leak_from_the_start(void) {
 
 // The power goes twice, the second time before the attendant has come back.
 static void test_losing_power(int64_t at_ms, void (*go_off)(Washer *), bool is_paused_first,
-                              int button, const int64_t usual_ms[STATE_COUNT]) {
+                              int button) {
   Washer washer;
   int64_t spent_ms[STATE_COUNT] = {0};
   begin(&washer, (Hardware){.lumps = 1});
@@ -302,12 +242,12 @@ static void test_losing_power(int64_t at_ms, void (*go_off)(Washer *), bool is_p
   }
 
   press(&washer, button);
-  finish(&washer, spent_ms);
+  finish_and_time(&washer, spent_ms);
   CHECK(washer.is_done == (button == RESUME) && !washer.is_alarm_on);
   if (button == CANCEL) return;
 
   CHECK(washer.redistributions == 1);
-  int64_t repeated_ms = spent_ms[CYCLE] - usual_ms[CYCLE];
+  int64_t repeated_ms = spent_ms[CYCLE] - usual_ms(CYCLE);
   CHECK(0 <= repeated_ms && repeated_ms <= (is_paused_first ? 0 : 10 * SECOND));
 }
 
@@ -336,14 +276,17 @@ static void test_a_power_cut_after_the_cycle(Hardware hardware, bool is_done, in
 // It erases the flash if `damaged_at` is negative, and otherwise alters that byte.
 static void test_a_power_cut_with_bad_flash(int damaged_at) {
   Washer washer;
-  int64_t spent_ms[STATE_COUNT] = {0}, after_ms[STATE_COUNT] = {0};
-  cut_mid_wash(&washer, spent_ms);
+  int64_t spent_ms[STATE_COUNT] = {0};
+  begin(&washer, (Hardware){.celsius = 15, .lumps = 1});
+  washer_run(&washer, MID_WASH_MS);
+  CHECK(washer.hardware.heater_on && washer.hardware.motor_rpm != 0);
+  washer_cut_power(&washer);
   if (damaged_at < 0) erase_flash(&washer);
   else ((uint8_t *)&washer.flash)[damaged_at] ^= 1;
 
   CHECK(washer_switch_on(&washer) && is_in(&washer, EMPTYING));
-  finish(&washer, after_ms);
-  CHECK(after_ms[CYCLE] == 0 && !washer.is_done && !washer.is_alarm_on && !washer.redistributions);
+  finish_and_time(&washer, spent_ms);
+  CHECK(spent_ms[CYCLE] == 0 && !washer.is_done && !washer.is_alarm_on && !washer.redistributions);
 }
 
 // Washers have this in their flash, and would empty a saved load if an update changed it.
@@ -386,7 +329,7 @@ static void test_trouble_sounds_the_alarm(Hardware hardware, int state, int64_t 
   Washer washer;
   int64_t spent_ms[STATE_COUNT] = {0};
   begin(&washer, hardware);
-  finish(&washer, spent_ms);
+  finish_and_time(&washer, spent_ms);
   CHECK(washer.is_alarm_on && !washer.is_done && spent_ms[state] == expected_ms);
 }
 
@@ -420,13 +363,12 @@ static void test_a_door_thats_opened_during_a_power_cut(void) {
   // The spin began at 22:48, so its last save was 70 seconds in.
   washer.watch = NULL;
   press(&washer, RESUME);
-  finish(&washer, spent_ms);
+  finish_and_time(&washer, spent_ms);
   CHECK(spent_ms[SPIN] == 4 * MINUTE - 70 * SECOND && washer.is_done && !washer.is_alarm_on);
 }
 
 static void test_a_door_that_opens(int64_t at_ms, int button) {
   Washer washer;
-  int64_t spent_ms[STATE_COUNT] = {0};
   begin(&washer, (Hardware){.lumps = 1});
   washer_run(&washer, at_ms);
   washer.hardware.door_open = true;
@@ -435,14 +377,14 @@ static void test_a_door_that_opens(int64_t at_ms, int button) {
 
   if (button == RESUME) washer.hardware.door_open = false;
   press(&washer, button);
-  finish(&washer, spent_ms);
+  finish(&washer);
   CHECK(washer.is_done == (button == RESUME) && !washer.is_alarm_on);
 }
 
 static void test_a_leak_with_the_door_open(bool is_paused_first) {
   Washer washer;
   begin(&washer, (Hardware){.celsius = 15});
-  washer_run(&washer, 7 * MINUTE + 16 * SECOND);
+  washer_run(&washer, MID_WASH_MS);
   washer.hardware.door_open = true;
   if (is_paused_first) {
     washer_run(&washer, TICK_MS);
@@ -455,7 +397,6 @@ static void test_a_leak_with_the_door_open(bool is_paused_first) {
 
 static void test_a_lock_thats_released_during_a_pause(void) {
   Washer washer;
-  int64_t spent_ms[STATE_COUNT] = {0};
   begin(&washer, (Hardware){.celsius = 15});
   washer_run(&washer, 24 * MINUTE);
   press(&washer, PAUSE);
@@ -463,7 +404,7 @@ static void test_a_lock_thats_released_during_a_pause(void) {
   washer.hardware.door_locked = false;
   press(&washer, RESUME);
   CHECK(is_in(&washer, SPIN) && washer.hardware.door_locked);
-  finish(&washer, spent_ms);
+  finish(&washer);
 }
 
 static void block_the_drain(Washer *washer, int64_t at_ms) {
@@ -567,35 +508,33 @@ static void test_a_blocked_drain_after_the_spin(void) {
 
 static void test_a_drain_that_empties_on_its_last_tick(int state) {
   Washer washer;
-  int64_t spent_ms[STATE_COUNT] = {0};
   begin(&washer, (Hardware){.celsius = 15});
   while (!is_in(&washer, state)) washer_run(&washer, TICK_MS);
   washer.hardware.drain_blocked = true;
   washer.hardware.litres = 0.1;
   washer_run(&washer, 5 * MINUTE - TICK_MS);
   washer.hardware.drain_blocked = false;
-  finish(&washer, spent_ms);
+  finish(&washer);
   CHECK(washer.is_done && !washer.is_alarm_on);
 }
 
 int main(void) {
   count_allocations();
 
-  int64_t usual_ms[STATE_COUNT] = {0};
-  test_an_undisturbed_cycle(usual_ms);
-  for (int64_t at_ms = 0; at_ms < usual_ms[CYCLE]; at_ms += STRIDE_MS) {
-    test_a_pause(at_ms, usual_ms);
+  test_an_undisturbed_cycle();
+  for (int64_t at_ms = 0; at_ms < usual_ms(CYCLE); at_ms += STRIDE_MS) {
+    test_a_pause(at_ms);
     for (int64_t pause_ms = 5 * MINUTE; pause_ms <= 80 * MINUTE; pause_ms *= 4) {
       test_a_long_pause(at_ms, pause_ms, false);
       test_a_long_pause(at_ms, pause_ms, true);
     }
     test_a_cancel(at_ms, false);
     test_a_cancel(at_ms, true);
-    test_losing_power(at_ms, washer_cut_power, false, RESUME, usual_ms);
-    test_losing_power(at_ms, washer_cut_power, true, RESUME, usual_ms);
-    test_losing_power(at_ms, washer_cut_power, false, CANCEL, usual_ms);
-    test_losing_power(at_ms, washer_switch_off, false, RESUME, usual_ms);
-    test_losing_power(at_ms, washer_switch_off, true, RESUME, usual_ms);
+    test_losing_power(at_ms, washer_cut_power, false, RESUME);
+    test_losing_power(at_ms, washer_cut_power, true, RESUME);
+    test_losing_power(at_ms, washer_cut_power, false, CANCEL);
+    test_losing_power(at_ms, washer_switch_off, false, RESUME);
+    test_losing_power(at_ms, washer_switch_off, true, RESUME);
     test_a_leak(at_ms, false, 0.5);
     test_a_leak(at_ms, true, FULL_LITRES);
     test_a_leak_while_paused(at_ms, 0.5);
@@ -604,25 +543,25 @@ int main(void) {
     test_a_door_that_opens(at_ms, CANCEL);
   }
 
-  for (int64_t at_ms = 0; at_ms < usual_ms[LOCKED]; at_ms += STRIDE_MS) {
+  for (int64_t at_ms = 0; at_ms < usual_ms(LOCKED); at_ms += STRIDE_MS) {
     test_switching_off(at_ms, false);
     test_switching_off(at_ms, true);
   }
 
-  for (int64_t at_ms = usual_ms[FILL]; at_ms < usual_ms[CYCLE]; at_ms += STRIDE_MS) {
+  for (int64_t at_ms = usual_ms(FILL); at_ms < usual_ms(CYCLE); at_ms += STRIDE_MS) {
     test_a_slow_leak(at_ms, CYCLE);
   }
 
-  test_a_slow_leak(7 * MINUTE + 16 * SECOND, HEATING);
+  test_a_slow_leak(MID_WASH_MS, HEATING);
   test_a_slow_leak(10 * MINUTE, HOLDING);
-  test_a_slow_leak(usual_ms[FILL] + usual_ms[WASH] - TICK_MS, WASH);
+  test_a_slow_leak(usual_ms(FILL) + usual_ms(WASH) - TICK_MS, WASH);
   test_a_slow_leak(20 * MINUTE, RINSE_TUMBLE);
   test_a_leak_just_as_the_heater_would_come_back_on();
   test_a_leak_from_the_start();
 
   test_a_power_cut_mid_wash();
-  test_a_leak(7 * MINUTE + 16 * SECOND, false, 20);
-  test_a_leak_while_paused(7 * MINUTE + 16 * SECOND, 20);
+  test_a_leak(MID_WASH_MS, false, 20);
+  test_a_leak_while_paused(MID_WASH_MS, 20);
   test_a_power_cut_after_the_cycle((Hardware){.lumps = 2}, true, 2);
   test_a_power_cut_after_the_cycle((Hardware){.heater_broken = true}, false, 0);
   for (int damaged_at = -1; damaged_at < 64; damaged_at++) {
@@ -639,9 +578,9 @@ int main(void) {
 
   test_it_wont_start_with_the_door_open();
   test_a_door_thats_opened_during_a_power_cut();
-  test_a_door_that_opens(7 * MINUTE + 16 * SECOND, RESUME);
-  test_a_door_that_opens(7 * MINUTE + 16 * SECOND, CANCEL);
-  test_a_door_that_opens(usual_ms[CYCLE] - TICK_MS, RESUME);
+  test_a_door_that_opens(MID_WASH_MS, RESUME);
+  test_a_door_that_opens(MID_WASH_MS, CANCEL);
+  test_a_door_that_opens(usual_ms(CYCLE) - TICK_MS, RESUME);
   test_a_leak_with_the_door_open(false);
   test_a_leak_with_the_door_open(true);
   test_a_lock_thats_released_during_a_pause();
