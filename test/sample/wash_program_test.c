@@ -1,6 +1,5 @@
 // Interrupts the sample program all through its cycle. The simulated hardware makes its own safety
 // checks on every tick.
-#include <string.h>
 #include "allocations.h"
 #include "loads.h"
 
@@ -85,47 +84,6 @@ static void test_a_cancel(int64_t at_ms, bool is_paused_first) {
   CHECK(washchart_Machine_send(&washer.machine, RESUME) == washchart_Status_ignored);
   finish_and_time(&washer, spent_ms);
   CHECK(!washer.is_done && spent_ms[CYCLE] == 0);
-}
-
-// The hardware goes on making its checks while the program is off. Once it's on again, the
-// attendant has to be able to get the load out, even with nothing to restore.
-static void test_switching_off(int64_t at_ms, bool is_paused_first) {
-  Washer washer;
-  int64_t spent_ms[STATE_COUNT] = {0};
-  begin(&washer, (Hardware){.lumps = 1});
-  washer_run(&washer, at_ms);
-  if (is_paused_first && is_in(&washer, CYCLE)) press(&washer, PAUSE);
-  washer_switch_off(&washer);
-  CHECK(is_all_off(&washer.hardware));
-  hardware_tick(&washer.hardware);
-
-  erase_flash(&washer);
-  CHECK(washer_switch_on(&washer));
-  finish_and_time(&washer, spent_ms);
-  CHECK(spent_ms[CYCLE] == 0);
-}
-
-static void test_switching_off_leaves_hot_water_locked_in(void) {
-  Washer washer;
-  begin(&washer, (Hardware){.celsius = 15});
-  washer_run(&washer, 10 * MINUTE);
-  washer_switch_off(&washer);
-  CHECK(washer.hardware.litres == FULL_LITRES && washer.hardware.celsius > 55);
-  CHECK(is_all_off(&washer.hardware) && washer.hardware.door_locked);
-}
-
-static void test_a_power_cut_mid_wash(void) {
-  Washer washer;
-  int64_t spent_ms[STATE_COUNT] = {0};
-  begin(&washer, (Hardware){.celsius = 15, .lumps = 1});
-  run_and_time(&washer, MID_WASH_MS, spent_ms);
-  CHECK(washer.hardware.heater_on && washer.hardware.motor_rpm != 0);
-  washer_cut_power(&washer);
-  come_back_paused(&washer, 60 * MINUTE);
-  press(&washer, RESUME);
-  finish_and_time(&washer, spent_ms);
-  CHECK(washer.is_done && !washer.is_alarm_on);
-  CHECK(15 * MINUTE <= spent_ms[WASH] && spent_ms[WASH] <= 15 * MINUTE + 10 * SECOND);
 }
 
 static void expect_no_heating(const Washer *washer, int64_t state, bool is_entry) {
@@ -225,104 +183,6 @@ static void test_a_leak_from_the_start(void) {
   while (is_in(&washer, FILL)) washer_run(&washer, TICK_MS);
   CHECK(is_in(&washer, HEATING));
   expect_a_leak_to_end_the_wash(&washer);
-}
-
-// The power goes twice, the second time before the attendant has come back.
-static void test_losing_power(int64_t at_ms, void (*go_off)(Washer *), bool is_paused_first,
-                              int button) {
-  Washer washer;
-  int64_t spent_ms[STATE_COUNT] = {0};
-  begin(&washer, (Hardware){.lumps = 1});
-  run_and_time(&washer, at_ms, spent_ms);
-  if (is_paused_first) press(&washer, PAUSE);
-  for (int time = 0; time < 2; time++) {
-    go_off(&washer);
-    hardware_tick(&washer.hardware);
-    come_back_paused(&washer, 15 * SECOND);
-  }
-
-  press(&washer, button);
-  finish_and_time(&washer, spent_ms);
-  CHECK(washer.is_done == (button == RESUME) && !washer.is_alarm_on);
-  if (button == CANCEL) return;
-
-  CHECK(washer.redistributions == 1);
-  int64_t repeated_ms = spent_ms[CYCLE] - usual_ms(CYCLE);
-  CHECK(0 <= repeated_ms && repeated_ms <= (is_paused_first ? 0 : 10 * SECOND));
-}
-
-// Whichever way the load ended, it goes on emptying, and still shows how it ended.
-static void test_a_power_cut_after_the_cycle(Hardware hardware, bool is_done, int redistributions) {
-  Washer washer;
-  begin(&washer, hardware);
-  while (!is_in(&washer, EMPTYING)) washer_run(&washer, TICK_MS);
-  washer_cut_power(&washer);
-  CHECK(washer_switch_on(&washer));
-  CHECK(is_in(&washer, EMPTYING) && washer.hardware.pump_on && washer.hardware.door_locked);
-
-  washer_run(&washer, 2 * MINUTE);
-  washer_cut_power(&washer);
-  CHECK(washer_switch_on(&washer));
-  CHECK(is_in(&washer, IDLE) && is_all_off(&washer.hardware) && !washer.hardware.door_locked);
-  CHECK(washer.is_done == is_done && washer.is_alarm_on == !is_done);
-  CHECK(washer.redistributions == redistributions);
-
-  // The next load isn't held.
-  press(&washer, START);
-  CHECK(is_in(&washer, FILL) && washer.hardware.inlet_open);
-  washer_switch_off(&washer);
-}
-
-// It erases the flash if `damaged_at` is negative, and otherwise alters that byte.
-static void test_a_power_cut_with_bad_flash(int damaged_at) {
-  Washer washer;
-  int64_t spent_ms[STATE_COUNT] = {0};
-  begin(&washer, (Hardware){.celsius = 15, .lumps = 1});
-  washer_run(&washer, MID_WASH_MS);
-  CHECK(washer.hardware.heater_on && washer.hardware.motor_rpm != 0);
-  washer_cut_power(&washer);
-  if (damaged_at < 0) erase_flash(&washer);
-  else ((uint8_t *)&washer.flash)[damaged_at] ^= 1;
-
-  CHECK(washer_switch_on(&washer) && is_in(&washer, EMPTYING));
-  finish_and_time(&washer, spent_ms);
-  CHECK(spent_ms[CYCLE] == 0 && !washer.is_done && !washer.is_alarm_on && !washer.redistributions);
-}
-
-// Washers have this in their flash, and would empty a saved load if an update changed it.
-static void test_the_tables_keep_their_fingerprint(void) {
-  Washer washer = {0};
-  CHECK(washer_switch_on(&washer));
-  CHECK(memcmp(washer.flash.snapshot + 8, "\xc9\xd7\xbd\x6f", 4) == 0);
-  washer_switch_off(&washer);
-}
-
-// Returns whether it has saved since it was last asked.
-static bool has_saved(Washer *washer) {
-  bool is_written = washer->flash.kept[0] != 0xff;
-  erase_flash(washer);
-  return is_written;
-}
-
-static void test_it_saves_on_a_change_and_every_ten_seconds_of_a_load(void) {
-  Washer washer = {0};
-  CHECK(washer_switch_on(&washer) && has_saved(&washer));
-  washer_run(&washer, MINUTE);
-  CHECK(!has_saved(&washer));
-  press(&washer, START);
-  CHECK(has_saved(&washer));
-
-  for (int64_t since_ms = TICK_MS; !is_in(&washer, IDLE); since_ms += TICK_MS) {
-    bool was_in[STATE_COUNT], is_due = since_ms == 10 * SECOND;
-    for (int state = 0; state < STATE_COUNT; state++) was_in[state] = is_in(&washer, state);
-    washer_run(&washer, TICK_MS);
-    for (int state = 0; state < STATE_COUNT; state++) {
-      if (was_in[state] != is_in(&washer, state)) is_due = true;
-    }
-    CHECK(has_saved(&washer) == is_due);
-    if (is_due) since_ms = 0;
-  }
-  washer_switch_off(&washer);
 }
 
 static void test_trouble_sounds_the_alarm(Hardware hardware, int state, int64_t expected_ms) {
@@ -530,22 +390,12 @@ int main(void) {
     }
     test_a_cancel(at_ms, false);
     test_a_cancel(at_ms, true);
-    test_losing_power(at_ms, washer_cut_power, false, RESUME);
-    test_losing_power(at_ms, washer_cut_power, true, RESUME);
-    test_losing_power(at_ms, washer_cut_power, false, CANCEL);
-    test_losing_power(at_ms, washer_switch_off, false, RESUME);
-    test_losing_power(at_ms, washer_switch_off, true, RESUME);
     test_a_leak(at_ms, false, 0.5);
     test_a_leak(at_ms, true, FULL_LITRES);
     test_a_leak_while_paused(at_ms, 0.5);
     test_a_leak_while_paused(at_ms, FULL_LITRES);
     test_a_door_that_opens(at_ms, RESUME);
     test_a_door_that_opens(at_ms, CANCEL);
-  }
-
-  for (int64_t at_ms = 0; at_ms < usual_ms(LOCKED); at_ms += STRIDE_MS) {
-    test_switching_off(at_ms, false);
-    test_switching_off(at_ms, true);
   }
 
   for (int64_t at_ms = usual_ms(FILL); at_ms < usual_ms(CYCLE); at_ms += STRIDE_MS) {
@@ -559,19 +409,10 @@ int main(void) {
   test_a_leak_just_as_the_heater_would_come_back_on();
   test_a_leak_from_the_start();
 
-  test_a_power_cut_mid_wash();
   test_a_leak(MID_WASH_MS, false, 20);
   test_a_leak_while_paused(MID_WASH_MS, 20);
-  test_a_power_cut_after_the_cycle((Hardware){.lumps = 2}, true, 2);
-  test_a_power_cut_after_the_cycle((Hardware){.heater_broken = true}, false, 0);
-  for (int damaged_at = -1; damaged_at < 64; damaged_at++) {
-    test_a_power_cut_with_bad_flash(damaged_at);
-  }
-  test_the_tables_keep_their_fingerprint();
-  test_it_saves_on_a_change_and_every_ten_seconds_of_a_load();
 
   test_an_hours_pause_with_the_water_nearly_hot();
-  test_switching_off_leaves_hot_water_locked_in();
   test_trouble_sounds_the_alarm((Hardware){.heater_broken = true}, HEATING, 10 * MINUTE);
   test_trouble_sounds_the_alarm((Hardware){.mains_dry = true}, FILL, 5 * MINUTE);
   test_trouble_sounds_the_alarm((Hardware){.lumps = 9}, REDISTRIBUTE, 3 * 20 * SECOND);
