@@ -39,6 +39,10 @@ int64_t usual_ms(int state) {
   return spent_ms[state];
 }
 
+void lose_water(Washer *washer, double litres) {
+  washer->hardware.litres = washer->hardware.litres > litres ? washer->hardware.litres - litres : 0;
+}
+
 void erase_flash(Washer *washer) { memset(&washer->flash, 0xff, sizeof washer->flash); }
 
 void expect_all_off(const Washer *washer, int64_t state, bool is_entry) {

@@ -36,6 +36,7 @@ void finish_and_time(Washer *washer, int64_t spent_ms[STATE_COUNT]);
 // Returns the time that an undisturbed load with one lump spends in a state.
 int64_t usual_ms(int state);
 
+void lose_water(Washer *washer, double litres);
 void erase_flash(Washer *washer);
 
 // A `watch` that expects everything to be off, and the door locked.

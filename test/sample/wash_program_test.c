@@ -3,9 +3,6 @@
 #include "allocations.h"
 #include "loads.h"
 
-// In litres a tick.
-static const double SLOW_LEAK = 0.001;
-
 static void test_an_undisturbed_cycle(void) {
   Washer washer;
   int64_t spent_ms[STATE_COUNT] = {0};
@@ -86,185 +83,12 @@ static void test_a_cancel(int64_t at_ms, bool is_paused_first) {
   CHECK(!washer.is_done && spent_ms[CYCLE] == 0);
 }
 
-static void expect_no_heating(const Washer *washer, int64_t state, bool is_entry) {
-  (void)state, (void)is_entry;
-  CHECK(!washer->hardware.heater_on);
-}
-
-static void lose_water(Washer *washer, double litres) {
-  washer->hardware.litres = washer->hardware.litres > litres ? washer->hardware.litres - litres : 0;
-}
-
-// Only a wash gives up, whether or not it was heating.
-static void resume_after_a_leak(Washer *washer, bool was_washing) {
-  CHECK(!washer->is_alarm_on);
-  if (was_washing) washer->watch = expect_no_heating;
-  press(washer, RESUME);
-  CHECK(washer->is_alarm_on == was_washing);
-  CHECK(is_in(washer, !was_washing ? CYCLE : washer->hardware.litres > 0 ? EMPTYING : IDLE));
-  finish(washer);
-  CHECK(washer->is_alarm_on == was_washing && washer->is_done == !was_washing);
-}
-
-// Water leaks away during a power cut.
-static void test_a_leak(int64_t at_ms, bool is_paused_first, double litres) {
-  Washer washer;
-  begin(&washer, (Hardware){.celsius = 15, .lumps = 1});
-  washer_run(&washer, at_ms);
-  bool was_washing = is_in(&washer, WASH);
-  if (is_paused_first) press(&washer, PAUSE);
-  washer_cut_power(&washer);
-  lose_water(&washer, litres);
-  come_back_paused(&washer, 15 * SECOND);
-  if (is_paused_first) {
-    washer_cut_power(&washer);
-    come_back_paused(&washer, 15 * SECOND);
-  }
-
-  resume_after_a_leak(&washer, was_washing);
-}
-
-// The power stays on throughout.
-static void test_a_leak_while_paused(int64_t at_ms, double litres) {
-  Washer washer;
-  begin(&washer, (Hardware){.celsius = 15, .lumps = 1});
-  washer_run(&washer, at_ms);
-  bool was_washing = is_in(&washer, WASH);
-  press(&washer, PAUSE);
-  lose_water(&washer, litres);
-  washer_run(&washer, 15 * SECOND);
-  CHECK(is_in(&washer, PAUSED));
-  resume_after_a_leak(&washer, was_washing);
-}
-
-// Begins a slow leak in a wash, and expects it to give up in the first tick that isn't full.
-static void expect_a_leak_to_end_the_wash(Washer *washer) {
-  washer->hardware.leak_litres_a_tick = SLOW_LEAK;
-  washer->watch = expect_no_heating;
-  while (washer->hardware.litres >= FULL_LITRES) {
-    CHECK(is_in(washer, WASH) && !washer->is_alarm_on);
-    washer_run(washer, TICK_MS);
-  }
-
-  CHECK(!washer->hardware.heater_on && washer->is_alarm_on);
-  CHECK(is_in(washer, EMPTYING) && washer->hardware.pump_on);
-  finish(washer);
-  CHECK(washer->is_alarm_on && !washer->is_done);
-}
-
-// `state` is one that it has to be in when the leak begins, which is after the fill.
-static void test_a_slow_leak(int64_t at_ms, int state) {
-  Washer washer;
-  begin(&washer, (Hardware){.celsius = 15, .lumps = 1});
-  washer_run(&washer, at_ms);
-  CHECK(is_in(&washer, state));
-  if (is_in(&washer, WASH)) {
-    expect_a_leak_to_end_the_wash(&washer);
-    return;
-  }
-
-  washer.hardware.leak_litres_a_tick = SLOW_LEAK;
-  finish(&washer);
-  CHECK(washer.is_done && !washer.is_alarm_on);
-}
-
-static void test_a_leak_just_as_the_heater_would_come_back_on(void) {
-  Washer washer;
-  begin(&washer, (Hardware){.celsius = 15});
-  while (!is_in(&washer, HOLDING)) washer_run(&washer, TICK_MS);
-  washer.hardware.celsius = 50;
-  expect_a_leak_to_end_the_wash(&washer);
-}
-
-// The fill makes up for the leak, and then the wash finds it.
-static void test_a_leak_from_the_start(void) {
-  Washer washer;
-  begin(&washer, (Hardware){.celsius = 15, .leak_litres_a_tick = SLOW_LEAK});
-  while (is_in(&washer, FILL)) washer_run(&washer, TICK_MS);
-  CHECK(is_in(&washer, HEATING));
-  expect_a_leak_to_end_the_wash(&washer);
-}
-
 static void test_trouble_sounds_the_alarm(Hardware hardware, int state, int64_t expected_ms) {
   Washer washer;
   int64_t spent_ms[STATE_COUNT] = {0};
   begin(&washer, hardware);
   finish_and_time(&washer, spent_ms);
   CHECK(washer.is_alarm_on && !washer.is_done && spent_ms[state] == expected_ms);
-}
-
-static void test_it_wont_start_with_the_door_open(void) {
-  Washer washer = {.hardware = {.door_open = true}};
-  CHECK(washer_switch_on(&washer));
-  CHECK(washchart_Machine_send(&washer.machine, START) == washchart_Status_ignored);
-  washer_switch_off(&washer);
-}
-
-static void test_a_door_thats_opened_during_a_power_cut(void) {
-  Washer washer;
-  int64_t spent_ms[STATE_COUNT] = {0};
-  begin(&washer, (Hardware){.celsius = 15});
-  washer_run(&washer, 24 * MINUTE);
-  CHECK(is_in(&washer, SPIN));
-  washer_cut_power(&washer);
-  while (washer.hardware.drum_rpm != 0) hardware_tick(&washer.hardware);
-  washer.hardware.door_locked = false;
-  washer.hardware.door_open = true;
-
-  CHECK(washer_switch_on(&washer));
-  washer.watch = expect_all_off;
-  CHECK(washer_press(&washer, RESUME) == washchart_Status_ignored);
-  washer_run(&washer, MINUTE);
-  CHECK(is_in(&washer, PAUSED));
-  washer.hardware.door_open = false;
-  washer_run(&washer, MINUTE);
-  CHECK(is_in(&washer, PAUSED));
-
-  // The spin began at 22:48, so its last save was 70 seconds in.
-  washer.watch = NULL;
-  press(&washer, RESUME);
-  finish_and_time(&washer, spent_ms);
-  CHECK(spent_ms[SPIN] == 4 * MINUTE - 70 * SECOND && washer.is_done && !washer.is_alarm_on);
-}
-
-static void test_a_door_that_opens(int64_t at_ms, int button) {
-  Washer washer;
-  begin(&washer, (Hardware){.lumps = 1});
-  washer_run(&washer, at_ms);
-  washer.hardware.door_open = true;
-  washer_run(&washer, TICK_MS);
-  CHECK(is_in(&washer, PAUSED) && is_all_off(&washer.hardware) && !washer.is_alarm_on);
-
-  if (button == RESUME) washer.hardware.door_open = false;
-  press(&washer, button);
-  finish(&washer);
-  CHECK(washer.is_done == (button == RESUME) && !washer.is_alarm_on);
-}
-
-static void test_a_leak_with_the_door_open(bool is_paused_first) {
-  Washer washer;
-  begin(&washer, (Hardware){.celsius = 15});
-  washer_run(&washer, MID_WASH_MS);
-  washer.hardware.door_open = true;
-  if (is_paused_first) {
-    washer_run(&washer, TICK_MS);
-    lose_water(&washer, 20);
-    resume_after_a_leak(&washer, true);
-  } else {
-    expect_a_leak_to_end_the_wash(&washer);
-  }
-}
-
-static void test_a_lock_thats_released_during_a_pause(void) {
-  Washer washer;
-  begin(&washer, (Hardware){.celsius = 15});
-  washer_run(&washer, 24 * MINUTE);
-  press(&washer, PAUSE);
-  washer_run(&washer, MINUTE);
-  washer.hardware.door_locked = false;
-  press(&washer, RESUME);
-  CHECK(is_in(&washer, SPIN) && washer.hardware.door_locked);
-  finish(&washer);
 }
 
 static void block_the_drain(Washer *washer, int64_t at_ms) {
@@ -390,41 +214,12 @@ int main(void) {
     }
     test_a_cancel(at_ms, false);
     test_a_cancel(at_ms, true);
-    test_a_leak(at_ms, false, 0.5);
-    test_a_leak(at_ms, true, FULL_LITRES);
-    test_a_leak_while_paused(at_ms, 0.5);
-    test_a_leak_while_paused(at_ms, FULL_LITRES);
-    test_a_door_that_opens(at_ms, RESUME);
-    test_a_door_that_opens(at_ms, CANCEL);
   }
-
-  for (int64_t at_ms = usual_ms(FILL); at_ms < usual_ms(CYCLE); at_ms += STRIDE_MS) {
-    test_a_slow_leak(at_ms, CYCLE);
-  }
-
-  test_a_slow_leak(MID_WASH_MS, HEATING);
-  test_a_slow_leak(10 * MINUTE, HOLDING);
-  test_a_slow_leak(usual_ms(FILL) + usual_ms(WASH) - TICK_MS, WASH);
-  test_a_slow_leak(20 * MINUTE, RINSE_TUMBLE);
-  test_a_leak_just_as_the_heater_would_come_back_on();
-  test_a_leak_from_the_start();
-
-  test_a_leak(MID_WASH_MS, false, 20);
-  test_a_leak_while_paused(MID_WASH_MS, 20);
 
   test_an_hours_pause_with_the_water_nearly_hot();
   test_trouble_sounds_the_alarm((Hardware){.heater_broken = true}, HEATING, 10 * MINUTE);
   test_trouble_sounds_the_alarm((Hardware){.mains_dry = true}, FILL, 5 * MINUTE);
   test_trouble_sounds_the_alarm((Hardware){.lumps = 9}, REDISTRIBUTE, 3 * 20 * SECOND);
-
-  test_it_wont_start_with_the_door_open();
-  test_a_door_thats_opened_during_a_power_cut();
-  test_a_door_that_opens(MID_WASH_MS, RESUME);
-  test_a_door_that_opens(MID_WASH_MS, CANCEL);
-  test_a_door_that_opens(usual_ms(CYCLE) - TICK_MS, RESUME);
-  test_a_leak_with_the_door_open(false);
-  test_a_leak_with_the_door_open(true);
-  test_a_lock_thats_released_during_a_pause();
 
   test_a_blocked_drain_after_the_wash(washer_cut_power);
   test_a_blocked_drain_after_the_wash(washer_switch_off);
