@@ -1,4 +1,5 @@
 import ./chart/routes { Move }
+import ./tests/helpers { Call, Recorder }
 
 // The numbers of the states in the chart that most tests use.
 const washer = 0
@@ -62,54 +63,6 @@ fn stay_after(ms: Int, source: Int, action: Int) -> Transition {
   Transition { source, trigger: :after_ms(ms), action, move: :stay }
 }
 
-type Call = start | stop | advance | send(Int)
-
-// Firmware that writes down its callbacks, as "+fill" for an entry, "-fill" for an exit, "1?" for a
-// guard and "1!" for an action.
-type Recorder {
-  notes: List<Text> = [],
-  failing_guards: List<Int> = [],
-  // Calls to make from inside the callback that has this note. Their statuses are noted too.
-  calls: List<(Text, Call)> = [],
-}
-
-Recorder is Firmware {
-  fn on_entry(edit self, edit machine: Machine, state: Int) {
-    expect machine.is_active(state)
-    @note("+{name_of(state)}", edit machine)
-  }
-
-  fn on_exit(edit self, edit machine: Machine, state: Int) {
-    expect machine.is_active(state)
-    @note("-{name_of(state)}", edit machine)
-  }
-
-  fn check_guard(edit self, edit machine: Machine, guard: Int) -> Bool {
-    @note("{guard}?", edit machine)
-    not @failing_guards.has(guard)
-  }
-
-  fn run_action(edit self, edit machine: Machine, action: Int) { @note("{action}!", edit machine) }
-}
-
-fn Recorder.note(edit self, note: Str, edit machine: Machine) {
-  @notes.push(note)
-  for (cue, call) in @calls {
-    if cue != note { continue }
-    status = match call {
-      :start => machine.start()
-      :stop => machine.stop()
-      :advance => machine.advance(1)
-      :send(event) => machine.send(event)
-    }
-
-    @notes.push("({status.name})")
-  }
-}
-
-// Returns the notes that were made since it was last asked.
-fn Recorder.story(edit self) -> Text { replace(edit @notes, []).join(" ") }
-
 fn name_of(state: Int) -> Text { washer_states()[state].name.utf8_lossy() }
 
 fn Machine.active_names(self) -> Text {
@@ -124,14 +77,14 @@ fn Machine.active_names(self) -> Text {
 fn washing(transitions: [Transition], context: Context) -> Machine {
   all = transitions + [on(skip_to_wash, idle, wash)]
   var machine = Machine.of(washer_states(), all, max_steps, context)
-  with Firmware = Recorder {} {
+  with Firmware = Recorder(washer_states()) {
     expect machine.start() == :ok and machine.send(skip_to_wash) == :ok
   }
 
   machine
 }
 
-with Firmware = Recorder {}
+with Firmware = Recorder(washer_states())
 
 test "starting enters the initial states, outermost first" (context: Context) {
   var machine = Machine.of(washing_states(), [], max_steps, context)

@@ -3,12 +3,12 @@
 import /chart/routes { Transition }
 import /washchart { Context, Firmware, Machine }
 import ./example {
-  Recorder, day, dose, dosing, entering_the_wash, example, expect_wash_to_end_after, heating,
-  is_hot, leaving_the_wash, minute, pause, paused, resume, saved, wash, wash_timer, washing,
+  dose, dosing, entering_the_wash, example, expect_wash_to_end_after, heating, is_hot,
+  leaving_the_wash, pause, paused, recorder, resume, wash, wash_timer, washing,
 }
+import ./helpers { day, minute, saved, second }
 
 const stir = 3
-const second = 1000
 
 // The first two rows after the example's own.
 const first_extra_row = 3
@@ -16,13 +16,13 @@ const second_extra_row = 4
 
 // Expects no callback until exactly `ms` have passed, and then these.
 fn expect_after(edit machine: Machine, ms: Int, story: Str, is_water_hot: Bool = true) {
-  with Firmware = Recorder { is_water_hot } {
+  with Firmware = recorder(is_water_hot) {
     expect machine.advance(ms - 1) == :ok and Firmware.story() == ""
     expect machine.advance(1) == :ok and Firmware.story() == story
   }
 }
 
-with Firmware = Recorder {}
+with Firmware = recorder()
 
 test "a wash that's given five more minutes ends five minutes later" (context: Context) {
   var machine = washing(context)
@@ -64,7 +64,7 @@ test "a timer that's waiting for its guard has no time left to add to" (context:
 
 test "adding 0 to a timer that has run out doesn't set it off" (context: Context) {
   var machine = washing(context, [dosing()])
-  Firmware.is_water_hot = true
+  Firmware.failing_guards = []  // The water is hot.
   expect machine.add_time(first_extra_row, 0) == :ok and Firmware.story() == ""
   expect machine.advance(0) == :ok and Firmware.story() == "{is_hot}? {dose}!"
 }

@@ -6,12 +6,12 @@ import random { Rng }
 import /chart/routes { Move, Transition, Trigger }
 import /chart/tree { Kind, State }
 import /washchart { Context, Firmware, Machine }
+import ./helpers { day, saved }
 import ./model { Model, Saved, Script, rows_of }
 
 const event_count = 3
 const guard_count = 3
 const max_steps = 12
-const day = 86_400_000
 
 // Adds a state and all that's inside it.
 fn add_state(edit rng: Rng, edit states: List<State>, parent: Int, levels: Int) {
@@ -121,12 +121,6 @@ fn Player.note(edit self, note: Str, edit machine: Machine) {
   if @script.sends.get(note) is some(events) {
     for event in events { _ = machine.send(event) }
   }
-}
-
-fn saved(machine: Machine) -> List<u8> {
-  var bytes = List.filled(machine.snapshot_size(), u8(0))
-  expect machine.save(edit bytes) == :ok
-  bytes
 }
 
 with Firmware = Player {}

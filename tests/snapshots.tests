@@ -6,11 +6,11 @@ import /chart/routes { Transition }
 import /chart/tree { State }
 import /washchart { Context, Firmware, Machine, Status }
 import ./example {
-  Recorder, beep, day, done, dose, dosing, entering_the_wash, example, example_states,
-  example_transitions, expect_wash_to_end_after, heating, is_door_shut, is_hot, leaving_the_wash,
-  max_steps, minute, pause, paused, resume, save_is_refused, saved, wash, wash_timer, washer,
-  washing,
+  beep, done, dose, dosing, entering_the_wash, example, example_states, example_transitions,
+  expect_wash_to_end_after, heating, is_door_shut, is_hot, leaving_the_wash, max_steps, pause,
+  paused, recorder, resume, wash, wash_timer, washer, washing,
 }
+import ./helpers { day, minute, save_is_refused, saved }
 
 // Returns a snapshot that has these words, and whose size, fingerprint and checksum are in order.
 fn forged(machine: Machine, words: [Int]) -> List<u8> {
@@ -24,7 +24,7 @@ fn forged(machine: Machine, words: [Int]) -> List<u8> {
   bytes
 }
 
-with Firmware = Recorder {}
+with Firmware = recorder()
 
 // Washers have these bytes in their flash, so don't change them to make this pass.
 test "a snapshot's bytes are the same everywhere" (context: Context) {
@@ -108,11 +108,12 @@ test "a delay of more than a day is restored, but no more than that delay" (cont
 
 test "an event from a restore's entries comes before a timer that has run out" (context: Context) {
   var machine = example(context, [dosing()])
-  Firmware.is_water_hot = true
+  Firmware.failing_guards = []  // The water is hot.
   Firmware.calls = [("+heating", :send(pause))]
   expect machine.restore(saved(washing(context, [dosing()]))) == :ok
   expect Firmware.story() == "{entering_the_wash} (queued) {leaving_the_wash} +paused"
 
+  Firmware.calls = []
   expect machine.send(resume) == :ok
   expect Firmware.story() == "{is_door_shut}? -paused +wash +tumbling +heating {is_hot}? {dose}!"
   expect machine.advance(minute - 1) == :ok and Firmware.story() == ""
@@ -121,7 +122,7 @@ test "an event from a restore's entries comes before a timer that has run out" (
 
 test "a timer that had run out goes off after a restore's entries" (context: Context) {
   var machine = example(context, [dosing()])
-  Firmware.is_water_hot = true
+  Firmware.failing_guards = []  // The water is hot.
   expect machine.restore(saved(washing(context, [dosing()]))) == :ok
   expect Firmware.story() == "{entering_the_wash} {is_hot}? {dose}!"
 }
@@ -129,7 +130,7 @@ test "a timer that had run out goes off after a restore's entries" (context: Con
 test "a restore can run away" (context: Context) {
   endless = [Transition { ..dosing(), trigger: :after_ms(0) }]
   var machine = example(context, endless)
-  Firmware.is_water_hot = true
+  Firmware.failing_guards = []  // The water is hot.
   expect machine.restore(saved(washing(context, endless))) == :runaway
   doses = " {is_hot}? {dose}!".repeat(max_steps + 1)
   expect Firmware.story() == "{entering_the_wash}{doses} {leaving_the_wash} -washer"
