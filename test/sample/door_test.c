@@ -22,6 +22,23 @@ static void test_a_door_that_opens(int64_t at_ms, int button) {
   CHECK(washer.is_done == (button == RESUME) && !washer.is_alarm_on);
 }
 
+// The wash began at 1:36, so it had 9:20 left before that tick.
+static void test_the_tick_that_finds_the_door_open_is_part_of_the_pause(void) {
+  Washer washer;
+  begin(&washer, (Hardware){.celsius = 15});
+  washer_run(&washer, MID_WASH_MS);
+  washer.hardware.door_open = true;
+  washer_run(&washer, MINUTE);
+  washer.hardware.door_open = false;
+  press(&washer, RESUME);
+
+  washer_run(&washer, 9 * MINUTE + 20 * SECOND - TICK_MS);
+  CHECK(is_in(&washer, WASH));
+  washer_run(&washer, TICK_MS);
+  CHECK(is_in(&washer, DRAIN));
+  finish(&washer);
+}
+
 static void test_a_door_thats_opened_during_a_power_cut(void) {
   Washer washer;
   int64_t spent_ms[STATE_COUNT] = {0};
@@ -72,6 +89,7 @@ int main(void) {
   test_a_door_that_opens(MID_WASH_MS, CANCEL);
   test_a_door_that_opens(usual_ms(CYCLE) - TICK_MS, RESUME);
 
+  test_the_tick_that_finds_the_door_open_is_part_of_the_pause();
   test_a_door_thats_opened_during_a_power_cut();
   test_a_lock_thats_released_during_a_pause();
 }

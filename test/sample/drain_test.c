@@ -1,4 +1,4 @@
-// Blocks each of the sample's drains.
+// Blocks each of the sample's drains, and keeps its drum from reading as still.
 #include "loads.h"
 
 static void block_the_drain(Washer *washer, int64_t at_ms) {
@@ -86,6 +86,20 @@ static void test_a_blocked_drain_after_a_cancel(void) {
   clear_the_drain_and_cancel(&washer);
 }
 
+// The last save was nine seconds before the cut, so those are pumped again.
+static void test_a_power_cut_while_a_blocked_drain_is_pumped(void) {
+  Washer washer;
+  block_the_drain(&washer, 10 * MINUTE);
+  press(&washer, CANCEL);
+  washer_run(&washer, 2 * MINUTE + 9 * SECOND);
+  washer_cut_power(&washer);
+  for (int64_t ms = 0; ms < 60 * MINUTE; ms += TICK_MS) hardware_tick(&washer.hardware);
+
+  CHECK(washer_switch_on(&washer) && washer.hardware.pump_on);
+  expect_to_give_up_after(&washer, 3 * MINUTE);
+  clear_the_drain_and_cancel(&washer);
+}
+
 static void test_a_blocked_drain_after_a_leak(void) {
   Washer washer;
   block_the_drain(&washer, 10 * MINUTE);
@@ -103,6 +117,31 @@ static void test_a_blocked_drain_after_the_spin(void) {
   while (is_in(&washer, SPIN)) washer_run(&washer, TICK_MS);
   expect_to_give_up_after(&washer, 5 * MINUTE);
   clear_the_drain_and_cancel(&washer);
+}
+
+static void run_with_the_drum_reading_as_turning(Washer *washer, int64_t ms) {
+  for (; ms > 0; ms -= TICK_MS) {
+    washer->hardware.drum_rpm = 100;
+    washer_run(washer, TICK_MS);
+  }
+}
+
+static void test_a_dry_drum_that_goes_on_reading_as_turning(void) {
+  Washer washer;
+  begin(&washer, (Hardware){.celsius = 15});
+  washer_run(&washer, 26 * MINUTE + 48 * SECOND);
+  CHECK(is_in(&washer, EMPTYING) && washer.hardware.litres == 0);
+
+  run_with_the_drum_reading_as_turning(&washer, 5 * MINUTE - TICK_MS);
+  CHECK(washer.hardware.pump_on && !washer.is_alarm_on);
+  run_with_the_drum_reading_as_turning(&washer, TICK_MS);
+  CHECK(has_given_up(&washer));
+  washer_run(&washer, MINUTE);
+  CHECK(washer.hardware.drum_rpm == 0 && has_given_up(&washer));
+
+  press(&washer, CANCEL);
+  CHECK(is_in(&washer, IDLE) && !washer.hardware.door_locked && washer.is_alarm_on);
+  washer_switch_off(&washer);
 }
 
 static void test_a_drain_that_empties_on_its_last_tick(int state) {
@@ -123,8 +162,10 @@ int main(void) {
   test_a_blocked_drain_after_the_rinse();
   test_a_pause_doesnt_count_toward_a_drains_time();
   test_a_blocked_drain_after_a_cancel();
+  test_a_power_cut_while_a_blocked_drain_is_pumped();
   test_a_blocked_drain_after_a_leak();
   test_a_blocked_drain_after_the_spin();
+  test_a_dry_drum_that_goes_on_reading_as_turning();
   test_a_drain_that_empties_on_its_last_tick(DRAIN);
   test_a_drain_that_empties_on_its_last_tick(RINSE_DRAIN);
   test_a_drain_that_empties_on_its_last_tick(EMPTYING);
