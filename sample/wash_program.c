@@ -108,35 +108,29 @@ static void set_outputs(Hardware *hardware, int64_t state, bool is_on) {
   }
 }
 
-void washchart_Firmware_on_entry(washchart_Machine *machine, int64_t state) {
-  Washer *washer = washchart_Machine_context(machine);
-  washer->has_unsaved_change = true;
-
-  // A restore enters the states that the cycle was in, and only then handles this pause. So they
-  // mustn't switch anything on.
-  bool is_passing_through = washer->is_restoring && washchart_Machine_is_active(machine, CYCLE);
-  if (is_passing_through && state == CYCLE) washchart_Machine_send(machine, PAUSE);
-  if (!is_passing_through) set_outputs(&washer->hardware, state, true);
-  if (washer->watch) washer->watch(washer, state, true);
-
-  // No exit action undoes this, since a stop or a runaway leaves LOCKED whatever is in the drum.
-  if (state == LOCKED) washer->hardware.door_locked = true;
-
-  if (states[state].parent == CYCLE) washer->is_mid_wash = state == WASH;
-
-  if (state == HEATING) {
-    washer->heater_on_at_ms = washer->clock_ms;
-    washer->heater_on_at_celsius = washer->hardware.celsius;
+// A restore enters the states that the cycle was in, but nothing may come on until the attendant
+// resumes it. So they leave their outputs off, and send a pause that's handled once they're all in.
+static void switch_on_unless_restoring(Washer *washer, washchart_Machine *machine, int64_t state) {
+  bool is_held_back = washer->is_restoring && washchart_Machine_is_active(machine, CYCLE);
+  if (!is_held_back) {
+    set_outputs(&washer->hardware, state, true);
+  } else if (state == CYCLE) {
+    washchart_Machine_send(machine, PAUSE);
   }
-
-  // This event waits until SPIN has been fully entered, so its exit action stops the motor.
-  if (state == SPIN && washer->hardware.lumps > 0) washchart_Machine_send(machine, UNBALANCED);
 }
 
-void washchart_Firmware_on_exit(washchart_Machine *machine, int64_t state) {
-  Washer *washer = washchart_Machine_context(machine);
-  set_outputs(&washer->hardware, state, false);
-  if (washer->watch) washer->watch(washer, state, false);
+// A pause isn't a part of the cycle, so the wash is still remembered when it's time to resume.
+static void note_the_part_of_the_cycle(Washer *washer, int64_t state) {
+  if (states[state].parent == CYCLE) washer->is_mid_wash = state == WASH;
+}
+
+static bool has_lost_water(const Washer *washer) {
+  return washer->is_mid_wash && washer->hardware.litres < FULL_LITRES;
+}
+
+static void note_the_heater_coming_on(Washer *washer) {
+  washer->heater_on_at_ms = washer->clock_ms;
+  washer->heater_on_at_celsius = washer->hardware.celsius;
 }
 
 // It goes by the time since the heater last came on, which it does again after a pause.
@@ -146,8 +140,34 @@ static bool is_warming_well(const Washer *washer) {
   return rise >= LEAST_CELSIUS_A_MINUTE * minutes;
 }
 
-static bool has_lost_water(const Washer *washer) {
-  return washer->is_mid_wash && washer->hardware.litres < FULL_LITRES;
+// The event waits until SPIN has been fully entered, so that state's exit action stops the motor.
+static void report_any_lumps(const Washer *washer, washchart_Machine *machine) {
+  if (washer->hardware.lumps > 0) washchart_Machine_send(machine, UNBALANCED);
+}
+
+// What a state does on entry besides setting outputs. No exit action undoes these, not even the
+// lock, since a stop or a runaway leaves LOCKED whatever is in the drum.
+static void begin_state(Washer *washer, washchart_Machine *machine, int64_t state) {
+  note_the_part_of_the_cycle(washer, state);
+  switch (state) {
+    case LOCKED: washer->hardware.door_locked = true; break;
+    case HEATING: note_the_heater_coming_on(washer); break;
+    case SPIN: report_any_lumps(washer, machine); break;
+  }
+}
+
+void washchart_Firmware_on_entry(washchart_Machine *machine, int64_t state) {
+  Washer *washer = washchart_Machine_context(machine);
+  washer->has_unsaved_change = true;
+  switch_on_unless_restoring(washer, machine, state);
+  if (washer->watch) washer->watch(washer, state, true);
+  begin_state(washer, machine, state);
+}
+
+void washchart_Firmware_on_exit(washchart_Machine *machine, int64_t state) {
+  Washer *washer = washchart_Machine_context(machine);
+  set_outputs(&washer->hardware, state, false);
+  if (washer->watch) washer->watch(washer, state, false);
 }
 
 bool washchart_Firmware_check_guard(washchart_Machine *machine, int64_t guard) {
