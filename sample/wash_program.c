@@ -215,7 +215,15 @@ static void halt(const char *why) {
   exit(1);
 }
 
-enum { KEPT_DONE, KEPT_ALARM, KEPT_REDISTRIBUTIONS, KEPT_MID_WASH };
+// These are for FOR_EACH_KEPT_VALUE, in a function that has a `washer` and its `flash`.
+#define SAVE_VALUE(type, name) flash->kept.name = washer->name;
+#define RESTORE_VALUE(type, name) washer->name = flash->kept.name;
+
+static Kept invert(Kept kept) {
+  uint8_t *bytes = (uint8_t *)&kept;
+  for (size_t at = 0; at < sizeof kept; at++) bytes[at] = ~bytes[at];
+  return kept;
+}
 
 // A callback can't save, so this follows each call that could change the active states.
 static void save_if_due(Washer *washer) {
@@ -225,11 +233,8 @@ static void save_if_due(Washer *washer) {
 
   Flash *flash = &washer->flash;
   memset(flash, 0xff, sizeof *flash);
-  flash->kept[KEPT_DONE] = washer->is_done;
-  flash->kept[KEPT_ALARM] = washer->is_alarm_on;
-  flash->kept[KEPT_REDISTRIBUTIONS] = washer->redistributions;
-  flash->kept[KEPT_MID_WASH] = washer->is_mid_wash;
-  for (size_t at = 0; at < sizeof flash->kept; at++) flash->inverted[at] = ~flash->kept[at];
+  FOR_EACH_KEPT_VALUE(SAVE_VALUE)
+  flash->inverted = invert(flash->kept);
 
   washchart_MutableBytes room = {flash->snapshot, sizeof flash->snapshot};
   washchart_Status status = washchart_Machine_save(&washer->machine, room);
@@ -241,9 +246,8 @@ static void save_if_due(Washer *washer) {
 // Returns false if the flash holds nothing that can be restored.
 static bool restore(Washer *washer) {
   const Flash *flash = &washer->flash;
-  for (size_t at = 0; at < sizeof flash->kept; at++) {
-    if ((flash->kept[at] ^ flash->inverted[at]) != 0xff) return false;
-  }
+  Kept second_copy = invert(flash->inverted);
+  if (memcmp(&flash->kept, &second_copy, sizeof(Kept)) != 0) return false;
 
   washchart_Bytes snapshot = {flash->snapshot, washchart_Machine_snapshot_size(&washer->machine)};
   if (snapshot.size > sizeof flash->snapshot) halt("its flash has no room for a snapshot");
@@ -253,10 +257,7 @@ static bool restore(Washer *washer) {
   if (status == washchart_Status_damaged || status == washchart_Status_other_tables) return false;
   if (status != washchart_Status_ok) halt("a restore failed");
 
-  washer->is_done = flash->kept[KEPT_DONE];
-  washer->is_alarm_on = flash->kept[KEPT_ALARM];
-  washer->redistributions = flash->kept[KEPT_REDISTRIBUTIONS];
-  washer->is_mid_wash = flash->kept[KEPT_MID_WASH];
+  FOR_EACH_KEPT_VALUE(RESTORE_VALUE)
   return true;
 }
 

@@ -30,10 +30,26 @@ enum {
 // The events. The attendant's buttons send the first four. The rest come from the sensors.
 enum { START, PAUSE, RESUME, CANCEL, UNBALANCED, LOST_WATER, DOOR_OPENED };
 
+// The fields of a Washer that it keeps in flash besides its snapshot. To keep another, add a line.
+// Each has to fit in a byte, and a load that has been saved depends on their number and order.
+//
+// is_mid_wash is whether the wash is the part of the cycle that's running, or that a resume would
+// go back to.
+#define FOR_EACH_KEPT_VALUE(DO) \
+  DO(bool, is_done)             \
+  DO(bool, is_alarm_on)         \
+  DO(int, redistributions)      \
+  DO(bool, is_mid_wash)
+
+#define DECLARE_FIELD(type, name) type name;
+#define DECLARE_BYTE(type, name) uint8_t name;
+
+typedef struct { FOR_EACH_KEPT_VALUE(DECLARE_BYTE) } Kept;
+
 // Simulated flash memory, which outlasts a power cut. Erasing it sets every bit.
 typedef struct {
-  // What the program keeps besides its snapshot. The second copy is inverted, to show any damage.
-  uint8_t kept[4], inverted[4];
+  // The second copy has every bit inverted, to show any damage.
+  Kept kept, inverted;
   uint8_t snapshot[512];
 } Flash;
 
@@ -44,10 +60,7 @@ typedef struct Washer {
   int64_t clock_ms;
   int64_t heater_on_at_ms;
   double heater_on_at_celsius;
-  int redistributions;
-  bool is_done, is_alarm_on;
-  // Whether the wash is the part of the cycle that's running, or that a resume would go back to.
-  bool is_mid_wash;
+  FOR_EACH_KEPT_VALUE(DECLARE_FIELD)
   bool has_unsaved_change;
   int64_t saved_at_ms;
   bool is_restoring;

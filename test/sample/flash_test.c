@@ -61,9 +61,19 @@ static void test_the_tables_keep_their_fingerprint(void) {
   washer_switch_off(&washer);
 }
 
+// Washers have these bytes in their flash too: done, the alarm, the count and mid-wash, and then
+// each again, inverted.
+static void test_the_kept_bytes(Hardware hardware, int state, const char *bytes) {
+  Washer washer;
+  begin(&washer, hardware);
+  while (!is_in(&washer, state)) washer_run(&washer, TICK_MS);
+  CHECK(memcmp(&washer.flash, bytes, 8) == 0);
+  washer_switch_off(&washer);
+}
+
 // Returns whether it has saved since it was last asked.
 static bool has_saved(Washer *washer) {
-  bool is_written = washer->flash.kept[0] != 0xff;
+  bool is_written = washer->flash.kept.is_done != 0xff;
   erase_flash(washer);
   return is_written;
 }
@@ -98,5 +108,8 @@ int main(void) {
   test_flash_thats_erased_in_a_power_cut();
   for (int byte = 0; byte < BYTES_TO_DAMAGE; byte++) test_flash_thats_damaged_in_a_power_cut(byte);
   test_the_tables_keep_their_fingerprint();
+  test_the_kept_bytes((Hardware){0}, WASH, "\x00\x00\x00\x01\xff\xff\xff\xfe");
+  test_the_kept_bytes((Hardware){.lumps = 2}, IDLE, "\x01\x00\x02\x00\xfe\xff\xfd\xff");
+  test_the_kept_bytes((Hardware){.lumps = 9}, IDLE, "\x00\x01\x03\x00\xff\xfe\xfc\xff");
   test_it_saves_on_a_change_and_every_ten_seconds_of_a_load();
 }
