@@ -7,7 +7,7 @@ import ./chart/tree { Tree, root }
 import ./run/contest { are_rightful, is_candidate }
 import ./run/engine { Engine }
 import ./run/log { Entry, follows, is_faithful }
-import ./run/outcome { Snapshot, is_after_step }
+import ./run/outcome { Situation, is_after_step }
 import ./run/position { active_inside_active, choices_decide }
 import ./run/rules { are_alternatives, is_within, replaces, resets_choice, resets_time, steers }
 import ./run/saved { is_undamaged }
@@ -181,8 +181,8 @@ spec fn remembers(
   routes: [Route],
   state: Int,
   first: Entry,
-  was: Snapshot,
-  now: Snapshot,
+  was: Situation,
+  now: Situation,
 ) -> Bool {
   was.fits(tree, routes)
     and now.fits(tree, routes)
@@ -220,7 +220,7 @@ proof fn all_the_while(
   if last > paused { all_the_while(tree, routes, log, state, paused, last - 1) }
 }
 
-proof fn while_away(tree: Tree, routes: [Route], was: Snapshot, entry: Entry, state: Size) {
+proof fn while_away(tree: Tree, routes: [Route], was: Situation, entry: Entry, state: Size) {
   require follows(tree, routes, was, entry), every route in routes { route.fits(tree) }
   require state < tree.nodes.size, is_away(entry, state)
 
@@ -244,7 +244,7 @@ proof fn while_away(tree: Tree, routes: [Route], was: Snapshot, entry: Entry, st
   }
 }
 
-proof fn on_resuming(tree: Tree, routes: [Route], was: Snapshot, entry: Entry, state: Size) {
+proof fn on_resuming(tree: Tree, routes: [Route], was: Situation, entry: Entry, state: Size) {
   require follows(tree, routes, was, entry), every route in routes { route.fits(tree) }
   require state < tree.nodes.size, not was.is_active(state), resumes(routes, entry, state)
 
@@ -271,13 +271,13 @@ proof fn on_resuming(tree: Tree, routes: [Route], was: Snapshot, entry: Entry, s
   }
 }
 
-proof fn stays_inactive(tree: Tree, snapshot: Snapshot, state: Size) {
-  require snapshot.position.is_whole(tree), state < tree.nodes.size
+proof fn stays_inactive(tree: Tree, situation: Situation, state: Size) {
+  require situation.position.is_whole(tree), state < tree.nodes.size
 
   claim every inner in state..tree.nodes[state].end {
-    if snapshot.is_active(inner) { snapshot.is_active(state) }
+    if situation.is_active(inner) { situation.is_active(state) }
   } by {
     // This goes up from parent to parent.
-    active_inside_active(snapshot.position, tree, state, inner)
+    active_inside_active(situation.position, tree, state, inner)
   }
 }

@@ -3,7 +3,7 @@
 import /chart/routes { Route, compete, is_ranked }
 import /chart/tree { Tree }
 import /washchart { Firmware, Machine }
-import ./outcome { Snapshot }
+import ./outcome { Situation }
 import ./timers { Timers }
 
 // What a step responds to.
@@ -78,7 +78,7 @@ pub fn find_winners(
 pub spec fn are_rightful(
   tree: Tree,
   routes: [Route],
-  was: Snapshot,
+  was: Situation,
   cause: Cause,
   winners: [Size],
   refused: [Size],

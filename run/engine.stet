@@ -7,7 +7,7 @@ import ./active { Active, actions_add_up, enters_in_order, exits_in_order }
 import ./contest { Cause, are_answers, are_rightful, find_winners }
 import ./format { Format }
 import ./log { Entry, Happening, Step, events_in, is_faithful, ms_in }
-import ./outcome { Snapshot, is_after_extension, is_after_step, is_after_wait, one_more_winner }
+import ./outcome { Situation, is_after_extension, is_after_step, is_after_wait, one_more_winner }
 import ./position { Position, active_inside_active }
 import ./rules { are_alternatives, is_over_a_day, may_have_left, replaces }
 import ./saved { describes, is_allowed }
@@ -36,7 +36,7 @@ pub type Engine {
     }
   }
   // **Nothing else moves it.** The log accounts for its states, its history and its timers.
-  claim @log.size > 0 and @log[@log.size - 1].after == snapshot(@position, @timers)
+  claim @log.size > 0 and @log[@log.size - 1].after == situation(@position, @timers)
   claim is_faithful(@tree, @routes, @log)
   claim every method { @continues(old self) }
   claim every method except [wait] { ms_in(@log) == ms_in(old @log) }
@@ -44,14 +44,14 @@ pub type Engine {
 
 pub spec fn Engine.flags(self) -> [Bool] { @position.active.flags }
 
-spec fn snapshot(position: Position, timers: Timers) -> Snapshot {
-  Snapshot { position, time_left: timers.left }
+spec fn situation(position: Position, timers: Timers) -> Situation {
+  Situation { position, time_left: timers.left }
 }
 
-pub spec fn Engine.now(self) -> Snapshot { snapshot(@position, @timers) }
+pub spec fn Engine.now(self) -> Situation { situation(@position, @timers) }
 
 spec fn entry(happening: Happening, position: Position, timers: Timers) -> Entry {
-  Entry { happening, after: snapshot(position, timers) }
+  Entry { happening, after: situation(position, timers) }
 }
 
 // Whether it still runs the same chart, and its log has only grown.
@@ -211,7 +211,7 @@ pub fn Engine.step(edit self, cause: Cause, edit machine: Machine) -> Bool {
       @routes,
       @winners[..at],
       old @now(),
-      snapshot(@position, @timers),
+      situation(@position, @timers),
     )
 
     // One winner doesn't leave another's source.
@@ -219,7 +219,7 @@ pub fn Engine.step(edit self, cause: Cause, edit machine: Machine) -> Bool {
       @position.active.flags[@routes[@winners[later]].source]
     }
 
-    spec between = snapshot(@position, @timers)
+    spec between = situation(@position, @timers)
     follow(@tree, @routes, winner, edit @position, edit @timers, edit machine)
     proof one_more_winner(
       @tree,
@@ -228,7 +228,7 @@ pub fn Engine.step(edit self, cause: Cause, edit machine: Machine) -> Bool {
       at,
       old @now(),
       between,
-      snapshot(@position, @timers),
+      situation(@position, @timers),
     )
   }
 
@@ -343,8 +343,8 @@ fn follow(
     tree,
     routes,
     [taken],
-    old snapshot(position, timers),
-    snapshot(position, timers),
+    old situation(position, timers),
+    situation(position, timers),
   )
 
   route = routes[taken]

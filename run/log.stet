@@ -4,7 +4,7 @@
 import /chart/routes { Route }
 import /chart/tree { Tree, root }
 import ./contest { Cause, are_rightful }
-import ./outcome { Snapshot, is_after_extension, is_after_step, is_after_wait }
+import ./outcome { Situation, is_after_extension, is_after_step, is_after_wait }
 import ./rules { delay_of }
 
 // `winners` and `refused` are positions in the routes. The refused ones' guards failed.
@@ -19,14 +19,14 @@ pub spec type Happening =
   | extended(Size, Int)
   | stopped
 
-pub spec data Entry { happening: Happening, after: Snapshot }
+pub spec data Entry { happening: Happening, after: Situation }
 
 // Whether each entry follows from the one before it.
 pub spec fn is_faithful(tree: Tree, routes: [Route], log: [Entry]) -> Bool {
   every at in 1..log.size { follows(tree, routes, log[at - 1].after, log[at]) }
 }
 
-pub spec fn follows(tree: Tree, routes: [Route], was: Snapshot, entry: Entry) -> Bool {
+pub spec fn follows(tree: Tree, routes: [Route], was: Situation, entry: Entry) -> Bool {
   opaque
 
   now = entry.after

@@ -7,13 +7,13 @@ import ./position { Position }
 import ./rules { are_alternatives, delay_of, replaces, resets_choice, resets_time, steers }
 
 // All that a chart remembers between steps.
-pub spec data Snapshot { position: Position, time_left: List<Int> }
+pub spec data Situation { position: Position, time_left: List<Int> }
 
-pub spec fn Snapshot.active(self) -> [Bool] { @position.active.flags }
+pub spec fn Situation.active(self) -> [Bool] { @position.active.flags }
 
-pub spec fn Snapshot.is_active(self, state: Int) -> Bool { @active().get(state) == true }
+pub spec fn Situation.is_active(self, state: Int) -> Bool { @active().get(state) == true }
 
-pub spec fn Snapshot.fits(self, tree: Tree, routes: [Route]) -> Bool {
+pub spec fn Situation.fits(self, tree: Tree, routes: [Route]) -> Bool {
   @position.is_whole(tree) and @time_left.size == routes.size
 }
 
@@ -22,8 +22,8 @@ pub spec fn is_after_step(
   tree: Tree,
   routes: [Route],
   winners: [Size],
-  was: Snapshot,
-  now: Snapshot,
+  was: Situation,
+  now: Situation,
 ) -> Bool {
   opaque
 
@@ -41,9 +41,9 @@ pub proof fn one_more_winner(
   routes: [Route],
   winners: [Size],
   at: Size,
-  was: Snapshot,
-  between: Snapshot,
-  now: Snapshot,
+  was: Situation,
+  between: Situation,
+  now: Situation,
 ) {
   require at < winners.size, are_apart(tree, routes, winners)
   require every route in routes { route.fits(tree) }
@@ -108,7 +108,7 @@ spec fn moves_timers(
   routes: [Route],
   winners: [Size],
   was: [Int],
-  now: Snapshot,
+  now: Situation,
 ) -> Bool {
   require was.size == now.time_left.size == routes.size
   require every winner in winners { winner < routes.size }
@@ -129,8 +129,8 @@ pub spec fn is_after_extension(
   routes: [Route],
   timed: Size,
   ms: Int,
-  was: Snapshot,
-  now: Snapshot,
+  was: Situation,
+  now: Situation,
 ) -> Bool {
   ms >= 0
     and timed < routes.size
@@ -146,7 +146,7 @@ pub spec fn is_after_extension(
 
 // Whether `ms` have passed for the active states, and none for the others. No timer is run past its
 // end, so each one goes off at its own moment.
-pub spec fn is_after_wait(routes: [Route], ms: Int, was: Snapshot, now: Snapshot) -> Bool {
+pub spec fn is_after_wait(routes: [Route], ms: Int, was: Situation, now: Situation) -> Bool {
   ms >= 0
     and now.position == was.position
     and was.time_left.size == now.time_left.size == routes.size

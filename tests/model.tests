@@ -1,5 +1,6 @@
 // A slow, plain statechart, written from README.md's rules. It shares only the tables' types with
-// the library. It recurses over parents, takes a snapshot for history, and counts each millisecond.
+// the library. It recurses over parents, copies the active states for history, and counts each
+// millisecond.
 
 import /chart/routes { Transition, Trigger }
 import /chart/tree { State }
@@ -18,7 +19,7 @@ pub type Model {
   pub script: Script,
   pub readonly active: Set<Int> = Set(),
   // What was active just before each state was last left.
-  snapshots: Map<Int, Set<Int>> = Map(),
+  history: Map<Int, Set<Int>> = Map(),
   // How long each timer has run. A state has one for each delay, however many rows wait for it.
   // Extra time winds it back, perhaps to before 0.
   waited: Map<(Int, Trigger), Int> = Map(),
@@ -38,24 +39,24 @@ pub fn Model.new(
 
 pub fn Model.start(edit self) -> Str {
   if @active.has(0) { return "already_running" }
-  (@snapshots, @queue) = (Map(), [])
+  (@history, @queue) = (Map(), [])
   @waited = Map.of(@transitions, transition => (timer_of(transition), 0))
   @enter(0, Transition { source: 0, trigger: :event(0) })
   @settle()
 }
 
 // The model has no bytes. It saves copies of what it remembers.
-pub type Saved { active: Set<Int>, snapshots: Map<Int, Set<Int>>, waited: Map<(Int, Trigger), Int> }
+pub type Saved { active: Set<Int>, history: Map<Int, Set<Int>>, waited: Map<(Int, Trigger), Int> }
 
 pub fn Model.save(self) -> Saved {
-  Saved { active: @active, snapshots: @snapshots, waited: @waited }
+  Saved { active: @active, history: @history, waited: @waited }
 }
 
-pub fn Model.lose_power(edit self) { (@active, @snapshots, @waited) = (Set(), Map(), Map()) }
+pub fn Model.lose_power(edit self) { (@active, @history, @waited) = (Set(), Map(), Map()) }
 
 pub fn Model.restore(edit self, saved: Saved) -> Str {
   if @active.has(0) { return "already_running" }
-  (@snapshots, @waited, @queue) = (saved.snapshots, saved.waited, [])
+  (@history, @waited, @queue) = (saved.history, saved.waited, [])
   for state in 0..@states.size {
     if not saved.active.has(state) { continue }
     @active.add(state)
@@ -184,7 +185,7 @@ fn Model.exit(edit self, state: Int, before: Set<Int>) {
   }
 
   @call("-{state}")
-  @snapshots[state] = before
+  @history[state] = before
   _ = @active.swap_remove(state)
 }
 
@@ -205,8 +206,8 @@ fn Model.enter(edit self, state: Int, transition: Transition) {
   on_the_way = children.first_where(child => @chain(transition.target).has(child))
   remembered = children.first_where(child => {
     (is_deep or (is_shallow and level == 0))
-      and @snapshots.get(transition.target) is some(snapshot)
-      and snapshot.has(child)
+      and @history.get(transition.target) is some(was_active)
+      and was_active.has(child)
   })
 
   chosen = on_the_way else remembered else @states[state].initial
