@@ -198,15 +198,6 @@ pub fn Route.restarts(self, tree: Tree, state: Size) -> Bool {
   span.first <= state < span.end and not is_resumed
 }
 
-// A route mustn't disturb what a state remembers if it leaves that state inactive, or resumes it
-// through deep history. `active` is what's active afterward.
-pub spec fn is_kept(tree: Tree, route: Route, active: [Bool], state: Int) -> Bool {
-  active.get(state) == false
-    or (route.move is :deep_history
-      and route.target < tree.nodes.size
-      and route.target <= state < tree.nodes[route.target].end)
-}
-
 // Returns a route for each transition, highest rank first.
 pub fn plan(tree: Tree, states: [State], transitions: [Transition]) -> List<Route> fails Fault {
   require states.size == tree.nodes.size

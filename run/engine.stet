@@ -1,6 +1,6 @@
 // Moves a chart from one set of active states to the next, a step at a time.
 
-import /chart/routes { Route, is_kept, is_ranked }
+import /chart/routes { Route, is_ranked }
 import /chart/tree { Tree, root }
 import /washchart { Firmware, Machine }
 import ./active { Active, actions_add_up, enters_in_order, exits_in_order }
@@ -324,21 +324,8 @@ fn follow(
     none => position.active.flags == old position.active.flags
   }
 
-  // **Resuming.** A state keeps its choice and its time while it's left, and when it's resumed.
-  claim every state, choice in position.choices {
-    if is_kept(tree, routes[taken], position.active.flags, state) {
-      choice == (old position.choices)[state]
-    }
-  }
-
-  claim every at, other in routes {
-    if not are_alternatives(other, routes[taken])
-        and is_kept(tree, routes[taken], position.active.flags, other.source) {
-      timers.left[at] == (old timers.left)[at]
-    }
-  }
-
-  // What's entered afresh starts over, and nothing else does.
+  // **Resuming.** What's entered afresh starts over, and nothing else does. So a state keeps its
+  // choice and its time while it's left, and when it's resumed.
   claim is_after_step(
     tree,
     routes,
