@@ -17,8 +17,8 @@ import /chart/routes { Route }
 import /chart/tree { Tree }
 import ./rules { are_alternatives }
 import ./saved {
-  are_choices_allowed, are_times_allowed, describes, is_allowed, is_undamaged, size_of_snapshot,
-  word,
+  are_choices_allowed, are_times_allowed, describes, fingerprint_in, is_allowed, is_undamaged,
+  size_of_snapshot, word,
 }
 import ./timers { most_time }
 
@@ -60,7 +60,7 @@ spec fn are_leaders(routes: [Route], leaders: [Size]) -> Bool {
 
 // Whether the bytes are undamaged, and have these tables' fingerprint.
 pub spec fn Format.owns(self, bytes: [u8]) -> Bool {
-  is_undamaged(bytes) and bytes.load_le32(8) == @fingerprint
+  is_undamaged(bytes) and fingerprint_in(bytes) == @fingerprint
 }
 
 pub fn Format.new(tree: Tree, routes: [Route]) -> Format {
@@ -92,7 +92,7 @@ pub fn Format.write(self, tree: Tree, choices: [Size], time_left: [Int], edit by
   bytes.store_le64(0, u64(bytes.size))
   bytes.store_le32(fingerprint_at, @fingerprint)
   for state, node in tree.nodes {
-    invariant Int(bytes.load_le64(0)) == bytes.size and bytes.load_le32(8) == @fingerprint
+    invariant Int(bytes.load_le64(0)) == bytes.size and fingerprint_in(bytes) == @fingerprint
     invariant every done in 0..state {
       word(bytes, done) == if tree.nodes[done].kind is :nested { choices[done] } else { 0 }
     }
@@ -102,7 +102,7 @@ pub fn Format.write(self, tree: Tree, choices: [Size], time_left: [Int], edit by
   }
 
   for at, left in time_left {
-    invariant Int(bytes.load_le64(0)) == bytes.size and bytes.load_le32(8) == @fingerprint
+    invariant Int(bytes.load_le64(0)) == bytes.size and fingerprint_in(bytes) == @fingerprint
     invariant describes(bytes, tree, choices, time_left[..at])
 
     bytes.store_le64(header_size + word_size * (choices.size + at), u64(left))
@@ -144,7 +144,7 @@ fn is_sealed(bytes: [u8]) -> Bool {
 }
 
 fn has_allowed_choices(tree: Tree, bytes: [u8]) -> Bool {
-  proved require bytes.size >= 16 + 8 * tree.nodes.size
+  proved require bytes.size >= size_for(tree.nodes.size, 0)
 
   claim result == are_choices_allowed(tree, bytes)
 
@@ -172,20 +172,25 @@ fn Format.has_allowed_times(self, tree: Tree, routes: [Route], bytes: [u8]) -> B
   true
 }
 
+// Whether the bytes reach to the end of this choice or time.
+spec fn has_word(bytes: [u8], index: Int) -> Bool {
+  0 <= index and header_size + word_size * (index + 1) <= bytes.size
+}
+
 pub fn choice_in(bytes: [u8], state: Size) -> Int {
-  proved require 20 + 8 * state <= bytes.size
+  proved require has_word(bytes, state)
 
   word_in(bytes, state)
 }
 
 pub fn time_in(bytes: [u8], tree: Tree, at: Size) -> Int {
-  proved require 20 + 8 * (tree.nodes.size + at) <= bytes.size
+  proved require has_word(bytes, tree.nodes.size + at)
 
   word_in(bytes, tree.nodes.size + at)
 }
 
 fn word_in(bytes: [u8], index: Int) -> Int {
-  proved require 0 <= index and 20 + 8 * index <= bytes.size
+  proved require has_word(bytes, index)
 
   // A word that's too large for an Int reads as negative, which no table allows.
   claim if word(bytes, index) <= Int.max_value() {

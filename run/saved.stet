@@ -1,4 +1,6 @@
 // What a snapshot's bytes mean. Only claims use these, and they share no code with format.stet.
+// Their sizes and offsets are written out again on purpose, so that a slip in its constants fails a
+// proof.
 
 import crc
 import /chart/routes { Route }
@@ -14,6 +16,12 @@ pub spec fn is_undamaged(bytes: [u8]) -> Bool {
   bytes.size >= 16
     and Int(bytes.load_le64(0)) == bytes.size
     and bytes.load_le32(bytes.size - 4) == crc.crc32_of(0, bytes[..bytes.size - 4])
+}
+
+pub spec fn fingerprint_in(bytes: [u8]) -> u32 {
+  require bytes.size >= 12
+
+  bytes.load_le32(8)
 }
 
 // The choices come first, and then the times.
