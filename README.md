@@ -1,9 +1,11 @@
 # washchart
 
-A statechart library for washer firmware that's written in C. The firmware describes a wash program
-as two tables, of states and of transitions, and hands them over once. Then it sends events and
-elapsed time, and the library calls back to check guards and run actions. States can be nested or
-parallel. A paused cycle resumes in the states that it was in, with the time that each had left. So
+washchart is a statechart library for washer firmware that's written in C. The firmware describes a
+wash program as two tables, of states and of transitions, and hands them over once. Then it sends
+events and elapsed time, and the library calls back to check guards and run actions.
+
+States can be nested or parallel. Each one that's left gets its exit action, so a heater is never
+forgotten. A paused cycle resumes in the states that it was in, with the time that each had left. So
 does one that was saved to flash before a power cut. A timer that's running can be given more time.
 
 ## An example
@@ -65,7 +67,8 @@ int main(void) {
 }
 ```
 
-Build the library, and then the example and the demo. It needs a 64-bit processor, and gcc or clang.
+Build the library, and then the example and the demo, from this folder. You need Stet, a 64-bit
+processor, and gcc or clang.
 
 ```sh
 stet release washchart.stet --lib c -o out
@@ -74,9 +77,18 @@ cc -O2 example.c $library -o out/example && out/example
 cc -O2 sample/*.c $library -o out/demo && out/demo
 ```
 
-The demo runs sample/wash_program.c, a whole wash program for sheets, on simulated hardware. It
-has a pause and a power cut. out/washchart.h documents every call and status, and test/hosts.sh runs
-the tests that are in C.
+The example prints this:
+
+    heater on
+    heater off
+    heater on
+    heater off
+    beep
+
+The demo runs sample/wash_program.c, a whole wash program for sheets, on simulated hardware. It has
+a pause and a power cut. out/washchart.h documents every call and status.
+
+**Stop a machine before you drop it.** Dropping runs no exit actions, so a heater would stay on.
 
 ## The tables
 **States.** A state's number is its row, and row 0 is the root. List them as an outline, with each
@@ -111,7 +123,8 @@ A faulty table is refused for one of its mistakes, with a `problem`, a `row` and
 ## A step
 1. The transitions that the event or the time sets off are tried, innermost source first, and then
    in the order of their rows. One wins if its guard passes and it competes with no earlier winner.
-   Two compete unless each keeps to its own region of a parallel state.
+   Two compete unless each keeps to its own region of a parallel state. One that has already lost
+   doesn't have its guard asked.
 2. Each winner in turn runs its exit actions (last row first, so innermost first), its own action,
    and its entry actions (first row first).
 3. The events that callbacks have sent get their steps, oldest first, and then any timers that have
@@ -194,7 +207,10 @@ or other tables may slip through by chance, about once in four billion at worst,
 checked by a CRC-32. That's no defense against a deliberate forgery.
 
 ## Before you copy the sample
-It pauses if its door reads open, and won't resume until it's shut. It gives each drain five
+sample/ needs only the library and include/. The program is in wash_program.c, and hardware.c stands
+in for your valves, motor, sensors and lock.
+
+The sample pauses if its door reads open, and won't resume until it's shut. It gives each drain five
 minutes, and then sounds the alarm and waits for cancel, with everything off and the door locked.
 NOTES.md has the rest of its rules. These are its limits.
 - It can show done after a wash that ended cold, or a rinse that lost its water.
@@ -204,66 +220,88 @@ NOTES.md has the rest of its rules. These are its limits.
   write to two places in turn, so that a cut during a save leaves the snapshot before it.
 
 ## What's proved
-These hold for every table and every series of calls, whatever the guards answer, as long as the
-callbacks use the machine as described above. They're about calls that return: **it's only tested
-that a call doesn't abort the process instead.**
-- **Each state that's left gets its exit action exactly once,** after every state inside it, even if
-  the same transition enters it again. Each one that's entered gets its entry action once, after its
-  parent. A stop or a runaway leaves them all.
-- **No state is half active.** Between steps, an active nested state has exactly one active child,
-  an active parallel state has all of them, and an inactive state has none. Between the firmware's
-  calls, `is_active` is true of just the active states.
-- **The innermost transition wins,** in every step. A transition that the event or the time sets off
-  only loses if its guard fails, or if it competes with a winner whose source is deeper. A tie goes
-  to the earlier row. Every winner was set off and passed its guard, and no two winners compete.
-- **Each winner happens once,** after the step's last guard has been asked. It leaves no more than
-  it must, runs its action between its exits and its entries, and its target is active when the step
-  ends.
-- **The order never varies.** A step's winners happen innermost source first, and then in the order
-  of their rows. Across regions too, a transition or a stop runs its exit actions last row first,
-  and a transition, a start or a restore runs its entry actions first row first.
-- **The event that was sent is the one that's handled,** in the call's first step. Unless the
-  machine then runs away, `send` returns `ignored` just if that step had no winner.
-- **An event from a callback waits.** Until the machine begins to stop, it's always queued, and that
-  `send` makes no callbacks. Before the firmware's call returns, each waiting event gets one step,
-  oldest first and ahead of any timer. Only a runaway drops any, and just those still waiting.
-- **A pause loses nothing.** When deep history resumes a state, the same states are active inside it
-  as when it was last left, and their timers have the same time left. That holds however many calls
-  came between, unless the machine was stopped. If a timer ended the state, that one starts over.
-- **What's entered afresh starts over,** with its full times, and in its initial child unless the
-  target is inside it. So does all below the child that shallow history resumes. `start` forgets
-  all history and timers, and `restore` replaces them. No other timer restarts unless it goes off.
-- **Timers keep time.** Unless it runs away, `advance` lets exactly its milliseconds pass, and only
-  for active states. It stops at each timer's moment, and no more time passes until every timer that
-  has run out has gone off, been left or had its guard fail. `start` and `send` pass no time. Rows
-  that share a timer always have the same time left, so when one wins the others aren't due.
-- **Added time delays that one timer by exactly that much,** for every row that shares it, and
-  through any pauses. It's gone once the timer starts over. No other timer, state or history
-  changes. The call makes no callbacks and allocates nothing. It's only refused for the reasons in
-  its table above, and gives the first.
-- **A runaway is never reported early.** It takes more than `max_steps` steps of the machine's own,
-  with no time passing. That needn't be an endless loop, since each waiting event is a step.
-- **A refused call changes nothing,** and its status gives the reason.
-- **A power cut loses nothing that was saved.** A machine that has the same tables, and isn't
-  running, accepts what `save` wrote. Once its entry actions have run, it has the same active
-  states, history and time left as the saved one had, and the rules above go on from there. A save
-  makes no callbacks, allocates nothing, and changes only the snapshot's bytes, or none if it's
-  refused.
-- **No bytes can break a restore.** It either refuses, for the first reason that applies, with no
-  callbacks and no change, or it enters whole states, each once, with no other callback in between.
-  Those get their exit actions like any others. A snapshot that's cut short, has bytes added or has
-  any one byte changed is always refused as damaged. Each holds a checksum of its tables, and is
-  refused as from other tables if that differs. What goes into that checksum is only tested.
-- **A faulty table never runs.** The tables are accepted exactly if they're well formed, and the
-  machine runs the rows that it was given. A row that has no trigger is always refused.
-- **No call runs forever,** if the callbacks return, and no index or sum in the library can go out
-  of range.
+The compiler proves these promises for every table and every series of calls, whatever the guards
+answer, as long as the callbacks use the machine as described above. They're about calls that
+return: **it's only tested that a call doesn't abort the process instead.**
 
-Most of these go by a log of the machine's steps that only exists in proofs. run/log.stet says what
-each entry has to be, washchart.stet says which entries each call adds, run/saved.stet says what a
-snapshot's bytes mean, and proved.stet has the pause, the power cut and extra time.
+1. **A heater is never forgotten.** Each state that's left gets its exit action exactly once, after
+   every state inside it. A stop or a runaway leaves them all.
+2. **No state is half active.** Between steps, an active nested state has exactly one active child,
+   an active parallel state has all of them, and an inactive state has none.
+3. **The innermost transition whose guard passes wins,** and a tie goes to the earlier row.
+4. **An event from a callback waits** until the current step has finished.
+5. **A pause loses nothing.** Deep history resumes the same states, with the same time left.
+6. **A power cut loses nothing that was saved,** and no bytes can break a restore.
+7. **A faulty table never runs.** The tables are accepted exactly if they're well formed.
 
-**Where the proofs stop.**
+The rest of this section gives their exact terms, and the smaller promises that are proved too.
+
+### Entries and exits
+A state that's left gets its exit action even if the same transition enters it again. Each state
+that's entered gets its entry action once, after its parent. Across regions too, a transition or a
+stop runs its exit actions last row first, and a transition, a start or a restore runs its entry
+actions first row first. Between the firmware's calls, `is_active` is true of just the active
+states.
+
+### Which transitions happen
+In every step, a transition that the event or the time sets off only loses if its guard fails, or if
+it competes with a winner whose source is deeper, or as deep and in an earlier row. Every winner was
+set off and passed its guard, and no two winners compete.
+
+The winners happen once each, after the step's last guard has been asked. They go innermost source
+first, and then in the order of their rows. Each leaves no more than it must, and runs its action
+between its exits and its entries. Its target is active when the step ends.
+
+### Events and runaways
+The event that the firmware sends is handled in that call's first step. Unless the machine then runs
+away, `send` returns `ignored` just if that step had no winner.
+
+Until the machine begins to stop, an event from a callback is always queued, and that `send` makes
+no callbacks. Before the firmware's call returns, each waiting event gets one step, oldest first and
+ahead of any timer. Only a runaway drops any, and just those that are still waiting.
+
+A runaway is never reported early. It takes more than `max_steps` steps of the machine's own, with
+no time passing. That needn't be an endless loop, since each waiting event is a step.
+
+### History and timers
+When deep history resumes a state, the same states are active inside it as when it was last left,
+and their timers have the same time left. That holds however many calls came between, unless the
+machine was stopped. If a timer ended the state, that one starts over.
+
+A state that's entered afresh starts over, with its full times, and in its initial child unless the
+target is inside it. So does all below the child that shallow history resumes. `start` forgets all
+history and timers, and `restore` replaces them. No other timer restarts unless it goes off.
+
+Unless it runs away, `advance` lets exactly its milliseconds pass, and only for active states. It
+stops at each timer's moment, and no more time passes until every timer that has run out has gone
+off, been left or had its guard fail. `start` and `send` pass no time. Rows that share a timer
+always have the same time left, so when one wins the others aren't due.
+
+Added time delays that one timer by exactly that much, for every row that shares it and through any
+pauses. It's gone once the timer starts over. No other timer, state or history changes, and the call
+makes no callbacks and allocates nothing. It's only refused for the reasons in its table above, and
+gives the first.
+
+### Saving and restoring
+A save makes no callbacks and allocates nothing. It changes only the snapshot's bytes, or none if
+it's refused. A machine that has the same tables, and isn't running, accepts what it wrote. Once its
+entry actions have run, that machine has the same active states, history and time left as the saved
+one had, and the other promises go on from there.
+
+Whatever the bytes, a restore does one of two things. It refuses, for the first reason that applies,
+with no callbacks and no change. Or it enters whole states, each once, with no other callback in
+between, and those get their exit actions like any others.
+
+A snapshot that's cut short, has bytes added or has any one byte changed is always refused as
+damaged. Each holds a checksum of its tables, and is refused as from other tables if that differs.
+What goes into that checksum is only tested.
+
+### Tables and calls
+The machine runs the rows that it was given, and a row that has no trigger is always refused. A
+refused call changes nothing, and its status gives the reason. No call runs forever, if the
+callbacks return, and no index or sum in the library can go out of range.
+
+### Where the proofs stop
 - An abort runs no exit actions. The process aborts if memory runs out. The library also has two
   checks of its own that abort, and it isn't proved that a correct caller never trips them.
 - The proofs can't see C, so they don't cover the generated C, the macros in include/ or the sample.
@@ -279,27 +317,38 @@ such a call. The other says that three claims on `Machine` aren't proved, but ea
 they cover is proved to keep them.
 
 ## What's only tested
-Random charts are run against a plain model in tests/, callback by callback. That and the example
-tests check what `is_active` tells a callback, `context`, the order of the guards, and that the
-guard of a transition that has lost isn't asked. Which mistake a faulty table is refused for, its
-row and its message are tested too.
+- **The sample is only tested,** including its safety. Its wash never goes on heating a drum that
+  has lost water. It never goes on turning, heating or filling with its door open, nor pumping a
+  drain that has had its five minutes. Tests interrupt it all through its cycle with buttons, doors,
+  leaks and power cuts, and then mix those with broken parts in 2,000 random runs. On every tick the
+  simulated hardware watches for a dry heater or an unlocked door.
+- **Callbacks.** Tests check what `is_active` and `context` tell a callback, the order of the
+  guards, and that the guard of a transition that has lost isn't asked. Random charts are run
+  against a plain model, callback by callback, with extra time, saves, power cuts and restores.
+- **Faulty tables.** Tests check which mistake a table is refused for, its row and its message. They
+  also put every value in every byte of a table's numbers. `WC_STATES` and `WC_TRANSITIONS` are
+  tried on arrays and pointers of many kinds, from C and C++, though so far only with gcc.
+- **Snapshots.** Tests check a snapshot's exact bytes, and that each kind of number in the tables
+  counts toward their checksum while the names don't. They also try forged snapshots.
+- **Memory.** Tests check that nothing is allocated after `new`, even by a restore, until more than
+  64 events are waiting. They run a queue of a million.
+- **Random bytes.** No answer depends on the system having any. The tests in C run with none, and a
+  script checks that the library never asks for a seed.
 
-The random runs include extra time, saves, power cuts, restores and forged snapshots. Examples check
-a snapshot's exact bytes, and that each kind of number in the tables counts toward their checksum
-while the names don't.
+## Working on the library
+`stet prove` checks the proofs, and `stet test --scripts` runs every test. NOTES.md has the rules
+that must always hold.
 
-The tests in C put every value in every byte of a table's numbers, check that nothing is allocated
-until more than 64 events are waiting, even by a restore, and run a queue of a million. They also
-pause, cancel and switch off the sample program all through its cycle, cut its power and let its
-water leak away, while the simulated hardware watches for a dry heater or an unlocked door. So it's
-only tested that the sample's wash never goes on heating a drum that has lost water, whether that
-was while it ran, in a pause or in a power cut.
+| Where | What's there |
+|-|-|
+| washchart.stet | The calls that C sees |
+| chart/ | The code that reads and checks the tables |
+| run/ | The code for steps, timers and snapshots |
+| include/ | The `WC_` shorthand for writing tables |
+| sample/ | The sample wash program, its simulated hardware and the demo |
+| tests/ and each .tests file | The tests in Stet, and the model |
+| test/ | The tests in C, which test/hosts.sh runs |
 
-It's also only tested that the sample never goes on turning, heating or filling with its door open,
-nor pumping a drain that has had its five minutes. Those are checked on every tick of 2,000 random
-runs, with buttons, doors, power cuts and broken parts.
-
-That no answer depends on the system having random bytes is only tested too. The library's tests in
-C run with none, and a script checks that its code never asks for a seed. The whole-table
-shorthand is tried on arrays and pointers of many kinds, from C and C++, though so far only with
-gcc.
+Most of the proofs go by a log of the machine's steps that only exists in proofs. run/log.stet says
+what each entry has to be, and washchart.stet says which entries each call adds. run/saved.stet says
+what a snapshot's bytes mean, and proved.stet has the pause, the power cut and extra time.
