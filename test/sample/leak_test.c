@@ -109,7 +109,7 @@ static void test_a_leak_with_the_door_open(When when) {
   washer.hardware.door_open = true;
   if (when == WHILE_PAUSED) {
     washer_run(&washer, TICK_MS);
-    lose_water(&washer, 20);
+    lose_water(&washer, A_THIRD);
     resume_after_a_leak(&washer, true);
   } else {
     expect_a_leak_to_end_the_wash(&washer);
